@@ -1,0 +1,56 @@
+// A session: one or more workouts that overlap in time.
+import ./workout { Second, Workout }
+
+pub spec fn is_covered(workouts: [Workout], second: Int) -> Bool {
+  any workout in workouts { workout.start <= second < workout.end }
+}
+
+pub spec fn is_in_order(workouts: [Workout]) -> Bool {
+  every i in 1..workouts.size { workouts[i - 1].sort_key() <= workouts[i].sort_key() }
+}
+
+pub type Session {
+  pub readonly start: Second,
+  pub readonly end: Second,
+  pub readonly workouts: List<Workout>,
+}
+  claim @start < @end
+  // From `start` to `end` is exactly the union of the workouts' intervals.
+  claim every workout in @workouts { @start <= workout.start < workout.end <= @end }
+  claim every second in @start..@end { is_covered(@workouts, second) }
+
+pub fn Session.of(take workout: Workout) -> Session {
+  proved require workout.has_length()
+  claim result.workouts == [old workout]
+
+  Session { start: workout.start, end: workout.end, workouts: [workout] }
+}
+
+// Sessions that only touch share no second, so they don't overlap.
+pub fn Session.overlaps(self, other: Session) -> Bool { @start < other.end and other.start < @end }
+
+pub fn merge(take first: Session, take second: Session) -> Session {
+  proved require first.overlaps(second)
+  claim is_permutation(result.workouts, (old first).workouts + (old second).workouts)
+  claim result.start == min(old first.start, old second.start)
+  claim result.end == max(old first.end, old second.end)
+  claim is_in_order(result.workouts)
+
+  start = min(first.start, second.start)
+  end = max(first.end, second.end)
+  var workouts = first.workouts + second.workouts
+  workouts.sort_by(workout => workout.sort_key())
+  Session { start, end, workouts }
+}
+
+pub proof fn merging_ignores_order(first: Session, second: Session) {
+  require first.overlaps(second)
+
+  claim merge(first, second) == merge(second, first)
+
+  permutation_sorted(
+    merge(first, second).workouts,
+    merge(second, first).workouts,
+    (a, b) => a.sort_key() < b.sort_key(),
+  )
+}

@@ -1,0 +1,41 @@
+// A workout as one tracker service recorded it.
+
+pub type Tracker = watch | strap
+
+// A time, in whole seconds since the start of 1970. The range is that of a Moment.
+pub type Second = Int where -576_460_752_304 <= it <= 576_460_752_303
+
+pub type Bpm = Int where it >= 1
+
+pub data Reading { at: Second, bpm: Bpm }
+pub Reading is Ordered
+
+// An id is only unique within its service.
+pub data Key { tracker: Tracker, id: Text }
+
+// A workout lasts from `start` up to, but not including, `end`.
+pub data Workout { start: Second, end: Second, key: Key, readings: List<Reading> }
+  where every i in 1..readings.size { readings[i - 1].at < readings[i].at }
+
+// Puts the readings in order, and keeps only the first for each second of the workout.
+pub fn Workout.new(take key: Key, start: Second, end: Second, readings: [Reading]) -> Workout {
+  var kept = readings.filter(reading => start <= reading.at < end)
+  kept.sort_by(reading => reading.at)
+  kept.dedup_by(reading => reading.at)
+  Workout { start, end, key, readings: kept }
+}
+
+pub fn Workout.has_length(self) -> Bool { @start < @end }
+
+// Orders workouts by time, and then by all of their other fields, so that two that differ never
+// tie.
+pub fn Workout.sort_key(self) -> (Int, Int, Int, Str, [Reading]) {
+  (@start, @end, Int(@key.tracker), @key.id[..], @readings[..])
+}
+
+test "readings are put in order, with one for each second of the workout" {
+  readings =
+    [(12, 120), (9, 90), (10, 100), (12, 125), (20, 200)].map(((at, bpm)) => Reading { at, bpm })
+  expect Workout(Key { tracker: :watch, id: "a" }, 10, 20, readings).readings
+    == [Reading { at: 10, bpm: 100 }, Reading { at: 12, bpm: 120 }]
+}

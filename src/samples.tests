@@ -14,3 +14,11 @@ pub fn steady(
   for at in start..end by step { readings.push(Reading { at, bpm }) }
   Workout(Key { tracker, id }, start, end, readings)
 }
+
+// The same workout, with no readings from `start` up to `end`.
+pub fn with_gap(workout: Workout, start: Int, end: Int) -> Workout {
+  Workout {
+    ..workout,
+    readings: workout.readings.filter(reading => not (start <= reading.at < end)),
+  }
+}

@@ -27,6 +27,16 @@ pub fn Workout.new(take key: Key, start: Second, end: Second, readings: [Reading
 
 pub fn Workout.has_length(self) -> Bool { @start < @end }
 
+pub fn Workout.readings_between(self, start: Second, end: Second) -> [Reading] {
+  require start <= end
+  claim every reading in result { start <= reading.at < end }
+  claim result.size == @readings.count(reading => start <= reading.at < end)
+
+  first = @readings.partition_point(reading => reading.at < start)
+  past_last = @readings.partition_point(reading => reading.at < end)
+  @readings[first..past_last]
+}
+
 // Orders workouts by time, and then by all of their other fields, so that two that differ never
 // tie.
 pub fn Workout.sort_key(self) -> (Int, Int, Int, Str, [Reading]) {

@@ -30,6 +30,7 @@ pub fn Workout.has_length(self) -> Bool { @start < @end }
 pub fn Workout.readings_between(self, start: Second, end: Second) -> [Reading] {
   require start <= end
   claim every reading in result { start <= reading.at < end }
+  claim every i in 1..result.size { result[i - 1].at < result[i].at }
   claim result.size == @readings.count(reading => start <= reading.at < end)
 
   first = @readings.partition_point(reading => reading.at < start)

@@ -1,0 +1,136 @@
+// Every workout that has been synced, grouped into sessions.
+import ./session { Session, merge }
+import ./summary { Span, Summary, summarize }
+import ./workout { Key, Workout }
+import ./zones { MaxBpm }
+
+// `summary` is kept until the session changes, since the log is written again after every page.
+data Entry { session: Session, summary: Summary? = none }
+
+pub type Logbook { max_bpm: MaxBpm, entries: List<Entry> = [], without_length: List<Span> = [] }
+  claim are_apart(@entries) and are_up_to_date(@entries)
+  // No workout is in it twice.
+  claim every key: Key {
+    copies_in(@entries, key) + @without_length.count(span => span.key == key) <= 1
+  }
+
+// No second is in two sessions.
+spec fn are_apart(entries: [Entry]) -> Bool {
+  every later in 0..entries.size {
+    every earlier in 0..later { entries[earlier].session.end <= entries[later].session.start }
+  }
+}
+
+spec fn are_up_to_date(entries: [Entry]) -> Bool {
+  every entry in entries {
+    if entry.summary is some(kept) { kept.describes(entry.session) }
+  }
+}
+
+spec fn copies_in(entries: [Entry], key: Key) -> Int {
+  entries.sum(entry => entry.session.workouts.count(workout => workout.key == key))
+}
+
+pub spec fn Logbook.copies_of(self, key: Key) -> Int {
+  copies_in(@entries, key) + @without_length.count(span => span.key == key)
+}
+
+pub fn Logbook.new(max_bpm: MaxBpm) -> Logbook { Logbook { max_bpm } }
+
+// Adds a workout, in place of any earlier version of it.
+pub fn Logbook.put(edit self, take workout: Workout) {
+  claim every key: Key {
+    @copies_of(key) == if key == old workout.key { 1 } else { (old self).copies_of(key) }
+  }
+
+  @remove(workout.key)
+  @add(workout)
+}
+
+fn Logbook.remove(edit self, removed: Key) {
+  claim every key: Key {
+    @copies_of(key) == if key == removed { 0 } else { (old self).copies_of(key) }
+  }
+
+  @without_length.retain(span => span.key != removed)
+  position = @entries.find_where(
+    entry => entry.session.workouts.any(workout => workout.key == removed)
+  ) else return
+
+  // The workout may have been all that joined the others.
+  others = @entries.remove(position).session.workouts.filter(workout => workout.key != removed)
+  for done, other in others {
+    invariant every key: Key {
+      @copies_of(key) + others[done..].count(workout => workout.key == key)
+        == if key == removed { 0 } else { (old self).copies_of(key) }
+    }
+
+    @add(other)
+  }
+}
+
+fn Logbook.add(edit self, take workout: Workout) {
+  proved require @copies_of(workout.key) == 0
+  claim every key: Key {
+    @copies_of(key) == if key == old workout.key { 1 } else { (old self).copies_of(key) }
+  }
+
+  if workout.has_length() {
+    insert_session(edit @entries, Session.of(workout))
+  } else {
+    @without_length.push(Span.of(workout))
+  }
+}
+
+fn insert_session(edit entries: List<Entry>, take session: Session) {
+  proved require are_apart(entries) and are_up_to_date(entries)
+  claim are_apart(entries) and are_up_to_date(entries)
+  claim every key: Key {
+    copies_in(entries, key)
+      == copies_in(old entries, key) + (old session).workouts.count(workout => workout.key == key)
+  }
+
+  position = entries.partition_point(entry => entry.session.end <= session.start)
+  var merged = session
+  while position < entries.size and entries[position].session.overlaps(merged) {
+    invariant position <= entries.size and are_apart(entries) and are_up_to_date(entries)
+    invariant every i in 0..position { entries[i].session.end <= merged.start }
+    invariant every i in position..entries.size { merged.start < entries[i].session.end }
+    invariant every key: Key {
+      copies_in(entries, key) + merged.workouts.count(workout => workout.key == key)
+        == copies_in(old entries, key) + (old session).workouts.count(workout => workout.key == key)
+    }
+
+    merged = merge(merged, entries.remove(position).session)
+  }
+
+  entries.insert(position, Entry { session: merged })
+}
+
+// What's written for the user. A workout that doesn't end after it starts is in no session.
+pub data Log { max_bpm: MaxBpm, sessions: List<Summary>, without_length: List<Span> }
+
+pub spec fn Log.copies_of(self, key: Key) -> Int {
+  @sessions.sum(session => session.workouts.count(span => span.key == key))
+    + @without_length.count(span => span.key == key)
+}
+
+pub fn Logbook.log(edit self) -> Log {
+  claim every key: Key { result.copies_of(key) == (old self).copies_of(key) }
+  claim every i in 1..result.sessions.size {
+    result.sessions[i - 1].end <= result.sessions[i].start
+  }
+
+  claim every session in result.sessions {
+    session.zone_seconds.sum() == session.end - session.start
+  }
+
+  for edit entry in @entries {
+    if entry.summary is none { entry.summary = summarize(entry.session, @max_bpm) }
+  }
+
+  sessions = @entries.map(entry => entry.summary else panic("each session was just summarized"))
+  without_length =
+    @without_length.sorted_by(span => (span.start, Int(span.key.tracker), span.key.id[..]))
+  Log { max_bpm: @max_bpm, sessions, without_length }
+}

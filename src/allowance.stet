@@ -1,0 +1,100 @@
+// A service's request allowance, and the record that lets one run count the requests of another.
+import json { Json }
+import time
+
+// The bounds are those of a rate_limit.WindowLimit.
+type Requests = Int where 1 <= it <= 0x7fff_ffff
+type Window = Duration where 0s < it <= 366 * 24h
+
+// At most `requests` in any period as long as `window`.
+pub data Allowance { requests: Requests, window: Window }
+
+pub Allowance is Shown {
+  fn text(self) -> Text { "{@requests}/{@window}" }
+}
+
+pub Allowance is FromText {
+  misfit = "must be a number of requests and a time, such as 100/15m"
+
+  fn read(text: Str) -> Allowance? {
+    (requests, window) = text.cut('/')
+    Allowance {
+      requests: try Requests.of(try requests.to_int()),
+      window: try Window.of(try time.parse_duration(try window)),
+    }
+  }
+}
+
+// A request is abandoned after this long, and is taken not to reach the service any later.
+pub const request_timeout = 60s
+
+// A wait that the service asked for.
+data Pause { since: Moment, length: time.Milliseconds }
+
+// A service counts a request when it arrives, so `arrivals` has the latest time at which each
+// recent one can have. `has_open_request` is saved before a request is sent, in case the run is
+// killed.
+pub type Ledger {
+  pub readonly arrivals: List<Moment> = [],
+  pub readonly has_open_request: Bool = false,
+  pause: Pause? = none,
+}
+
+pub Ledger is Json { is_saved = true }
+
+pub fn Ledger.new() -> Ledger { Ledger {} }
+
+// Call this between requests. It counts one that a killed run left open, and forgets those that no
+// longer count. If the clock has been set back, it keeps that from making any wait longer.
+pub fn Ledger.catch_up(edit self, allowance: Allowance, now: Moment) {
+  latest = now + request_timeout
+  if @has_open_request { @close_request(latest) }
+
+  @arrivals.retain(arrival => arrival + allowance.window > now)
+  for edit arrival in @arrivals { arrival = min(arrival, latest) }
+  if edit @pause is some(pause) { pause.since = min(pause.since, now) }
+}
+
+// Returns the earliest time, from `now` on, at which a request may be sent.
+pub fn Ledger.next_turn(self, allowance: Allowance, now: Moment) -> Moment {
+  claim result >= now and @allows(allowance, result)
+  claim if @allows(allowance, now) { result == now }
+
+  var turn = now
+  if @pause is some(pause) { turn = max(turn, pause.since + pause.length) }
+
+  // The allowance has room once the one at this position, and all before it, have stopped counting.
+  blocking = @arrivals.size - allowance.requests
+  if blocking >= 0 {
+    sorted = @arrivals.sorted()
+    turn = max(turn, sorted[blocking] + allowance.window)
+
+    prove if sorted[blocking] + allowance.window > now { not @allows(allowance, now) } by {
+      prove sorted[blocking..].count(arrival => arrival + allowance.window > now)
+        == allowance.requests
+      count_join(
+        sorted[..blocking],
+        sorted[blocking..],
+        arrival => arrival + allowance.window > now,
+      )
+    }
+  }
+
+  turn
+}
+
+spec fn Ledger.allows(self, allowance: Allowance, at: Moment) -> Bool {
+  @arrivals.count(arrival => arrival + allowance.window > at) < allowance.requests
+    and if @pause is some(pause) { at >= pause.since + pause.length }
+}
+
+pub fn Ledger.open_request(edit self) { @has_open_request = true }
+
+pub fn Ledger.close_request(edit self, latest_arrival: Moment) {
+  @has_open_request = false
+  @arrivals.push(latest_arrival)
+}
+
+pub fn Ledger.note_wait(edit self, now: Moment, length: Duration) {
+  @pause = Pause { since: now, length }
+}

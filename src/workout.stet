@@ -1,6 +1,8 @@
 // A workout as one tracker service recorded it.
+import json { Json }
 
 pub type Tracker = watch | strap
+pub Tracker is Json
 
 // A time, in whole seconds since the start of 1970. The range is that of a Moment.
 pub type Second = Int where -576_460_752_304 <= it <= 576_460_752_303

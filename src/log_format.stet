@@ -1,0 +1,63 @@
+// The log as JSON.
+import json { Json }
+import time { Timestamp }
+import ./logbook { Log }
+import ./summary { Span, Summary }
+import ./workout { Second, Tracker }
+import ./zones { ZoneSeconds }
+
+data LogJson is Json {
+  max_heart_rate: Int,
+  sessions: List<SessionJson>,
+  workouts_without_length: List<SpanJson>,
+}
+
+data SessionJson {
+  start: Timestamp,
+  end: Timestamp,
+  minutes: Text,
+  zone_minutes: List<Text>,
+  zone_seconds: ZoneSeconds,
+  unmeasured_minutes: Text,
+  workouts: List<SpanJson>,
+  heart_rate_from: List<SpanJson>,
+}
+
+data SpanJson { service: Tracker, id: Text, start: Timestamp, end: Timestamp }
+
+pub fn encode(log: Log) -> Text {
+  written = json.encode(LogJson {
+    max_heart_rate: log.max_bpm,
+    sessions: log.sessions.map(session => session_json(session)),
+    workouts_without_length: log.without_length.map(span => span_json(span)),
+  })
+
+  json.pretty(written) + "\n"
+}
+
+fn session_json(session: Summary) -> SessionJson {
+  SessionJson {
+    start: timestamp(session.start),
+    end: timestamp(session.end),
+    minutes: minutes(session.end - session.start),
+    zone_minutes: session.zone_seconds.map(seconds => minutes(seconds)),
+    zone_seconds: session.zone_seconds,
+    unmeasured_minutes: minutes(session.unmeasured_seconds),
+    workouts: session.workouts.map(span => span_json(span)),
+    heart_rate_from: session.heart_rate_from.map(span => span_json(span)),
+  }
+}
+
+fn span_json(span: Span) -> SpanJson {
+  SpanJson {
+    service: span.key.tracker,
+    id: span.key.id,
+    start: timestamp(span.start),
+    end: timestamp(span.end),
+  }
+}
+
+fn timestamp(second: Second) -> Timestamp { Timestamp.of(Moment.from_seconds(second)) }
+
+// Decimal minutes would have to be rounded, and the zones then wouldn't add up exactly.
+fn minutes(seconds: Int) -> Text { "{seconds / 60}:{(seconds % 60).zero_pad(2)}" }

@@ -1,4 +1,5 @@
 // A workout as one tracker service recorded it.
+import bytes { Bytes }
 import json { Json }
 
 pub type Tracker = watch | strap
@@ -18,6 +19,8 @@ pub data Key { tracker: Tracker, id: Text }
 // A workout lasts from `start` up to, but not including, `end`.
 pub data Workout { start: Second, end: Second, key: Key, readings: List<Reading> }
   where every i in 1..readings.size { readings[i - 1].at < readings[i].at }
+
+pub Workout is Bytes { is_saved = true }
 
 // Puts the readings in order, and keeps only the first for each second of the workout.
 pub fn Workout.new(take key: Key, start: Second, end: Second, readings: [Reading]) -> Workout {

@@ -1,0 +1,106 @@
+// What's kept from one run to the next, and the folder that it's kept in.
+import bytes
+import codec
+import io
+import json { Json }
+import sha256
+import ./allowance { Ledger }
+import ./log_format
+import ./logbook { Log }
+import ./workout { Key, Tracker, Workout }
+
+pub type Item =
+  | workout(Workout)
+  | log(Log)
+  | position(tracker: Tracker, cursor: Text)
+  | ledger(Tracker, Ledger)
+
+pub port Store {
+  // Replaces the item whole. Once it's `saved`, it survives a power cut.
+  save(item: Item) keeps within forever -> saved | failed(Text)
+}
+
+pub data NotSaved { reason: Text }
+
+pub fn save(item: Item) {
+  claim succeeds == (Store.save(item) returned :saved)
+
+  match Store.save(item) {
+    :saved => {}
+    :failed(reason) => fail NotSaved { reason }
+    :timed_out | :canceled | :malformed => fail NotSaved { reason: "a save was interrupted" }
+  }
+}
+
+// Only one run can have a folder open at a time.
+pub type Folder { path: Path }
+
+pub data Damaged { path: Path }
+
+data Position { cursor: Text }
+Position is Json { is_saved = true }
+
+const workout_suffix = ".workout"
+
+pub fn Folder.create(path: Path) -> Folder {
+  folder = Folder { path }
+  for tracker in Tracker.all { io.make_folders(folder.tracker_path(tracker)) }
+  folder
+}
+
+// Fails with `busy` if another run has the folder.
+pub fn Folder.lock(self) -> io.Lock { io.lock("{@path}/", 0s) }
+
+pub fn Folder.log_path(self) -> Path { "{@path}/log.json" }
+
+// A service's position is kept with its workouts, so that whoever deletes those deletes it too.
+fn Folder.tracker_path(self, tracker: Tracker) -> Path { "{@path}/{tracker.name}" }
+
+fn Folder.position_path(self, tracker: Tracker) -> Path { "{@tracker_path(tracker)}/position.json" }
+
+fn Folder.ledger_path(self, tracker: Tracker) -> Path { "{@path}/{tracker.name}-requests.json" }
+
+// An id can be any text, so it's hashed to make a name that's safe and distinct on every disk.
+fn Folder.workout_path(self, key: Key) -> Path {
+  name = codec.hex(sha256.sha256(key.id)) + workout_suffix
+  "{@tracker_path(key.tracker)}/{name}"
+}
+
+pub Folder is Store {
+  fn save(self, item: Item) -> Store.save {
+    @write(item) catch e { return :failed(e.text()) }
+    :saved
+  }
+}
+
+fn Folder.write(self, item: Item) {
+  match item {
+    :workout(workout) => io.save(@workout_path(workout.key), bytes.encode(workout))
+    :log(log) => io.save(@log_path(), log_format.encode(log))
+    :position(tracker, cursor) => io.save(@position_path(tracker), json.encode(Position { cursor }))
+    :ledger(tracker, ledger) => io.save(@ledger_path(tracker), json.encode(ledger))
+  }
+}
+
+pub fn Folder.workouts(self, tracker: Tracker) -> List<Workout> {
+  folder = @tracker_path(tracker)
+  io.list_names(folder)
+    .filter(name => name.ends_with(workout_suffix) and not name.starts_with("."))
+    .map(name => {
+      path: Path = "{folder}/{name}"
+      bytes.try_decode<Workout>(io.read(path)) else fail Damaged { path }
+    })
+}
+
+pub fn Folder.cursor(self, tracker: Tracker) -> Text? {
+  read_json<Position>(@position_path(tracker))?.cursor
+}
+
+pub fn Folder.ledger(self, tracker: Tracker) -> Ledger {
+  read_json<Ledger>(@ledger_path(tracker)) else Ledger()
+}
+
+fn read_json<T: Json + Owned>(path: Path) -> T? {
+  contents = io.read(path) catch io.Error { reason: :missing, .. } { return none }
+  json.decode_saved<T>(contents) catch _ { fail Damaged { path } }
+}

@@ -1,0 +1,52 @@
+import system { FakeDisk }
+import ./samples { steady }
+
+with Fs, Disk, FileInfo, FileControl = FakeDisk.new()
+
+test "a new folder has nothing in it" {
+  folder = Folder.create("data")
+  expect folder.workouts(:watch).is_empty() and folder.cursor(:watch) is none
+  expect folder.ledger(:watch) == Ledger()
+}
+
+test "each service's items read back, apart from the other's" {
+  folder = Folder.create("data")
+  run = steady(:watch, "1", 0, 60)
+  var ledger = Ledger()
+  ledger.open_request()
+  with Store = folder {
+    for item in [Item.workout(run), :position(:watch, "p2"), :ledger(:watch, ledger)] { save(item) }
+  }
+
+  expect folder.workouts(:watch) == [run] and folder.workouts(:strap).is_empty()
+  expect folder.cursor(:watch) == "p2" and folder.cursor(:strap) is none
+  expect folder.ledger(:watch) == ledger and folder.ledger(:strap) == Ledger()
+}
+
+test "a workout with any id is saved once, in its latest version" {
+  id = each("", "..", "../log.json", "a/b", "x".repeat(1000))
+  folder = Folder.create("data")
+  with Store = folder {
+    save(:workout(steady(:strap, id, 0, 60)))
+    save(:workout(steady(:strap, id, 0, 30)))
+  }
+
+  expect folder.workouts(:strap) == [steady(:strap, id, 0, 30)]
+}
+
+test "a damaged file isn't taken for a missing one" {
+  folder = Folder.create("data")
+  for path in ["data/watch/a.workout", "data/watch/position.json", "data/watch-requests.json"] {
+    Fs.files[path] = copy "?".bytes
+  }
+
+  expect folder.workouts(:watch) fails Damaged { .. }
+  expect folder.cursor(:watch) fails Damaged { .. }
+  expect folder.ledger(:watch) fails Damaged { .. }
+}
+
+test "a full disk is reported" {
+  folder = Folder.create("data")
+  Fs.free_bytes = 0
+  with Store = folder { expect save(:position(:watch, "p2")) fails NotSaved { .. } }
+}

@@ -1,0 +1,98 @@
+import client
+import fake_net
+import test_peers { Step }
+import time
+import ./scripted {
+  NoDisk, Run, hang_up, last_page, page, page_body, reply, service_for, with_script,
+}
+import ./store { Store }
+
+with fake_net, Http = client.new_pool(quiet: true), Store = NoDisk {}
+
+const plenty = Allowance { requests: 1000, window: 1s }
+
+// The result has the id of each workout that was delivered, and then any failure.
+fn pull_from(
+  replies: [List<Step>],
+  allowance: Allowance = plenty,
+  start: Text? = none,
+) -> Run<List<Text>> {
+  service = service_for(:watch, allowance)
+  with_script(replies, [], () => {
+    var ledger = Ledger(), events = List<Text>()
+    service.pull(
+      start,
+      edit ledger,
+      page => events.append(page.workouts.map(workout => workout.key.id)),
+    ) catch e {
+      events.push(if e is NoPage(failure) { failure.reason } else { "stopped" })
+    }
+
+    events
+  })
+}
+
+// Returns the time from the first request to each, to the nearest second.
+fn seconds(run: Run<List<Text>>) -> List<Int> {
+  run.watch.map(heard => (heard.at_ms - run.watch[0].at_ms + 500) / 1000)
+}
+
+test "pages are followed from the starting position, even past an empty one" {
+  run = pull_from([page(["a", "b"], "2&x=/ é"), page([], "3"), last_page(["c"], "4")], start: "1")
+  expect run.result == ["a", "b", "c"]
+  expect run.watch.map(heard => heard.path)
+    == ["/workouts?cursor=1", "/workouts?cursor=2%26x%3D%2F%20%C3%A9", "/workouts?cursor=3"]
+}
+
+test "requests wait for room in the allowance, and a retry counts too" {
+  replies = [page(["a"], "1"), reply(429), page(["b"], "2"), page(["c"], "3"), last_page([], "3")]
+  run = pull_from(replies, Allowance { requests: 2, window: 1m })
+  expect run.result == ["a", "b", "c"] and seconds(run) == [0, 0, 61, 61, 122]
+}
+
+test "a slow request counts from when it was answered" {
+  slow = reply(200, page_body(["a"], "1", true), after_ms: 20_000)
+  expect seconds(pull_from([slow, last_page([], "1")], Allowance { requests: 1, window: 10s }))
+    == [0, 30]
+}
+
+test "a request that's dropped is counted, and isn't sent again behind the limiter's back" {
+  run = pull_from([page(["a"], "1"), hang_up(), last_page(["b"], "2")], Allowance {
+    requests: 2,
+    window: 1m,
+  })
+
+  expect run.result == ["a", "b"] and seconds(run) == [0, 0, 61]
+}
+
+test "a wait is obeyed, however long, and whatever status it comes with" {
+  first = reply(each(200, 429, 500, 503), page_body([], "1", true), retry_after: "259200")
+  expect seconds(pull_from([first, last_page([], "1")])) == [0, 259_200]
+}
+
+test "a wait can be a date" {
+  first = reply(429, retry_after: time.format_http(Clock.now() + 10m))
+  expect seconds(pull_from([first, last_page([], "1")])) == [0, 600]
+}
+
+test "a wait is obeyed even if the reply's body breaks off" {
+  broken = [test_peers.send(0, "HTTP/1.1 429 X\r\nretry-after: 90\r\ncontent-length: 9\r\n\r\n")]
+    + hang_up()
+  expect seconds(pull_from([broken, last_page([], "1")])) == [0, 90]
+}
+
+test "a page is tried five times, unless the service refuses it" {
+  expect pull_from(List.filled(4, reply(502)) + [last_page(["a"], "1")]).result == ["a"]
+  expect pull_from(List.filled(5, reply(502))).result == ["the peer responded with 502"]
+  expect pull_from([reply(401)]).result == ["the peer refused it: 401"]
+}
+
+test "nothing after a page that can't be read is delivered" {
+  expect pull_from([page(["a"], "1"), reply(200, "<html>")]).result
+    == ["a", "the response isn't the expected JSON: must be JSON, but has a syntax error at byte 0"]
+}
+
+test "pages that go round in a circle are given up on" {
+  expect pull_from([page(["a"], "1"), page([], "2"), page([], "1")]).result
+    == ["a", "its pages go round in a circle"]
+}

@@ -1,0 +1,79 @@
+// Pulls from the services side by side, while one task records their pages in turn.
+import queue
+import tasks
+import ./allowance { Ledger }
+import ./logbook { Logbook }
+import ./page { Page }
+import ./service { NoPage, Service }
+import ./store
+import ./workout { Key, Tracker }
+
+// A service, and where the last run left off with it.
+pub data Source { service: Service, cursor: Text?, ledger: Ledger }
+
+// `failure` is why the service wasn't synced to its end. The workouts before that are recorded.
+pub data Outcome { tracker: Tracker, workouts: Int = 0, failure: Text? = none }
+
+// One service's failure doesn't stop the other, but a failure to save stops both.
+pub fn sync(sources: [Source], edit logbook: Logbook) -> List<Outcome> {
+  (_, outcomes) = queue.Queue<Page>.new(1).with_handle(
+    pages => tasks.all(
+      () => {
+        while queue.pop(pages) is :ok(page) { record(page, edit logbook) }
+      },
+      () => {
+        pulled = tasks.map(sources, source => pull(source, pages))
+        queue.close(pages)
+        pulled
+      },
+    )
+  )
+  if tasks.cancel_reason() is some(reason) { fail reason }
+
+  outcomes
+}
+
+fn pull(
+  source: Source,
+  pages: concurrent fn(take queue.Request<Page>) -> queue.Response<Page>,
+) -> Outcome {
+  var outcome = Outcome { tracker: source.service.tracker }, ledger = source.ledger
+  source.service.pull(source.cursor, edit ledger, page => {
+    outcome.workouts += page.workouts.size
+    if not queue.put(pages, page) { fail tasks.CancelReason.by_sibling }
+  }) catch NoPage(e) {
+    outcome.failure = e.reason
+  }
+
+  outcome
+}
+
+// A run that stops partway leaves the old position, so the next one records the page again.
+fn record(page: Page, edit logbook: Logbook) {
+  // The position is saved only after each of the page's workouts, and a log that has them all.
+  claim before store.save(item) {
+    if item is :position(tracker, cursor) {
+      tracker == page.tracker
+        and cursor == page.next_cursor
+        and (every workout in page.workouts { store.save(:workout(workout)) returned _ })
+        and last store.save(previous) returned _
+        and previous is :log(log)
+        and every workout in page.workouts { log.copies_of(workout.key) == 1 }
+    }
+  }
+
+  // No log that's written leaves out a workout that was there before.
+  claim before store.save(item) {
+    if item is :log(log) {
+      every key: Key { log.copies_of(key) >= (old logbook).copies_of(key) }
+    }
+  }
+
+  for workout in page.workouts {
+    store.save(:workout(workout))
+    logbook.put(workout)
+  }
+
+  store.save(:log(logbook.log()))
+  if page.next_cursor is some(cursor) { store.save(:position(page.tracker, cursor)) }
+}

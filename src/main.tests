@@ -1,8 +1,9 @@
 // These tests run the real main against two fake services, on a simulated machine.
 import json
+import tasks
 import server/scenarios {
   CommandResult, FakeResponse, PeerRequest, Peers, peer_address, read_file, remove_file,
-  run_command, set_peer, write_file,
+  run_command, set_peer, write_file, Behavior, move_clock, set_peer_behavior, start_command, wait,
 }
 
 with scenarios
@@ -38,15 +39,16 @@ fn Recorded.json(self) -> Text {
 }
 
 // A page has one workout, and a cursor is the number of workouts before it.
-data Account { workouts: List<Recorded>, heard: List<Moment> = [], cursors: List<Text> = [] }
+data Account { workouts: List<Recorded>, heard: List<MonotonicTime> = [], cursors: List<Text> = [] }
 
 shared type Services { accounts: Map<Fake, Account> }
 
 fn Account.respond(edit self, fake: Fake, request: PeerRequest) -> FakeResponse {
   expect request.route == ["GET", "workouts"]
   expect request.header("authorization") == "Bearer placeholder-{fake.name}"
-  @heard.push(request.at)
-  expect @heard.count(at => at >= request.at - fake.window) <= fake.requests
+  now = Clock.monotonic()  // A service's clock doesn't jump when the program's does.
+  @heard.push(now)
+  expect @heard.count(at => at >= now - fake.window) <= fake.requests
 
   cursor = request.query.get("cursor") else "0"
   @cursors.push(cursor)
@@ -191,6 +193,121 @@ test "a damaged file stops the run, and the log is left alone" {
       exit_code: 3,
       stderr: "workout-sync: data/watch/position.json is damaged, or is from a later version\n",
     }
+
+    expect logged_zones() == all_zones
+  })
+}
+
+// ## Interruptions and faults
+
+fn expect_positions_within_log() {
+  log = read_file("data/log.json") else ""
+  for fake in Fake.all {
+    position = read_file("data/{fake.name}/position.json") else continue
+    passed = json.parse(position).at("cursor").text().to_int() else panic("it isn't a cursor")
+    for workout in Peers.accounts[fake].workouts[..passed] {
+      expect log.contains("\"{workout.id}\"")
+    }
+  }
+}
+
+// The fakes check their allowances at each request, in both runs. Jumps of the date have tests of
+// their own, since the second run can't tell a date that was set ahead from time that has passed.
+test "whatever fails, no position passes the log, and a rerun finishes the work" {
+  set_time_limit(120s)
+  with_services(() => {
+    run = simulate(except: [:clock_jump], () => run_command(command))
+    expect_positions_within_log()
+    if run.exit_code == 0 { expect logged_zones() == all_zones }
+
+    expect run_command(command).exit_code == 0 and logged_zones() == all_zones
+  })
+}
+
+test "a run that's killed is picked up where it stopped" {
+  with_services(() => {
+    process = start_command(command)
+    wait(1m)
+    process.signal(:kill)
+    expect logged_zones() == all_zones[..2]
+
+    expect run_command(command).stdout == "watch: 0 workouts pulled\nstrap: 1 workout pulled\n"
+    expect Peers.accounts[:strap].cursors == ["0", "1"] and logged_zones() == all_zones
+  })
+}
+
+test "a wait that was asked of a killed run is obeyed by the next" {
+  with_services(() => {
+    began = Clock.monotonic()
+    set_peer_behavior("watch", Behavior {
+      response: :status(429),
+      headers: [("retry-after", "7200")],
+    })
+
+    process = start_command(command)
+    wait(1m)
+    process.signal(:kill)
+
+    set_peer_behavior("watch", Behavior {})
+    expect run_command(command).exit_code == 0 and logged_zones() == all_zones
+    expect Peers.accounts[:watch].heard.all(at => at >= began + 2h)
+  })
+}
+
+test "a wait of decades holds up only its own service, in each run" {
+  with_services(() => {
+    set_peer_behavior("watch", Behavior {
+      response: :status(429),
+      headers: [("retry-after", "9".repeat(30))],
+    })
+
+    for _ in 0..2 {
+      process = start_command(command)
+      wait(1h)
+      expect process.stderr().contains("watch: waiting until 2058")
+      process.signal(:kill)
+      set_peer_behavior("watch", Behavior {})
+    }
+
+    expect Peers.accounts[:watch].heard.is_empty() and logged_zones().size == 2
+  })
+}
+
+test "however the date jumps, a run keeps to the allowances and finishes" {
+  with_services(() => {
+    expect simulate(only: [:clock_jump], () => run_command(command)).exit_code == 0
+    expect logged_zones() == all_zones
+  })
+}
+
+test "a date that jumps ahead during a run doesn't free the allowance" {
+  with_services(() => {
+    Peers.accounts[:watch].workouts.push(Recorded {
+      id: "third",
+      start: 300,
+      end: 310,
+      step: 5,
+      bpm: 95,
+    })
+
+    set_peer("watch", :slow(10s))
+    process = start_command(command)
+    wait(15s)
+    move_clock(24h)
+    wait(9m)
+    expect Peers.accounts[:watch].heard.size == 2
+    expect process.wait_for_exit(2m) == 0
+  })
+}
+
+test "of two runs at once, one does the work and the other is refused" {
+  with_services(() => {
+    runs = simulate(only: [], () => tasks.map_index(2, _ => run_command(command)))
+    expect runs.count(run => run.exit_code == 0) == 1
+    expect runs.has(CommandResult {
+      exit_code: 3,
+      stderr: "workout-sync: another run is using the folder\n",
+    })
 
     expect logged_zones() == all_zones
   })

@@ -1,0 +1,101 @@
+#!/usr/bin/env python3
+# Runs the built program over real sockets, on DAYS days of hour-long workouts that both services
+# recorded. It's killed partway and run again.
+import functools
+import gzip
+import http.server
+import json
+import os
+import subprocess
+import threading
+import time
+import urllib.parse
+
+DAYS = int(os.environ.get("DAYS", 365))
+PAGE_SIZE = 20
+ALLOWANCE = 5  # requests a second
+FIRST_DAY = 1_483_228_800
+
+# Each service's first and last second of the day, its seconds between readings, and its heart rate.
+SERVICES = {"watch": (28_800, 32_400, 2, 130), "strap": (28_895, 32_495, 1, 165)}
+requests = {name: [] for name in SERVICES}
+halfway = threading.Event()
+
+
+def timestamp(second):
+    return time.strftime("%Y-%m-%dT%H:%M:%SZ", time.gmtime(second))
+
+
+@functools.cache
+def workout_template(name):
+    start, end, step, bpm = SERVICES[name]
+    readings = [{"time": timestamp(at), "bpm": bpm} for at in range(start, end, step)]
+    return json.dumps({"id": timestamp(0), "start": timestamp(start), "end": timestamp(end), "heart_rate": readings})
+
+
+def page(name, first):
+    days = range(first, min(first + PAGE_SIZE, DAYS))
+    dates = (timestamp(FIRST_DAY + day * 86_400)[:10] for day in days)
+    workouts = ",".join(workout_template(name).replace("1970-01-01", date) for date in dates)
+    has_more = json.dumps(days.stop < DAYS)
+    return f'{{"workouts": [{workouts}], "next_cursor": "{days.stop}", "has_more": {has_more}}}'.encode()
+
+
+class Services(http.server.BaseHTTPRequestHandler):
+    def do_GET(self):
+        url = urllib.parse.urlparse(self.path)
+        name = url.path.split("/")[1]
+        first = int(urllib.parse.parse_qs(url.query).get("cursor", ["0"])[0])
+        requests[name].append((time.monotonic(), first))
+        if self.headers["Authorization"] != f"Bearer placeholder-{name}":
+            return self.reply(401, b"")
+        if name == "strap" and len(requests[name]) == 2:
+            return self.reply(429, b"", ("Retry-After", "2"))
+        if name == "strap" and first >= DAYS // 2:
+            halfway.set()
+        self.reply(200, gzip.compress(page(name, first), 1), ("Content-Encoding", "gzip"))
+
+    def reply(self, status, body, *headers):
+        try:
+            self.send_response(status)
+            for header in (("Content-Length", str(len(body))), *headers):
+                self.send_header(*header)
+            self.end_headers()
+            self.wfile.write(body)
+        except ConnectionError:
+            pass  # The program was killed.
+
+    def log_message(self, *_):
+        pass
+
+
+server = http.server.ThreadingHTTPServer(("127.0.0.1", int(os.environ["PORT"])), Services)
+threading.Thread(target=server.serve_forever, daemon=True).start()
+for name in SERVICES:
+    os.environ[f"{name.upper()}_URL"] = f"http://127.0.0.1:{server.server_port}/{name}"
+    os.environ[f"{name.upper()}_TOKEN"] = f"placeholder-{name}"
+
+command = [os.environ["PROGRAM"], "data", "--max-heart-rate", "200"]
+command += ["--watch-allowance", f"{ALLOWANCE}/1s", "--strap-allowance", f"{ALLOWANCE}/1s"]
+
+with subprocess.Popen(command) as first_run:
+    reached_halfway = halfway.wait(120)
+    first_run.kill()
+assert reached_halfway
+subprocess.run(command, check=True, timeout=300)
+
+with open("data/log.json") as file:
+    sessions = json.load(file)["sessions"]
+assert len(sessions) == DAYS, len(sessions)
+for session in sessions:
+    assert session["minutes"] == "61:35", session
+    assert session["zone_minutes"] == ["0:00", "1:35", "0:00", "60:00", "0:00"], session
+
+for name, heard in requests.items():
+    times = [at for at, _ in heard]
+    assert all(later - earlier >= 1 for earlier, later in zip(times, times[ALLOWANCE:])), (name, times)
+    assert [first for _, first in heard].count(0) == 1, f"{name} started over"
+assert requests["strap"][2][0] - requests["strap"][1][0] >= 2, "the wait wasn't obeyed"
+
+rerun = subprocess.run(command, check=True, timeout=300, capture_output=True, text=True)
+assert rerun.stdout == "watch: 0 workouts pulled\nstrap: 0 workouts pulled\n", rerun.stdout

@@ -4,6 +4,7 @@
 - **What do the services' APIs look like?** SPEC.md names no service. Both are taken to speak the one API that README.md describes.
 - **Who states an allowance?** The user does, for each service, on the command line.
 - **Which zone gets time with no heart rate?** The zones have to add up to the whole session, so a stretch in which no workout has any reading counts as zone 1. The log also reports it as unmeasured.
+- **Is it acceptable to trust the date between runs?** Rules 4 and 5 carry over by the machine's date, through a record in the folder. A later run may call too early if the date is set ahead, if it's given a longer window or another folder, or if a run is killed just as a `Retry-After` arrives.
 
 ## Rules that must always hold
 1. No minute is counted twice or left out: a session's zone minutes add up to exactly the time that its workouts cover, and no two sessions overlap.
@@ -11,3 +12,16 @@
 3. No workout is lost: a service's saved position moves only after every workout before it is in the written log.
 4. Neither service gets more requests in any window than its allowance, even over several runs.
 5. A service that asks for a wait isn't called until the wait is over, even by the next run.
+
+## Other rules
+- Times are rounded down to whole seconds. Workouts that only touch aren't merged. Two that overlap are, even from the same service.
+- A session is cut into stretches where a workout starts or ends, and at both ends of a gap of over a minute in a workout's readings. The denser stream is the one with more readings in the stretch. The strap wins a tie, and then the earlier workout.
+- A reading holds until the next, and a workout's first also stands for the time before it. A reading of 0 or null, outside its workout, or in the same second as an earlier one is ignored.
+- A workout whose id comes again from the same service replaces the old version.
+- A workout that doesn't end after it starts is in no session. The log lists it under `workouts_without_length`.
+- A run's maximum heart rate applies to the whole log, including earlier sessions.
+- A page that can't be read, or pages that go round in a circle, stop that service, and its position stays before them. If the last page has no cursor, the next run pulls that page again.
+- A page is tried five times after a 429, a 408, a 5xx or no answer, and once after any other refusal. Each try has 60 seconds and up to 1 GiB. Redirects aren't followed.
+- Every try counts against the allowance, from when it ended. One that may still be on its way, as after an error or a kill, counts for 60 seconds longer.
+- A run sleeps through any wait, however long, and says so on standard error if it's 5 seconds or more. To drop a wait that a service asked for by mistake, delete its `-requests.json` file.
+- A second run on the same folder is refused, and doesn't wait for the first.

@@ -72,11 +72,6 @@ pub fn Ledger.next_turn(self, allowance: Allowance, now: Moment) -> Moment {
     prove if sorted[blocking] + allowance.window > now { not @allows(allowance, now) } by {
       prove sorted[blocking..].count(arrival => arrival + allowance.window > now)
         == allowance.requests
-      count_join(
-        sorted[..blocking],
-        sorted[blocking..],
-        arrival => arrival + allowance.window > now,
-      )
     }
   }
 

@@ -95,7 +95,6 @@ fn insert_session(edit entries: List<Entry>, take session: Session) {
   while position < entries.size and entries[position].session.overlaps(merged) {
     invariant position <= entries.size and are_apart(entries) and are_up_to_date(entries)
     invariant every i in 0..position { entries[i].session.end <= merged.start }
-    invariant every i in position..entries.size { merged.start < entries[i].session.end }
     invariant every key: Key {
       copies_in(entries, key) + merged.workouts.count(workout => workout.key == key)
         == copies_in(old entries, key) + (old session).workouts.count(workout => workout.key == key)

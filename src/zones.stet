@@ -35,7 +35,6 @@ pub fn add_time(
   readings = workout.readings_between(start, end)
   for done, reading in readings {
     invariant since == if done == 0 { start } else { readings[done - 1].at }
-    invariant every zone in 0..5 { seconds[zone] >= (old seconds)[zone] }
 
     seconds[zone_of(bpm, max_bpm)] += reading.at - since
     (bpm, since) = (reading.bpm, reading.at)

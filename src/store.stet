@@ -32,7 +32,7 @@ pub fn save(item: Item) {
   }
 }
 
-// Only one run can have a folder open at a time.
+// Hold its lock while you use it.
 pub type Folder { path: Path }
 
 pub data Damaged { path: Path }
@@ -51,7 +51,7 @@ pub fn Folder.create(path: Path) -> Folder {
 // Fails with `busy` if another run has the folder.
 pub fn Folder.lock(self) -> io.Lock { io.lock("{@path}/", 0s) }
 
-pub fn Folder.log_path(self) -> Path { "{@path}/log.json" }
+fn Folder.log_path(self) -> Path { "{@path}/log.json" }
 
 // A service's position is kept with its workouts, so that whoever deletes those deletes it too.
 fn Folder.tracker_path(self, tracker: Tracker) -> Path { "{@path}/{tracker.name}" }

@@ -17,23 +17,33 @@ table Fake | requests: Int | window: Duration {
   strap    | 1             | 3m
 }
 
-// Its times are in minutes from 08:00, and it has a reading every `step` minutes.
-data Recorded { id: Text, start: Int, end: Int, step: Int, bpm: Int }
+// Its times are in minutes from 07:00, and it has a reading every `step`. From `loses_contact` on,
+// those are 0.
+data Recorded {
+  id: Text,
+  start: Int,
+  end: Int,
+  step: Duration,
+  bpm: Int,
+  loses_contact: Int? = none,
+}
 
-fn minute(n: Int) -> Text {
-  "2027-02-01T{(8 + n / 60).zero_pad(2)}:{(n % 60).zero_pad(2)}:00Z"
+fn timestamp(second: Int) -> Text {
+  clock = [7 + second / 3600, second / 60 % 60, second % 60].map(part => part.zero_pad(2))
+  "2027-02-01T{clock.join(":")}Z"
 }
 
 fn Recorded.json(self) -> Text {
   var readings = List<Text>()
-  for at in @start..@end by @step {
-    readings.push(json.object().put("time", minute(at)).put("bpm", @bpm).finish())
+  for at in @start * 60..@end * 60 by @step.seconds() {
+    bpm = if at < (@loses_contact else @end) * 60 { @bpm } else { 0 }
+    readings.push(json.object().put("time", timestamp(at)).put("bpm", bpm).finish())
   }
 
   json.object()
     .put("id", @id)
-    .put("start", minute(@start))
-    .put("end", minute(@end))
+    .put("start", timestamp(@start * 60))
+    .put("end", timestamp(@end * 60))
     .raw_list("heart_rate", readings)
     .finish()
 }
@@ -71,15 +81,15 @@ Services is Peers {
 fn Services.new() -> Services {
   watch = Account {
     workouts: [
-      Recorded { id: "run", start: 0, end: 30, step: 5, bpm: 130 },
-      Recorded { id: "walk", start: 120, end: 140, step: 5, bpm: 95 },
+      Recorded { id: "run", start: 0, end: 30, step: 5m, bpm: 130 },
+      Recorded { id: "walk", start: 120, end: 140, step: 5m, bpm: 95 },
     ],
   }
 
   strap = Account {
     workouts: [
-      Recorded { id: "gym", start: 10, end: 45, step: 1, bpm: 165 },
-      Recorded { id: "bike", start: 200, end: 205, step: 1, bpm: 185 },
+      Recorded { id: "gym", start: 10, end: 45, step: 1m, bpm: 165 },
+      Recorded { id: "bike", start: 200, end: 205, step: 1m, bpm: 185 },
     ],
   }
 
@@ -136,7 +146,7 @@ test "a rerun pulls only what's new, counts the last run's requests, and merges 
       id: "late",
       start: 130,
       end: 150,
-      step: 1,
+      step: 1m,
       bpm: 145,
     })
 
@@ -195,6 +205,35 @@ test "a damaged file stops the run, and the log is left alone" {
     }
 
     expect logged_zones() == all_zones
+  })
+}
+
+// ## A strap that slips off
+
+fn sync_slipped_strap() {
+  Peers.accounts[:watch].workouts = []
+  Peers.accounts[:strap].workouts = [
+    Recorded { id: "gym", start: 0, end: 60, step: 1s, bpm: 185, loses_contact: 5 },
+  ]
+  expect run_command(command).exit_code == 0
+}
+
+fn expect_slipped_strap_log() {
+  expect logged_zones() == ["60:00 = 54:01 0:00 0:00 0:00 5:59"]
+
+  log = json.parse(read_file("data/log.json") else panic("there's no log"))
+  session = log.at("sessions").items().list()[0]
+  expect session.at("unmeasured_minutes").text() == "54:01"
+  expect session.at("heart_rate_from")
+      .items()
+      .map(span => "{span.at("service").text()} {span.at("start").text()} {span.at("end").text()}")
+    == ["strap 2027-02-01T07:00:00Z 2027-02-01T07:05:59Z"]
+}
+
+test "the time after a strap loses contact is logged as unmeasured" {
+  with_services(() => {
+    sync_slipped_strap()
+    expect_slipped_strap_log()
   })
 }
 
@@ -286,7 +325,7 @@ test "a date that jumps ahead during a run doesn't free the allowance" {
       id: "third",
       start: 300,
       end: 310,
-      step: 5,
+      step: 5m,
       bpm: 95,
     })
 

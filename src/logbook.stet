@@ -124,6 +124,10 @@ pub fn Logbook.log(edit self) -> Log {
     session.zone_seconds.sum() == session.end - session.start
   }
 
+  // A summary that was kept from an earlier log is as true of its session as a new one.
+  claim result.sessions.size == @entries.size
+  claim every i, summary in result.sessions { summary.describes(@entries[i].session) }
+
   for edit entry in @entries {
     if entry.summary is none { entry.summary = summarize(entry.session, @max_bpm) }
   }

@@ -37,19 +37,31 @@ test "a workout with no length is listed, but is in no session" {
 
 // ## A model, which goes second by second
 
-// Times are in steps of 20 seconds, so that workouts often overlap, touch and have long gaps.
+// Times are in steps of 20 seconds, so that workouts often overlap, touch and have long gaps. A
+// reading may be a second late, which makes gaps of 59 and 61 seconds too.
 type Tick = Int where 0 <= it <= 12
 type Id = a | b | c
 type Pulse = Int where 100 <= it <= 200
-data Draft { tracker: Tracker, id: Id, start: Tick, end: Tick, readings: List<(Tick, Pulse)> }
+type Lag = Int where 0 <= it <= 1
+data Draft { tracker: Tracker, id: Id, start: Tick, end: Tick, readings: List<(Tick, Lag, Pulse)> }
 
 fn Draft.workout(self) -> Workout {
-  readings = @readings.map(((tick, bpm)) => Reading { at: tick * 20, bpm })
+  readings = @readings.map(((tick, lag, bpm)) => Reading { at: tick * 20 + lag, bpm })
   Workout(Key { tracker: @tracker, id: @id.name }, @start * 20, @end * 20, readings)
 }
 
 fn latest_versions(workouts: [Workout]) -> List<Workout> {
   Map.of(workouts, workout => (workout.key, copy workout)).values()
+}
+
+fn model_bpm(workout: Workout, second: Int) -> Int? {
+  if not (workout.start <= second < workout.end) { return none }
+  if workout.readings.last_where(reading => reading.at <= second) is some(latest) {
+    return if second - latest.at < 60 { latest.bpm } else { none }
+  }
+
+  first = try workout.readings.first()
+  if first.at - workout.start <= 60 { first.bpm } else { none }
 }
 
 fn is_cut(workouts: [Workout], second: Int) -> Bool {
@@ -62,17 +74,19 @@ fn is_cut(workouts: [Workout], second: Int) -> Bool {
       }
     }
 
-    second == workout.start or second == workout.end
+    runs_out = model_bpm(workout, second - 1) is not none and model_bpm(workout, second) is none
+    runs_out or second == workout.start or second == workout.end
   })
 }
 
-fn model_zone(workouts: [Workout], second: Int) -> Int {
+// Returns the workout whose heart rate is used for the second, and that heart rate.
+fn model_source(workouts: [Workout], second: Int) -> (Key, Int)? {
   var low = second, high = second + 1
   while not is_cut(workouts, low) { low -= 1 }
   while not is_cut(workouts, high) { high += 1 }
 
-  source = workouts
-    .filter(workout => workout.start <= second < workout.end and workout.readings.size > 0)
+  ranked = workouts
+    .filter(workout => model_bpm(workout, second) is not none)
     .sorted_by(
       workout => (
         -workout.readings.count(reading => low <= reading.at < high),
@@ -82,23 +96,51 @@ fn model_zone(workouts: [Workout], second: Int) -> Int {
         workout.key.id[..],
       )
     )
-  workout = source.first() else return 0
-  reading = workout.readings.last_where(reading => reading.at <= second) else workout.readings[0]
-  [120, 140, 160, 180].count(lowest => reading.bpm >= lowest)
+  workout = try ranked.first()
+  (workout.key, try model_bpm(workout, second))
 }
 
-// Returns the start, the end and the seconds in each zone of each session.
-fn model_sessions(workouts: [Workout]) -> List<(Int, Int, [Int; 5])> {
-  var sessions = List<(Int, Int, [Int; 5])>()
+// `sources` has each second that was measured, and the workout that measured it.
+data Tally {
+  start: Int,
+  end: Int,
+  zone_seconds: [Int; 5] = [0; 5],
+  unmeasured_seconds: Int = 0,
+  sources: List<(Int, Key)> = [],
+}
+
+fn Tally.of(summary: Summary) -> Tally {
+  var sources = List<(Int, Key)>()
+  for span in summary.heart_rate_from {
+    for second in span.start..span.end { sources.push((second, span.key)) }
+  }
+
+  Tally {
+    start: summary.start,
+    end: summary.end,
+    zone_seconds: summary.zone_seconds,
+    unmeasured_seconds: summary.unmeasured_seconds,
+    sources,
+  }
+}
+
+fn model_sessions(workouts: [Workout]) -> List<Tally> {
+  var sessions = List<Tally>()
   for second in 0..240 {
     if not workouts.any(workout => workout.start <= second < workout.end) { continue }
     if not workouts.any(workout => workout.start < second < workout.end) {
-      sessions.push((second, second, [0; 5]))
+      sessions.push(Tally { start: second, end: second })
     }
 
     edit current = sessions[sessions.size - 1]
-    current.1 += 1
-    current.2[model_zone(workouts, second)] += 1
+    current.end += 1
+    if model_source(workouts, second) is some((key, bpm)) {
+      current.zone_seconds[[120, 140, 160, 180].count(lowest => bpm >= lowest)] += 1
+      current.sources.push((second, key))
+    } else {
+      current.zone_seconds[0] += 1
+      current.unmeasured_seconds += 1
+    }
   }
 
   sessions
@@ -106,8 +148,7 @@ fn model_sessions(workouts: [Workout]) -> List<(Int, Int, [Int; 5])> {
 
 test "the log agrees with the model" (drafts: List<Draft>) {
   workouts = drafts.map(draft => draft.workout())
-  expect log_of(workouts).sessions
-      .map(session => (Int(session.start), Int(session.end), session.zone_seconds))
+  expect log_of(workouts).sessions.map(session => Tally.of(session))
     == model_sessions(latest_versions(workouts).filter(workout => workout.start < workout.end))
 }
 

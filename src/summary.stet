@@ -25,7 +25,36 @@ pub spec fn Summary.describes(self, session: Session) -> Bool {
     and @end == session.end
     and @workouts == session.workouts.map(workout => Span.of(workout))
     and @zone_seconds.sum() == session.end - session.start
-    and every seconds in @zone_seconds { seconds >= 0 }
+    and (every seconds in @zone_seconds { seconds >= 0 })
+    and @is_backed_by_readings(session)
+    and @reports_what_is_unmeasured(session)
+}
+
+// No second is counted as measured unless the workout that's named for it has a reading within 60
+// seconds of it.
+spec fn Summary.is_backed_by_readings(self, session: Session) -> Bool {
+  every span in @heart_rate_from {
+    every second in span.start..span.end {
+      any workout in session.workouts {
+        workout.key == span.key
+          and workout.start <= second < workout.end
+          and any reading in workout.readings { second - 60 <= reading.at <= second + 60 }
+      }
+    }
+  }
+}
+
+// A second is unmeasured, and so in zone 1, just when no workout has a heart rate for it.
+spec fn Summary.reports_what_is_unmeasured(self, session: Session) -> Bool {
+  @unmeasured_seconds == range_list(@start, @end).count(second => not is_measured(session, second))
+    and @unmeasured_seconds <= @zone_seconds[0]
+    and every second in @start..@end {
+      is_measured(session, second) == any span in @heart_rate_from { span.start <= second < span.end }
+    }
+}
+
+spec fn is_measured(session: Session, second: Int) -> Bool {
+  any workout in session.workouts { workout.has_heart_rate_at(second) }
 }
 
 pub fn summarize(session: Session, max_bpm: MaxBpm) -> Summary {

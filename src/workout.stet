@@ -32,6 +32,15 @@ pub fn Workout.new(take key: Key, start: Second, end: Second, readings: [Reading
 
 pub fn Workout.has_length(self) -> Bool { @start < @end }
 
+// A reading holds for 60 seconds at most. The first also stands for the time before it, if that's
+// 60 seconds or less.
+pub spec fn Workout.has_heart_rate_at(self, second: Int) -> Bool {
+  @start <= second < @end and (
+    (any reading in @readings { reading.at <= second < reading.at + 60 })
+      or (@readings.size > 0 and second < @readings[0].at <= @start + 60)
+  )
+}
+
 pub fn Workout.readings_between(self, start: Second, end: Second) -> [Reading] {
   require start <= end
   claim every reading in result { start <= reading.at < end }

@@ -12,11 +12,13 @@
 3. No workout is lost: a service's saved position moves only after every workout before it is in the written log.
 4. Neither service gets more requests in any window than its allowance, even over several runs.
 5. A service that asks for a wait isn't called until the wait is over, even by the next run.
+6. No second is counted as measured unless the workout named for it has a reading within 60 seconds of it.
+7. No second is unmeasured while any workout has a heart rate for it.
 
 ## Other rules
 - Times are rounded down to whole seconds. Workouts that only touch aren't merged. Two that overlap are, even from the same service.
-- A session is cut into stretches where a workout starts or ends, and at both ends of a gap of over a minute in a workout's readings. The denser stream is the one with more readings in the stretch. The strap wins a tie, and then the earlier workout.
-- A reading holds until the next, and a workout's first also stands for the time before it. A reading of 0 or null, outside its workout, or in the same second as an earlier one is ignored.
+- A session is cut into stretches where a workout starts or ends, at both ends of a gap of over a minute in a workout's readings, and where a reading runs out. Only workouts that have a heart rate in a stretch compete for it, and the one with more readings in it wins. The strap wins a tie, and then the earlier workout.
+- A reading of 0 or null, outside its workout, or in the same second as an earlier one is ignored.
 - A workout whose id comes again from the same service replaces the old version.
 - A workout that doesn't end after it starts is in no session. The log lists it under `workouts_without_length`.
 - A run's maximum heart rate applies to the whole log, including earlier sessions.

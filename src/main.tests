@@ -121,8 +121,9 @@ fn logged_zones() -> List<Text> {
   lines
 }
 
+// The watch reads every five minutes, so it measures only one minute in five.
 const all_zones: List<Text> = [
-  "45:00 = 0:00 10:00 0:00 35:00 0:00",
+  "45:00 = 8:00 2:00 0:00 35:00 0:00",
   "20:00 = 20:00 0:00 0:00 0:00 0:00",
   "5:00 = 0:00 0:00 0:00 0:00 5:00",
 ]
@@ -164,7 +165,7 @@ test "a service that's down doesn't keep the other's workouts out" {
       and run.stderr.ends_with(
         "workout-sync: strap isn't up to date: the peer responded with 503\n"
       )
-    expect logged_zones() == ["30:00 = 0:00 30:00 0:00 0:00 0:00", all_zones[1]]
+    expect logged_zones() == ["30:00 = 24:00 6:00 0:00 0:00 0:00", all_zones[1]]
 
     set_peer("strap", :ok)
     expect run_command(command).exit_code == 0 and logged_zones() == all_zones
@@ -176,7 +177,7 @@ test "the whole log is written again, with the maximum heart rate of the latest 
     expect run_command(command).exit_code == 0
     remove_file("data/log.json")
     expect run_command(command.replace("200", "180")).exit_code == 0
-    expect logged_zones() == ["45:00 = 0:00 0:00 10:00 0:00 35:00", all_zones[1], all_zones[2]]
+    expect logged_zones() == ["45:00 = 8:00 0:00 2:00 0:00 35:00", all_zones[1], all_zones[2]]
   })
 }
 

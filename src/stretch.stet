@@ -1,12 +1,9 @@
 // Cuts a session into stretches, and chooses whose heart rates to use for each.
 import ./session { Session }
-import ./workout { Second, Workout }
+import ./workout { Second, Workout, longest_hold }
 
-// A longer gap between readings is a stretch of its own, so that another stream can fill it.
-const longest_usual_gap = 60
-
-// `source` is a position in the session's workouts. It's none if no workout that covers the stretch
-// has a reading anywhere.
+// `source` is a position in the session's workouts. It's none if no workout has a heart rate in the
+// stretch.
 pub data Stretch { start: Second, end: Second, source: Size? }
 
 pub fn stretches_of(session: Session) -> List<Stretch> {
@@ -15,41 +12,101 @@ pub fn stretches_of(session: Session) -> List<Stretch> {
   claim result[result.size - 1].end == session.end
   claim every i in 1..result.size { result[i - 1].end == result[i].start }
   claim every stretch in result {
-    stretch.start < stretch.end and uses_densest(session.workouts, stretch)
+    stretch.start < stretch.end
+      and is_uniform(session.workouts, stretch.start, stretch.end)
+      and uses_densest(session.workouts, stretch)
   }
 
   var stretches = List<Stretch>(), start = session.start
-  for cut in cuts_in(session) {
+  cuts = cuts_in(session)
+  for done, cut in cuts {
+    invariant every i in 0..done { cuts[i] <= start or session.end <= cuts[i] }
+
     if start < cut < session.end {
+      prove every other in cuts { not (start < other < cut) }
+      proof uniform_between_cuts(session.workouts, cuts, start, cut)
       stretches.push(stretch_between(session.workouts, start, cut))
       start = cut
     }
   }
 
+  proof uniform_between_cuts(session.workouts, cuts, start, session.end)
   stretches.push(stretch_between(session.workouts, start, session.end))
   stretches
 }
 
-// Returns, in order, the times at which a workout or a long gap in its readings begins or ends.
-fn cuts_in(session: Session) -> List<Second> {
-  var cuts = List<Second>()
-  for workout in session.workouts {
-    cuts.extend([workout.start, workout.end])
-    var previous = workout.start
-    for reading in workout.readings {
-      if reading.at - previous > longest_usual_gap { cuts.extend([previous, reading.at]) }
-      previous = reading.at
+// Each workout has a heart rate for all of this time, or for none of it.
+pub spec fn is_uniform(workouts: [Workout], start: Int, end: Int) -> Bool {
+  every workout in workouts {
+    every second in start..end {
+      workout.has_heart_rate_at(second) == workout.has_heart_rate_at(start)
     }
+  }
+}
 
-    if workout.end - previous > longest_usual_gap { cuts.push(previous) }
+// There's a cut wherever the workout gains or loses its heart rate.
+spec fn is_cut_at_changes(workout: Workout, cuts: [Second]) -> Bool {
+  every second: Second {
+    cuts.has(second) or workout.has_heart_rate_at(second) == workout.has_heart_rate_at(second - 1)
+  }
+}
+
+proof fn uniform_between_cuts(workouts: [Workout], cuts: [Second], start: Second, end: Second) {
+  require every workout in workouts { is_cut_at_changes(workout, cuts) }
+  require every cut in cuts { not (start < cut < end) }
+  claim is_uniform(workouts, start, end)
+  decreases end - start
+
+  if end - start > 1 { uniform_between_cuts(workouts, cuts, start, end - 1) }
+}
+
+fn cuts_in(session: Session) -> List<Second> {
+  claim result.is_sorted()
+  claim every workout in session.workouts { is_cut_at_changes(workout, result) }
+
+  var cuts = List<Second>()
+  for done, workout in session.workouts {
+    invariant every i in 0..done { is_cut_at_changes(session.workouts[i], cuts) }
+
+    cuts.append(cuts_for(workout))
   }
 
   cuts.sort()
   cuts
 }
 
+// Returns the times at which the workout or a long gap in its readings begins or ends, and those at
+// which a reading runs out. The cut where a gap begins lets another stream fill all of it.
+fn cuts_for(workout: Workout) -> List<Second> {
+  claim is_cut_at_changes(workout, result)
+
+  var cuts: List<Second> = [workout.start, workout.end]
+  first = workout.readings.first() else return cuts
+  if first.at - workout.start > longest_hold { cuts.push(first.at) }
+  for i, reading in workout.readings {
+    invariant cuts.has(workout.start) and cuts.has(workout.end)
+    invariant if first.at - workout.start > 60 { cuts.has(first.at) }
+    invariant every j in 0..i {
+      if j + 1 < workout.readings.size {
+        if workout.readings[j + 1].at - workout.readings[j].at > 60 {
+          cuts.has(workout.readings[j].at + 60) and cuts.has(workout.readings[j + 1].at)
+        }
+      } else {
+        if workout.end - workout.readings[j].at > 60 { cuts.has(workout.readings[j].at + 60) }
+      }
+    }
+
+    next = workout.readings.get(i + 1)?.at else workout.end
+    if next - reading.at > longest_hold {
+      cuts.extend([reading.at, reading.at + longest_hold, next])
+    }
+  }
+
+  cuts
+}
+
 spec fn has_stream_for(workout: Workout, stretch: Stretch) -> Bool {
-  workout.start <= stretch.start and stretch.end <= workout.end and workout.readings.size > 0
+  workout.has_heart_rate_at(stretch.start)
 }
 
 spec fn readings_in(workout: Workout, stretch: Stretch) -> Int {
@@ -77,7 +134,7 @@ fn stretch_between(workouts: [Workout], start: Second, end: Second) -> Stretch {
     invariant best.0
       == if stretch.source is some(source) { readings_in(workouts[source], stretch) } else { -1 }
 
-    if start < workout.start or workout.end < end or workout.readings.is_empty() { continue }
+    if not workout.is_measuring(start) { continue }
     rank = (workout.readings_between(start, end).size, workout.key.tracker is :strap)
     if rank > best { (stretch.source, best) = (position, rank) }
   }

@@ -31,10 +31,11 @@ test "a sparser stream fills a gap of over a minute in a denser one" {
   watch = steady(:watch, "w", 0, 600, step: 5)
   strap = steady(:strap, "s", 0, 600)
   expect sources(watch, with_gap(strap, 100, 160))
-    == [(0, 99, "s"), (99, 160, "w"), (160, 600, "s")]
+    == [(0, 99, "s"), (99, 159, "w"), (159, 160, "w"), (160, 600, "s")]
   expect sources(watch, with_gap(strap, 100, 159)) == [(0, 600, "s")]
   expect sources(watch, with_gap(strap, 0, 100)) == [(0, 100, "w"), (100, 600, "s")]
-  expect sources(watch, with_gap(strap, 500, 600)) == [(0, 499, "s"), (499, 600, "w")]
+  expect sources(watch, with_gap(strap, 500, 600))
+    == [(0, 499, "s"), (499, 559, "w"), (559, 600, "w")]
 }
 
 test "a workout with no readings is never a source" {

@@ -26,35 +26,45 @@ pub spec fn Summary.describes(self, session: Session) -> Bool {
     and @workouts == session.workouts.map(workout => Span.of(workout))
     and @zone_seconds.sum() == session.end - session.start
     and (every seconds in @zone_seconds { seconds >= 0 })
-    and @is_backed_by_readings(session)
+    and (every span in @heart_rate_from {
+      span.start < span.end and is_backed_by_readings(span, session)
+    })
     and @reports_what_is_unmeasured(session)
 }
 
 // No second is counted as measured unless the workout that's named for it has a reading within 60
 // seconds of it.
-spec fn Summary.is_backed_by_readings(self, session: Session) -> Bool {
-  every span in @heart_rate_from {
-    every second in span.start..span.end {
-      any workout in session.workouts {
-        workout.key == span.key
-          and workout.start <= second < workout.end
-          and any reading in workout.readings { second - 60 <= reading.at <= second + 60 }
-      }
-    }
+spec fn is_backed_by_readings(span: Span, session: Session) -> Bool {
+  every second in span.start..span.end { has_reading_near(session, span.key, second) }
+}
+
+spec fn has_reading_near(session: Session, key: Key, second: Int) -> Bool {
+  any workout in session.workouts {
+    workout.key == key
+      and workout.start <= second < workout.end
+      and any reading in workout.readings { second - 60 <= reading.at <= second + 60 }
   }
 }
 
 // A second is unmeasured, and so in zone 1, just when no workout has a heart rate for it.
 spec fn Summary.reports_what_is_unmeasured(self, session: Session) -> Bool {
-  @unmeasured_seconds == range_list(@start, @end).count(second => not is_measured(session, second))
+  @unmeasured_seconds == unmeasured_between(session, @start, @end)
     and @unmeasured_seconds <= @zone_seconds[0]
     and every second in @start..@end {
-      is_measured(session, second) == any span in @heart_rate_from { span.start <= second < span.end }
+      has_source(@heart_rate_from, second) == is_measured(session, second)
     }
 }
 
 spec fn is_measured(session: Session, second: Int) -> Bool {
   any workout in session.workouts { workout.has_heart_rate_at(second) }
+}
+
+spec fn unmeasured_between(session: Session, start: Int, end: Int) -> Int {
+  range_list(start, end).count(second => not is_measured(session, second))
+}
+
+spec fn has_source(spans: [Span], second: Int) -> Bool {
+  any span in spans { span.start <= second < span.end }
 }
 
 pub fn summarize(session: Session, max_bpm: MaxBpm) -> Summary {
@@ -67,11 +77,39 @@ pub fn summarize(session: Session, max_bpm: MaxBpm) -> Summary {
   var zone_seconds: ZoneSeconds = [0; 5], unmeasured_seconds = 0, heart_rate_from = List<Span>()
   stretches = stretches_of(session)
   for done, stretch in stretches {
-    invariant zone_seconds.sum()
-      == if done == 0 { 0 } else { stretches[done - 1].end - session.start }
+    spec reached = if done == 0 { session.start } else { stretches[done - 1].end }
 
+    invariant session.start <= reached
+    invariant zone_seconds.sum() == reached - session.start
+    invariant every seconds in zone_seconds { seconds >= 0 }
+    invariant unmeasured_seconds == unmeasured_between(session, session.start, reached)
+    invariant unmeasured_seconds <= zone_seconds[0]
+    invariant every span in heart_rate_from {
+      span.start < span.end and is_backed_by_readings(span, session)
+    }
+
+    invariant every second: Int {
+      has_source(heart_rate_from, second)
+        == (session.start <= second < reached and is_measured(session, second))
+    }
+
+    prove stretch.start == reached
+    prove every second in stretch.start..stretch.end {
+      is_measured(session, second) == (stretch.source is not none)
+    }
+
+    prove unmeasured_between(session, session.start, stretch.end)
+      == unmeasured_between(session, session.start, stretch.start)
+        + unmeasured_between(session, stretch.start, stretch.end)
+    prove unmeasured_between(session, stretch.start, stretch.end)
+      == if stretch.source is none { stretch.end - stretch.start } else { 0 }
     if stretch.source is some(source) {
       workout = session.workouts[source]
+      prove every second in stretch.start..stretch.end { workout.has_heart_rate_at(second) }
+      prove every second in stretch.start..stretch.end {
+        has_reading_near(session, workout.key, second)
+      }
+
       zones.add_time(edit zone_seconds, workout, stretch.start, stretch.end, max_bpm)
       push_joined(edit heart_rate_from, Span {
         key: workout.key,
@@ -96,6 +134,13 @@ pub fn summarize(session: Session, max_bpm: MaxBpm) -> Summary {
 
 // Extends the last span instead, if the new one carries on from it.
 fn push_joined(edit spans: List<Span>, take span: Span) {
+  claim if old span.start < old span.end and every other in old spans { other.start < other.end } {
+    every second: Int {
+      has_source(spans, second)
+        == (has_source(old spans, second) or old span.start <= second < old span.end)
+    }
+  }
+
   if spans.last() is some(last) and last.key == span.key and last.end == span.start {
     spans[spans.size - 1].end = span.end
   } else {

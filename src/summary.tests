@@ -15,10 +15,10 @@ test "time that two trackers recorded is counted once, from the denser" {
     == [Span { key: watch.key, start: 0, end: 600 }, Span { key: strap.key, start: 600, end: 2400 }]
 }
 
-test "a reading holds until the next, and the first also stands for the time before it" {
+test "a reading holds until the next or for a minute, and the first stands for the time before it" {
   readings = [(10, 150), (30, 185), (35, 125)].map(((at, bpm)) => Reading { at, bpm })
   workout = Workout(Key { tracker: :watch, id: "w" }, 0, 500, readings)
-  expect summarize(Session.of(workout), 200).zone_seconds == [0, 465, 30, 0, 5]
+  expect summarize(Session.of(workout), 200).zone_seconds == [405, 60, 30, 0, 5]
 }
 
 test "a stream that takes over starts from its latest reading" {

@@ -10,6 +10,9 @@ pub type Second = Int where -576_460_752_304 <= it <= 576_460_752_303
 
 pub type Bpm = Int where it >= 1
 
+// The most seconds that a reading holds for.
+pub const longest_hold = 60
+
 pub data Reading { at: Second, bpm: Bpm }
 pub Reading is Ordered
 
@@ -35,10 +38,18 @@ pub fn Workout.has_length(self) -> Bool { @start < @end }
 // A reading holds for 60 seconds at most. The first also stands for the time before it, if that's
 // 60 seconds or less.
 pub spec fn Workout.has_heart_rate_at(self, second: Int) -> Bool {
-  @start <= second < @end and (
-    (any reading in @readings { reading.at <= second < reading.at + 60 })
-      or (@readings.size > 0 and second < @readings[0].at <= @start + 60)
-  )
+  @start <= second < @end
+    and ((any reading in @readings { reading.at <= second < reading.at + 60 })
+      or (@readings.size > 0 and second < @readings[0].at <= @start + 60))
+}
+
+pub fn Workout.is_measuring(self, second: Second) -> Bool {
+  claim result == @has_heart_rate_at(second)
+
+  if second < @start or @end <= second or @readings.is_empty() { return false }
+  so_far = @readings.partition_point(reading => reading.at <= second)
+  if so_far == 0 { return @readings[0].at - @start <= longest_hold }
+  second - @readings[so_far - 1].at < longest_hold
 }
 
 pub fn Workout.readings_between(self, start: Second, end: Second) -> [Reading] {

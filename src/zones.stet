@@ -17,8 +17,8 @@ pub fn zone_of(bpm: Bpm, max_bpm: MaxBpm) -> Zone {
   lowest_percents.count(percent => bpm >= (max_bpm * percent).ceil_div(100))
 }
 
-// Adds the time from `start` to `end`. A reading holds until the next, and the workout's first also
-// stands for the time before it.
+// Adds the time from `start` to `end`. Each second goes by the latest reading, or by the workout's
+// first if there's none yet.
 pub fn add_time(
   edit seconds: ZoneSeconds,
   workout: Workout,
@@ -26,7 +26,8 @@ pub fn add_time(
   end: Second,
   max_bpm: MaxBpm,
 ) {
-  require start <= end and not workout.readings.is_empty()
+  require start < end
+  proved require every second in start..end { workout.has_heart_rate_at(second) }
   claim seconds.sum() == (old seconds).sum() + end - start
   claim every zone in 0..5 { seconds[zone] >= (old seconds)[zone] }
 

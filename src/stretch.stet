@@ -19,11 +19,8 @@ pub fn stretches_of(session: Session) -> List<Stretch> {
 
   var stretches = List<Stretch>(), start = session.start
   cuts = cuts_in(session)
-  for done, cut in cuts {
-    invariant every i in 0..done { cuts[i] <= start or session.end <= cuts[i] }
-
+  for cut in cuts {
     if start < cut < session.end {
-      prove every other in cuts { not (start < other < cut) }
       proof uniform_between_cuts(session.workouts, cuts, start, cut)
       stretches.push(stretch_between(session.workouts, start, cut))
       start = cut
@@ -65,11 +62,7 @@ fn cuts_in(session: Session) -> List<Second> {
   claim every workout in session.workouts { is_cut_at_changes(workout, result) }
 
   var cuts = List<Second>()
-  for done, workout in session.workouts {
-    invariant every i in 0..done { is_cut_at_changes(session.workouts[i], cuts) }
-
-    cuts.append(cuts_for(workout))
-  }
+  for workout in session.workouts { cuts.append(cuts_for(workout)) }
 
   cuts.sort()
   cuts
@@ -84,16 +77,10 @@ fn cuts_for(workout: Workout) -> List<Second> {
   first = workout.readings.first() else return cuts
   if first.at - workout.start > longest_hold { cuts.push(first.at) }
   for i, reading in workout.readings {
-    invariant cuts.has(workout.start) and cuts.has(workout.end)
-    invariant if first.at - workout.start > 60 { cuts.has(first.at) }
     invariant every j in 0..i {
-      if j + 1 < workout.readings.size {
-        if workout.readings[j + 1].at - workout.readings[j].at > 60 {
-          cuts.has(workout.readings[j].at + 60) and cuts.has(workout.readings[j + 1].at)
-        }
-      } else {
-        if workout.end - workout.readings[j].at > 60 { cuts.has(workout.readings[j].at + 60) }
-      }
+      at = workout.readings[j].at
+      following = workout.readings.get(j + 1)?.at else workout.end
+      if following - at > longest_hold { cuts.has(at + longest_hold) and cuts.has(following) }
     }
 
     next = workout.readings.get(i + 1)?.at else workout.end
@@ -105,22 +92,20 @@ fn cuts_for(workout: Workout) -> List<Second> {
   cuts
 }
 
-spec fn has_stream_for(workout: Workout, stretch: Stretch) -> Bool {
-  workout.has_heart_rate_at(stretch.start)
-}
-
 spec fn readings_in(workout: Workout, stretch: Stretch) -> Int {
   workout.readings.count(reading => stretch.start <= reading.at < stretch.end)
 }
 
 pub spec fn uses_densest(workouts: [Workout], stretch: Stretch) -> Bool {
   source = stretch.source
-    else return every workout in workouts { not has_stream_for(workout, stretch) }
-  source < workouts.size and has_stream_for(workouts[source], stretch) and every other in workouts {
-    if has_stream_for(other, stretch) {
-      readings_in(other, stretch) <= readings_in(workouts[source], stretch)
+    else return every workout in workouts { not workout.has_heart_rate_at(stretch.start) }
+  source < workouts.size
+    and workouts[source].has_heart_rate_at(stretch.start)
+    and every other in workouts {
+      if other.has_heart_rate_at(stretch.start) {
+        readings_in(other, stretch) <= readings_in(workouts[source], stretch)
+      }
     }
-  }
 }
 
 // A chest strap is the more accurate, so it wins a tie. After that the earlier workout does.

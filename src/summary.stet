@@ -93,19 +93,22 @@ pub fn summarize(session: Session, max_bpm: MaxBpm) -> Summary {
         == (session.start <= second < reached and is_measured(session, second))
     }
 
-    prove stretch.start == reached
+    // A stretch is measured for all of its length or for none, so it can be counted whole.
     prove every second in stretch.start..stretch.end {
       is_measured(session, second) == (stretch.source is not none)
     }
 
+    // The count up to its end is the count so far, and then all of its seconds or none.
     prove unmeasured_between(session, session.start, stretch.end)
-      == unmeasured_between(session, session.start, stretch.start)
-        + unmeasured_between(session, stretch.start, stretch.end)
-    prove unmeasured_between(session, stretch.start, stretch.end)
-      == if stretch.source is none { stretch.end - stretch.start } else { 0 }
+        == unmeasured_seconds
+          + if stretch.source is none { stretch.end - stretch.start } else { 0 } by {
+      prove stretch.start == reached
+      prove unmeasured_between(session, stretch.start, stretch.end)
+        == if stretch.source is none { stretch.end - stretch.start } else { 0 }
+    }
+
     if stretch.source is some(source) {
       workout = session.workouts[source]
-      prove every second in stretch.start..stretch.end { workout.has_heart_rate_at(second) }
       prove every second in stretch.start..stretch.end {
         has_reading_near(session, workout.key, second)
       }

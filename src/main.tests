@@ -238,6 +238,60 @@ test "the time after a strap loses contact is logged as unmeasured" {
   })
 }
 
+// Before a reading could run out, the program saved the same workouts and positions, and this log.
+const outdated_log = `
+  {
+    "max_heart_rate": 200,
+    "sessions": [{
+      "start": "2027-02-01T07:00:00Z",
+      "end": "2027-02-01T08:00:00Z",
+      "minutes": "60:00",
+      "zone_minutes": ["0:00", "0:00", "0:00", "0:00", "60:00"],
+      "zone_seconds": [0, 0, 0, 0, 3600],
+      "unmeasured_minutes": "0:00",
+      "workouts": [
+        {"service": "strap", "id": "gym", "start": "2027-02-01T07:00:00Z", "end": "2027-02-01T08:00:00Z"}
+      ],
+      "heart_rate_from": [
+        {"service": "strap", "id": "gym", "start": "2027-02-01T07:00:00Z", "end": "2027-02-01T08:00:00Z"}
+      ]
+    }],
+    "workouts_without_length": []
+  }
+  `
+
+test "a run with nothing new corrects an earlier session, without pulling it again" {
+  with_services(() => {
+    sync_slipped_strap()
+    write_file("data/log.json", outdated_log)
+
+    run = run_command(command)
+    expect run.exit_code == 0
+      and run.stdout == "watch: 0 workouts pulled\nstrap: 0 workouts pulled\n"
+    expect Peers.accounts[:strap].cursors == ["0", "1"]
+    expect Peers.accounts[:watch].cursors == ["0", "0"]
+    expect_slipped_strap_log()
+  })
+}
+
+test "a run corrects an earlier session even if neither service answers" {
+  with_services(() => {
+    sync_slipped_strap()
+    write_file("data/log.json", outdated_log)
+
+    for fake in Fake.all { set_peer(fake.name, :status(503)) }
+    expect run_command(command).exit_code == 1
+    expect_slipped_strap_log()
+  })
+}
+
+test "a first run that gets no page writes no log" {
+  with_services(() => {
+    for fake in Fake.all { set_peer(fake.name, :status(503)) }
+    expect run_command(command).exit_code == 1 and read_file("data/log.json") is none
+  })
+}
+
 // ## Interruptions and faults
 
 fn expect_positions_within_log() {

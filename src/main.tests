@@ -285,6 +285,28 @@ test "a run corrects an earlier session even if neither service answers" {
   })
 }
 
+test "whatever the services do, a run begins by making the log true to the saved workouts" {
+  behavior = each(
+    Behavior {},
+    Behavior { response: :status(401) },
+    Behavior { response: :status(503) },
+    Behavior { response: :slow(50s) },
+    Behavior { response: :status(429), headers: [("retry-after", "7200")] },
+  )
+  is_log_missing = each(true, false)
+  with_services(() => {
+    expect run_command(command.replace("200", "180")).exit_code == 0
+    if is_log_missing { remove_file("data/log.json") }
+    wait(each(0s, 1h))  // At first, both allowances are used up.
+
+    for fake in Fake.all { set_peer_behavior(fake.name, behavior) }
+    process = start_command(command)
+    wait(10s)
+    process.signal(:kill)
+    expect logged_zones() == all_zones
+  })
+}
+
 test "a first run that gets no page writes no log" {
   with_services(() => {
     for fake in Fake.all { set_peer(fake.name, :status(503)) }

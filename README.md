@@ -28,7 +28,7 @@ data/log.json lists the `sessions` in order. Minutes are written as minutes:seco
 | `workouts` | The workouts that were merged |
 | `heart_rate_from` | Which workout's heart rates were used when. Unmeasured time is left out |
 
-The log is made afresh from data/watch/ and data/strap/, which hold each service's workouts and position. To pull everything from a service again, delete its folder.
+Each run makes the log afresh from data/watch/ and data/strap/, which hold each service's workouts and position. So it corrects earlier sessions without pulling them again, even if neither service answers. To pull everything from a service again, delete its folder.
 
 ## What a service has to offer
 

@@ -37,6 +37,8 @@ pub spec fn Logbook.copies_of(self, key: Key) -> Int {
 
 pub fn Logbook.new(max_bpm: MaxBpm) -> Logbook { Logbook { max_bpm } }
 
+pub fn Logbook.is_empty(self) -> Bool { @entries.is_empty() and @without_length.is_empty() }
+
 // Adds a workout, in place of any earlier version of it.
 pub fn Logbook.put(edit self, take workout: Workout) {
   claim every key: Key {

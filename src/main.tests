@@ -294,12 +294,16 @@ test "whatever the services do, a run begins by making the log true to the saved
     Behavior { response: :status(429), headers: [("retry-after", "7200")] },
   )
   is_log_missing = each(true, false)
+  is_allowance_used_up = each(true, false)
   with_services(() => {
     expect run_command(command.replace("200", "180")).exit_code == 0
     if is_log_missing { remove_file("data/log.json") }
-    wait(each(0s, 1h))  // At first, both allowances are used up.
+    if not is_allowance_used_up { wait(1h) }
 
-    for fake in Fake.all { set_peer_behavior(fake.name, behavior) }
+    for fake in Fake.all {
+      set_peer_behavior(fake.name, behavior, optional: is_allowance_used_up)
+    }
+
     process = start_command(command)
     wait(10s)
     process.signal(:kill)

@@ -16,6 +16,9 @@ pub data Outcome { tracker: Tracker, workouts: Int = 0, failure: Text? = none }
 
 // One service's failure doesn't stop the other, but a failure to save stops both.
 pub fn sync(sources: [Source], edit logbook: Logbook) -> List<Outcome> {
+  // The last run's log may go by other rules, and a page may be a long time coming, or never come.
+  if not logbook.is_empty() { store.save(:log(logbook.log())) }
+
   (_, outcomes) = queue.Queue<Page>.new(1).with_handle(
     pages => tasks.all(
       () => {

@@ -1,10 +1,7 @@
 # Notes
 
 ## Open questions
-- **What do the services' APIs look like?** SPEC.md names no service. Both are taken to speak the one API that README.md describes.
-- **Who states an allowance?** The user does, for each service, on the command line.
-- **Which zone gets time with no heart rate?** The zones have to add up to the whole session, so a stretch in which no workout has any reading counts as zone 1. The log also reports it as unmeasured.
-- **Is it acceptable to trust the date between runs?** Rules 4 and 5 carry over by the machine's date, through a record in the folder. A later run may call too early if the date is set ahead, if it's given a longer window or another folder, or if a run is killed just as a `Retry-After` arrives.
+None.
 
 ## Rules that must always hold
 1. No minute is counted twice or left out: a session's zone minutes add up to exactly the time that its workouts cover, and no two sessions overlap.
@@ -14,6 +11,8 @@
 5. A service that asks for a wait isn't called until the wait is over, even by the next run.
 6. No second is counted as measured unless the workout named for it has a reading within 60 seconds of it.
 7. No second is unmeasured while any workout has a heart rate for it.
+
+Rules 4 and 5 trust the machine's date between runs. README.md says when a later run can call too early.
 
 ## Other rules
 - Times are rounded down to whole seconds. Workouts that only touch aren't merged. Two that overlap are, even from the same service.

@@ -14,6 +14,13 @@ Pulls new workouts from two tracker services, a watch's and a chest strap's, and
 
 A reading holds until its workout's next, but for 60 seconds at most. A workout's first reading also stands for the time before it if that's 60 seconds or less, and otherwise for none of it. Time for which no workout has a heart rate is unmeasured, and counts in zone 1. So a strap that slips off leaves unmeasured time, and so does a tracker that reads less often than every 60 seconds.
 
+Allowances and waits carry over from one run to the next by the machine's date, in data/watch-requests.json and data/strap-requests.json. So a later run can call a service too early if:
+
+- the date has been set ahead since the earlier requests
+- it's given a longer window than the earlier run was
+- it's given another folder, or those files were deleted
+- the earlier run was killed, or couldn't save, just as a service asked it to wait
+
 It exits with 0 if both services are up to date, 1 if one failed (the other is still synced), 2 for a bad option or setting, and 3 if the folder is in use, damaged or can't be written.
 
 ## The log

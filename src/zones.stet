@@ -17,8 +17,25 @@ pub fn zone_of(bpm: Bpm, max_bpm: MaxBpm) -> Zone {
   lowest_percents.count(percent => bpm >= (max_bpm * percent).ceil_div(100))
 }
 
-// Adds the time from `start` to `end`. Each second goes by the latest reading, or by the workout's
-// first if there's none yet.
+// A second goes by the workout's latest reading, or by its first if there's none yet. It's in zone
+// 1 if there's no reading at all.
+pub spec fn zone_at(workout: Workout, second: Int, max_bpm: MaxBpm) -> Int {
+  first = workout.readings.first() else return 0
+  holding = workout.readings.last_where(reading => reading.at <= second) else first
+  zone_of(holding.bpm, max_bpm)
+}
+
+pub spec fn time_in_zone(
+  workout: Workout,
+  start: Int,
+  end: Int,
+  max_bpm: MaxBpm,
+  zone: Int,
+) -> Int {
+  range_list(start, end).count(second => zone_at(workout, second, max_bpm) == zone)
+}
+
+// Adds each second from `start` to `end` to its zone.
 pub fn add_time(
   edit seconds: ZoneSeconds,
   workout: Workout,
@@ -30,18 +47,60 @@ pub fn add_time(
   proved require every second in start..end { workout.has_heart_rate_at(second) }
   claim seconds.sum() == (old seconds).sum() + end - start
   claim every zone in 0..5 { seconds[zone] >= (old seconds)[zone] }
+  claim every zone in 0..5 {
+    seconds[zone] == (old seconds)[zone] + time_in_zone(workout, start, end, max_bpm, zone)
+  }
 
   earlier = workout.readings.partition_point(reading => reading.at < start)
   var bpm = workout.readings[max(earlier - 1, 0)].bpm, since = start
   readings = workout.readings_between(start, end)
   for done, reading in readings {
     invariant since == if done == 0 { start } else { readings[done - 1].at }
+    invariant bpm == workout.readings[max(earlier + done - 1, 0)].bpm
+    invariant every zone in 0..5 {
+      seconds[zone] == (old seconds)[zone] + time_in_zone(workout, start, since, max_bpm, zone)
+    }
 
+    prove reading == workout.readings[earlier + done]
+    proof reading_holds(workout, earlier + done, start, since, reading.at, max_bpm)
     seconds[zone_of(bpm, max_bpm)] += reading.at - since
     (bpm, since) = (reading.bpm, reading.at)
   }
 
+  proof reading_holds(workout, earlier + readings.size, start, since, end, max_bpm)
   seconds[zone_of(bpm, max_bpm)] += end - since
+}
+
+// From `since` to `until`, the same `passed` readings have come, so all of that time is in one
+// zone.
+proof fn reading_holds(
+  workout: Workout,
+  passed: Int,
+  start: Int,
+  since: Int,
+  until: Int,
+  max_bpm: MaxBpm,
+) {
+  require start <= since <= until
+    and 0 <= passed <= workout.readings.size
+    and workout.readings.size > 0
+  require passed == 0 or workout.readings[passed - 1].at <= since
+  require passed == workout.readings.size or until <= workout.readings[passed].at
+  claim every zone in 0..5 {
+    time_in_zone(workout, start, until, max_bpm, zone)
+      == time_in_zone(workout, start, since, max_bpm, zone)
+        + if zone == zone_of(workout.readings[max(passed - 1, 0)].bpm, max_bpm) {
+          until - since
+        } else {
+          0
+        }
+  }
+
+  prove every second in since..until {
+    zone_at(workout, second, max_bpm) == zone_of(workout.readings[max(passed - 1, 0)].bpm, max_bpm)
+  }
+
+  range_list_join(start, since, until)
 }
 
 test "each zone starts exactly at its share of the maximum" {

@@ -8,7 +8,7 @@ import ./zones { MaxBpm }
 data Entry { session: Session, summary: Summary? = none }
 
 pub type Logbook { max_bpm: MaxBpm, entries: List<Entry> = [], without_length: List<Span> = [] }
-  claim are_apart(@entries) and are_up_to_date(@entries)
+  claim are_apart(@entries) and are_up_to_date(@entries, @max_bpm)
   // No workout is in it twice.
   claim every key: Key {
     copies_in(@entries, key) + @without_length.count(span => span.key == key) <= 1
@@ -21,9 +21,9 @@ spec fn are_apart(entries: [Entry]) -> Bool {
   }
 }
 
-spec fn are_up_to_date(entries: [Entry]) -> Bool {
+spec fn are_up_to_date(entries: [Entry], max_bpm: MaxBpm) -> Bool {
   every entry in entries {
-    if entry.summary is some(kept) { kept.describes(entry.session) }
+    if entry.summary is some(kept) { kept.describes(entry.session, max_bpm) }
   }
 }
 
@@ -85,8 +85,9 @@ fn Logbook.add(edit self, take workout: Workout) {
 }
 
 fn insert_session(edit entries: List<Entry>, take session: Session) {
-  proved require are_apart(entries) and are_up_to_date(entries)
-  claim are_apart(entries) and are_up_to_date(entries)
+  proved require are_apart(entries)
+  claim are_apart(entries)
+  claim every entry in entries { entry.summary is none or (old entries).has(entry) }
   claim every key: Key {
     copies_in(entries, key)
       == copies_in(old entries, key) + (old session).workouts.count(workout => workout.key == key)
@@ -95,7 +96,8 @@ fn insert_session(edit entries: List<Entry>, take session: Session) {
   position = entries.partition_point(entry => entry.session.end <= session.start)
   var merged = session
   while position < entries.size and entries[position].session.overlaps(merged) {
-    invariant position <= entries.size and are_apart(entries) and are_up_to_date(entries)
+    invariant position <= entries.size and are_apart(entries)
+    invariant every entry in entries { (old entries).has(entry) }
     invariant every i in 0..position { entries[i].session.end <= merged.start }
     invariant every key: Key {
       copies_in(entries, key) + merged.workouts.count(workout => workout.key == key)
@@ -127,8 +129,8 @@ pub fn Logbook.log(edit self) -> Log {
   }
 
   // A summary that was kept from an earlier log is as true of its session as a new one.
-  claim result.sessions.size == @entries.size
-  claim every i, summary in result.sessions { summary.describes(@entries[i].session) }
+  claim result.max_bpm == @max_bpm and result.sessions.size == @entries.size
+  claim every i, summary in result.sessions { summary.describes(@entries[i].session, @max_bpm) }
 
   for edit entry in @entries {
     if entry.summary is none { entry.summary = summarize(entry.session, @max_bpm) }

@@ -1,8 +1,8 @@
 // What the log says of one session.
 import ./session { Session, is_covered }
-import ./stretch { stretches_of }
+import ./stretch { Stretch, has_right_source, source_at, stretches_of }
 import ./workout { Key, Second, Workout }
-import ./zones { MaxBpm, ZoneSeconds }
+import ./zones { MaxBpm, ZoneSeconds, time_in_zone, zone_at, zone_of }
 
 // A span of time, and the workout that it belongs to.
 pub data Span { key: Key, start: Second, end: Second }
@@ -20,7 +20,7 @@ pub data Summary {
   heart_rate_from: List<Span>,
 }
 
-pub spec fn Summary.describes(self, session: Session) -> Bool {
+pub spec fn Summary.describes(self, session: Session, max_bpm: MaxBpm) -> Bool {
   @start == session.start
     and @end == session.end
     and @workouts == session.workouts.map(workout => Span.of(workout))
@@ -30,6 +30,44 @@ pub spec fn Summary.describes(self, session: Session) -> Bool {
       span.start < span.end and is_backed_by_readings(span, session)
     })
     and @reports_what_is_unmeasured(session)
+    and are_in_sequence(@heart_rate_from)
+    and (every span in @heart_rate_from { names_its_source(span, session) })
+    and every zone in 0..5 {
+      @zone_seconds[zone] == seconds_in_zone(session, @start, @end, max_bpm, zone)
+    }
+}
+
+// No second is in two of the spans.
+spec fn are_in_sequence(spans: [Span]) -> Bool {
+  every later in 0..spans.size {
+    every earlier in 0..later { spans[earlier].end <= spans[later].start }
+  }
+}
+
+spec fn names_its_source(span: Span, session: Session) -> Bool {
+  every second in span.start..span.end { source_at(session, second)?.key == span.key }
+}
+
+// A second is in the zone of its source's reading that holds then, or in zone 1 if it has no
+// source.
+spec fn zone_of_second(session: Session, second: Int, max_bpm: MaxBpm) -> Int {
+  source = source_at(session, second) else return 0
+  zone_at(source, second, max_bpm)
+}
+
+spec fn seconds_in_zone(session: Session, start: Int, end: Int, max_bpm: MaxBpm, zone: Int) -> Int {
+  range_list(start, end).count(second => zone_of_second(session, second, max_bpm) == zone)
+}
+
+// Nobody is credited with effort that no tracker saw: a second is above zone 1 only if a reading
+// within a minute of it is in that zone.
+pub proof fn effort_is_never_invented(session: Session, second: Int, max_bpm: MaxBpm) {
+  claim zone_of_second(session, second, max_bpm) == 0 or any workout in session.workouts {
+    any reading in workout.readings {
+      second - 60 <= reading.at <= second + 60
+        and zone_of(reading.bpm, max_bpm) == zone_of_second(session, second, max_bpm)
+    }
+  }
 }
 
 // No second is counted as measured unless the workout that's named for it has a reading within 60
@@ -68,7 +106,7 @@ spec fn has_source(spans: [Span], second: Int) -> Bool {
 }
 
 pub fn summarize(session: Session, max_bpm: MaxBpm) -> Summary {
-  claim result.describes(session)
+  claim result.describes(session, max_bpm)
 
   // The zones add up to the number of seconds that at least one of the workouts covers.
   claim result.zone_seconds.sum()
@@ -92,6 +130,17 @@ pub fn summarize(session: Session, max_bpm: MaxBpm) -> Summary {
       has_source(heart_rate_from, second)
         == (session.start <= second < reached and is_measured(session, second))
     }
+
+    invariant are_in_sequence(heart_rate_from)
+    invariant every span in heart_rate_from {
+      span.end <= reached and names_its_source(span, session)
+    }
+
+    invariant every zone in 0..5 {
+      zone_seconds[zone] == seconds_in_zone(session, session.start, reached, max_bpm, zone)
+    }
+
+    proof zones_of_stretch(session, stretch, max_bpm)
 
     // A stretch is measured for all of its length or for none, so it can be counted whole.
     prove every second in stretch.start..stretch.end {
@@ -132,6 +181,34 @@ pub fn summarize(session: Session, max_bpm: MaxBpm) -> Summary {
     unmeasured_seconds,
     workouts: session.workouts.map(workout => Span.of(workout)),
     heart_rate_from,
+  }
+}
+
+// A stretch adds its source's time in each zone to the time before it.
+proof fn zones_of_stretch(session: Session, stretch: Stretch, max_bpm: MaxBpm) {
+  require session.start <= stretch.start < stretch.end and has_right_source(session, stretch)
+  require if stretch.source is some(source) { source < session.workouts.size }
+  claim every zone in 0..5 {
+    seconds_in_zone(session, session.start, stretch.end, max_bpm, zone)
+      == seconds_in_zone(session, session.start, stretch.start, max_bpm, zone)
+        + if stretch.source is some(source) {
+          time_in_zone(session.workouts[source], stretch.start, stretch.end, max_bpm, zone)
+        } else if zone == 0 {
+          stretch.end - stretch.start
+        } else {
+          0
+        }
+  }
+
+  range_list_join(session.start, stretch.start, stretch.end)
+  if stretch.source is some(source) {
+    prove every second in stretch.start..stretch.end {
+      zone_of_second(session, second, max_bpm) == zone_at(session.workouts[source], second, max_bpm)
+    }
+  } else {
+    prove every second in stretch.start..stretch.end {
+      zone_of_second(session, second, max_bpm) == 0
+    }
   }
 }
 

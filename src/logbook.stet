@@ -7,12 +7,13 @@ import ./zones { MaxBpm }
 // `summary` is kept until the session changes, since the log is written again after every page.
 data Entry { session: Session, summary: Summary? = none }
 
-pub type Logbook { max_bpm: MaxBpm, entries: List<Entry> = [], without_length: List<Span> = [] }
+pub type Logbook { max_bpm: MaxBpm, entries: List<Entry> = [], without_length: List<Workout> = [] }
   claim are_apart(@entries) and are_up_to_date(@entries, @max_bpm)
   // No workout is in it twice.
   claim every key: Key {
-    copies_in(@entries, key) + @without_length.count(span => span.key == key) <= 1
+    copies_in(@entries, key) + @without_length.count(workout => workout.key == key) <= 1
   }
+  claim every workout in @without_length { not workout.has_length() }
 
 // No second is in two sessions.
 spec fn are_apart(entries: [Entry]) -> Bool {
@@ -32,10 +33,39 @@ spec fn copies_in(entries: [Entry], key: Key) -> Int {
 }
 
 pub spec fn Logbook.copies_of(self, key: Key) -> Int {
-  copies_in(@entries, key) + @without_length.count(span => span.key == key)
+  copies_in(@entries, key) + @without_length.count(workout => workout.key == key)
 }
 
-pub fn Logbook.new(max_bpm: MaxBpm) -> Logbook { Logbook { max_bpm } }
+spec fn is_in(entries: [Entry], workout: Workout) -> Bool {
+  any entry in entries { entry.session.workouts.has(workout) }
+}
+
+// It has this very version of the workout, with the same times and readings.
+pub spec fn Logbook.has(self, workout: Workout) -> Bool {
+  is_in(@entries, workout) or @without_length.has(workout)
+}
+
+// It has the last version of each workout in `arrivals`, and is otherwise like `earlier`.
+pub spec fn Logbook.is_after(self, earlier: Logbook, arrivals: [Workout]) -> Bool {
+  @max_bpm == earlier.max_bpm and every workout: Workout {
+    @has(workout)
+      == if latest_version(arrivals, workout.key) is some(latest) {
+        workout == latest
+      } else {
+        earlier.has(workout)
+      }
+  }
+}
+
+spec fn latest_version(arrivals: [Workout], key: Key) -> Workout? {
+  arrivals.last_where(workout => workout.key == key)
+}
+
+pub fn Logbook.new(max_bpm: MaxBpm) -> Logbook {
+  claim result.max_bpm == max_bpm and every workout: Workout { not result.has(workout) }
+
+  Logbook { max_bpm }
+}
 
 pub fn Logbook.is_empty(self) -> Bool { @entries.is_empty() and @without_length.is_empty() }
 
@@ -43,6 +73,11 @@ pub fn Logbook.is_empty(self) -> Bool { @entries.is_empty() and @without_length.
 pub fn Logbook.put(edit self, take workout: Workout) {
   claim every key: Key {
     @copies_of(key) == if key == old workout.key { 1 } else { (old self).copies_of(key) }
+  }
+
+  claim every other: Workout {
+    @has(other)
+      == if other.key == old workout.key { other == old workout } else { (old self).has(other) }
   }
 
   @remove(workout.key)
@@ -54,7 +89,11 @@ fn Logbook.remove(edit self, removed: Key) {
     @copies_of(key) == if key == removed { 0 } else { (old self).copies_of(key) }
   }
 
-  @without_length.retain(span => span.key != removed)
+  claim every workout: Workout {
+    @has(workout) == ((old self).has(workout) and workout.key != removed)
+  }
+
+  @without_length.retain(workout => workout.key != removed)
   position = @entries.find_where(
     entry => entry.session.workouts.any(workout => workout.key == removed)
   ) else return
@@ -67,6 +106,11 @@ fn Logbook.remove(edit self, removed: Key) {
         == if key == removed { 0 } else { (old self).copies_of(key) }
     }
 
+    invariant every workout: Workout {
+      (@has(workout) or others[done..].has(workout))
+        == ((old self).has(workout) and workout.key != removed)
+    }
+
     @add(other)
   }
 }
@@ -77,10 +121,14 @@ fn Logbook.add(edit self, take workout: Workout) {
     @copies_of(key) == if key == old workout.key { 1 } else { (old self).copies_of(key) }
   }
 
+  claim every other: Workout {
+    @has(other) == ((old self).has(other) or other == old workout)
+  }
+
   if workout.has_length() {
     insert_session(edit @entries, Session.of(workout))
   } else {
-    @without_length.push(Span.of(workout))
+    @without_length.push(workout)
   }
 }
 
@@ -93,6 +141,10 @@ fn insert_session(edit entries: List<Entry>, take session: Session) {
       == copies_in(old entries, key) + (old session).workouts.count(workout => workout.key == key)
   }
 
+  claim every workout: Workout {
+    is_in(entries, workout) == (is_in(old entries, workout) or (old session).workouts.has(workout))
+  }
+
   position = entries.partition_point(entry => entry.session.end <= session.start)
   var merged = session
   while position < entries.size and entries[position].session.overlaps(merged) {
@@ -102,6 +154,11 @@ fn insert_session(edit entries: List<Entry>, take session: Session) {
     invariant every key: Key {
       copies_in(entries, key) + merged.workouts.count(workout => workout.key == key)
         == copies_in(old entries, key) + (old session).workouts.count(workout => workout.key == key)
+    }
+
+    invariant every workout: Workout {
+      (is_in(entries, workout) or merged.workouts.has(workout))
+        == (is_in(old entries, workout) or (old session).workouts.has(workout))
     }
 
     merged = merge(merged, entries.remove(position).session)
@@ -118,6 +175,13 @@ pub spec fn Log.copies_of(self, key: Key) -> Int {
     + @without_length.count(span => span.key == key)
 }
 
+pub spec fn Log.is_true_to(self, logbook: Logbook) -> Bool {
+  @max_bpm == logbook.max_bpm
+    and @sessions.size == logbook.entries.size
+    and (every i, summary in @sessions { summary.describes(logbook.entries[i].session, @max_bpm) })
+    and is_permutation(@without_length, logbook.without_length.map(workout => Span.of(workout)))
+}
+
 pub fn Logbook.log(edit self) -> Log {
   claim every key: Key { result.copies_of(key) == (old self).copies_of(key) }
   claim every i in 1..result.sessions.size {
@@ -129,15 +193,17 @@ pub fn Logbook.log(edit self) -> Log {
   }
 
   // A summary that was kept from an earlier log is as true of its session as a new one.
-  claim result.max_bpm == @max_bpm and result.sessions.size == @entries.size
-  claim every i, summary in result.sessions { summary.describes(@entries[i].session, @max_bpm) }
+  claim result.is_true_to(self)
+  claim @max_bpm == old @max_bpm
+    and every workout: Workout { @has(workout) == (old self).has(workout) }
 
   for edit entry in @entries {
     if entry.summary is none { entry.summary = summarize(entry.session, @max_bpm) }
   }
 
   sessions = @entries.map(entry => entry.summary else panic("each session was just summarized"))
-  without_length =
-    @without_length.sorted_by(span => (span.start, Int(span.key.tracker), span.key.id[..]))
+  without_length = @without_length
+    .map(workout => Span.of(workout))
+    .sorted_by(span => (span.start, Int(span.key.tracker), span.key.id[..]))
   Log { max_bpm: @max_bpm, sessions, without_length }
 }

@@ -157,6 +157,24 @@ test "a rerun pulls only what's new, counts the last run's requests, and merges 
   })
 }
 
+test "a workout that comes again is logged in its new version, by that run and by the next" {
+  with_services(() => {
+    expect run_command(command).exit_code == 0
+    Peers.accounts[:strap].workouts.push(Recorded {
+      id: "bike",
+      start: 200,
+      end: 210,
+      step: 1m,
+      bpm: 145,
+    })
+
+    for _ in 0..2 {
+      expect run_command(command).exit_code == 0
+      expect logged_zones() == [all_zones[0], all_zones[1], "10:00 = 0:00 0:00 10:00 0:00 0:00"]
+    }
+  })
+}
+
 test "a service that's down doesn't keep the other's workouts out" {
   with_services(() => {
     set_peer("strap", :status(503))

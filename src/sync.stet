@@ -72,7 +72,34 @@ fn record(page: Page, edit logbook: Logbook) {
     }
   }
 
-  for workout in page.workouts {
+  // That log, and the logbook that later ones are made from, have each workout's latest version.
+  claim before store.save(item) {
+    if item is :log(log) {
+      any Logbook.log(current) returned made {
+        made == log and log.is_true_to(current) and current.is_after(old logbook, page.workouts)
+      }
+    }
+  }
+
+  claim if succeeds { logbook.is_after(old logbook, page.workouts) }
+
+  // So does the folder, since the workouts are all saved first, and in the page's order.
+  claim before store.save(item) {
+    if page.workouts.get(store.save.calls.size) is some(next) {
+      item == :workout(next)
+    } else {
+      item is not :workout(_)
+    }
+  }
+
+  claim if succeeds and page.next_cursor is some(cursor) {
+    store.save(:position(page.tracker, cursor)) returned _
+  }
+
+  for done, workout in page.workouts {
+    invariant logbook.is_after(old logbook, page.workouts[..done])
+    invariant store.save.calls.size == done
+
     store.save(:workout(workout))
     logbook.put(workout)
   }

@@ -1,8 +1,10 @@
 // Every workout that has been synced, grouped into sessions.
-import ./session { Session, merge }
+import ./session { Session, is_covered, is_spanned, merge }
 import ./summary { Span, Summary, summarize }
 import ./workout { Key, Workout }
 import ./zones { MaxBpm }
+
+part proofs/logbook
 
 // `summary` is kept until the session changes, since the log is written again after every page.
 data Entry { session: Session, summary: Summary? = none }
@@ -24,7 +26,9 @@ spec fn are_apart(entries: [Entry]) -> Bool {
 
 spec fn are_up_to_date(entries: [Entry], max_bpm: MaxBpm) -> Bool {
   every entry in entries {
-    if entry.summary is some(kept) { kept.describes(entry.session, max_bpm) }
+    if entry.summary is some(kept) {
+      kept == summarize(entry.session, max_bpm) and kept.describes(entry.session, max_bpm)
+    }
   }
 }
 
@@ -197,13 +201,31 @@ pub fn Logbook.log(edit self) -> Log {
   claim @max_bpm == old @max_bpm
     and every workout: Workout { @has(workout) == (old self).has(workout) }
 
+  // Nothing but the sessions and the workouts without length decides what the log says.
+  claim every i, summary in result.sessions {
+    summary == summarize((old @entries)[i].session, @max_bpm)
+  }
+
+  claim every i in 1..result.without_length.size {
+    list_order(result.without_length[i - 1]) <= list_order(result.without_length[i])
+  }
+
+  claim is_permutation(
+    result.without_length,
+    (old @without_length).map(workout => Span.of(workout)),
+  )
+  claim result.sessions.size == old @entries.size
+
   for edit entry in @entries {
     if entry.summary is none { entry.summary = summarize(entry.session, @max_bpm) }
   }
 
   sessions = @entries.map(entry => entry.summary else panic("each session was just summarized"))
-  without_length = @without_length
-    .map(workout => Span.of(workout))
-    .sorted_by(span => (span.start, Int(span.key.tracker), span.key.id[..]))
+  without_length =
+    @without_length.map(workout => Span.of(workout)).sorted_by(span => list_order(span))
   Log { max_bpm: @max_bpm, sessions, without_length }
+}
+
+fn list_order(span: Span) -> (Int, Int, Str) {
+  (span.start, Int(span.key.tracker), span.key.id[..])
 }

@@ -5,8 +5,13 @@ pub spec fn is_covered(workouts: [Workout], second: Int) -> Bool {
   any workout in workouts { workout.start <= second < workout.end }
 }
 
+// One workout covers both this second and the one before it.
+pub spec fn is_spanned(workouts: [Workout], second: Int) -> Bool {
+  any workout in workouts { workout.start < second < workout.end }
+}
+
 pub spec fn is_in_order(workouts: [Workout]) -> Bool {
-  every i in 1..workouts.size { workouts[i - 1].sort_key() <= workouts[i].sort_key() }
+  workouts.sorted((a, b) => a.sort_key() < b.sort_key())
 }
 
 pub type Session {
@@ -18,6 +23,9 @@ pub type Session {
   // From `start` to `end` is exactly the union of the workouts' intervals.
   claim every workout in @workouts { @start <= workout.start < workout.end <= @end }
   claim every second in @start..@end { is_covered(@workouts, second) }
+  // Workouts that only touch aren't merged.
+  claim every second in @start + 1..@end { is_spanned(@workouts, second) }
+  claim is_in_order(@workouts)
 
 pub fn Session.of(take workout: Workout) -> Session {
   proved require workout.has_length()
@@ -34,7 +42,6 @@ pub fn merge(take first: Session, take second: Session) -> Session {
   claim is_permutation(result.workouts, (old first).workouts + (old second).workouts)
   claim result.start == min(old first.start, old second.start)
   claim result.end == max(old first.end, old second.end)
-  claim is_in_order(result.workouts)
 
   start = min(first.start, second.start)
   end = max(first.end, second.end)

@@ -108,6 +108,11 @@ spec fn has_source(spans: [Span], second: Int) -> Bool {
 pub fn summarize(session: Session, max_bpm: MaxBpm) -> Summary {
   claim result.describes(session, max_bpm)
 
+  // A workout is saved before it's summarized, so one that stopped a run would stop every later
+  // one.
+  claim never panics
+  claim terminates
+
   // The zones add up to the number of seconds that at least one of the workouts covers.
   claim result.zone_seconds.sum()
     == range_list(session.start, session.end).count(second => is_covered(session.workouts, second))

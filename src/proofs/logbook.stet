@@ -1,0 +1,177 @@
+// The proof that the log doesn't depend on the order in which workouts arrive. The program doesn't
+// call these functions.
+part of logbook
+
+// However the workouts are ordered or repeated, the log depends only on the last version of each.
+pub fn order_of_arrival_is_ignored(first: [Workout], second: [Workout], max_bpm: MaxBpm) -> Bool {
+  proved require every key: Key { latest_version(first, key) == latest_version(second, key) }
+  claim result
+
+  same_workouts_give_same_log(logbook_of(first, max_bpm), logbook_of(second, max_bpm))
+}
+
+fn logbook_of(arrivals: [Workout], max_bpm: MaxBpm) -> Logbook {
+  claim result.max_bpm == max_bpm
+  claim every workout: Workout {
+    result.has(workout) == (latest_version(arrivals, workout.key) == workout)
+  }
+
+  var logbook = Logbook(max_bpm)
+  for done, arrival in arrivals {
+    invariant logbook.max_bpm == max_bpm
+    invariant every workout: Workout {
+      logbook.has(workout) == (latest_version(arrivals[..done], workout.key) == workout)
+    }
+
+    logbook.put(arrival)
+  }
+
+  logbook
+}
+
+// This holds whatever else each logbook has been through, such as logs that were made on the way.
+pub fn same_workouts_give_same_log(take first: Logbook, take second: Logbook) -> Bool {
+  proved require have_same_workouts(first, second) and first.max_bpm == second.max_bpm
+  claim result
+
+  proof same_sessions(first, second)
+  spec (a, b) = (first, second)
+  first_log = first.log()
+  second_log = second.log()
+  prove first_log.sessions == second_log.sessions
+  proof same_without_length(a, b, first_log.without_length, second_log.without_length)
+  first_log == second_log
+}
+
+spec fn have_same_workouts(first: Logbook, second: Logbook) -> Bool {
+  every workout: Workout { first.has(workout) == second.has(workout) }
+}
+
+// ## Sessions
+
+proof fn same_sessions(first: Logbook, second: Logbook) {
+  require have_same_workouts(first, second)
+  claim first.entries.size == second.entries.size
+  claim every i in 0..first.entries.size { first.entries[i].session == second.entries[i].session }
+
+  ours = first.entries.map(entry => entry.session)
+  theirs = second.entries.map(entry => entry.session)
+  prove every i in 0..first.entries.size { theirs.has(ours[i]) } by {
+    session_is_in_both(first, second, i)
+  }
+
+  prove every i in 0..second.entries.size { ours.has(theirs[i]) } by {
+    session_is_in_both(second, first, i)
+  }
+
+  same_members_sorted(ours, theirs, (a, b) => a.start < b.start)
+}
+
+proof fn session_is_in_both(first: Logbook, second: Logbook, i: Int) {
+  require have_same_workouts(first, second) and 0 <= i < first.entries.size
+  claim any entry in second.entries { entry.session == first.entries[i].session }
+
+  ours = first.entries[i].session
+  workout = ours.workouts[0]
+  prove first.has(workout) and is_in(second.entries, workout)
+  if second.entries.find_where(entry => entry.session.workouts.has(workout)) is some(j) {
+    theirs = second.entries[j].session
+    session_is_within(first, second, i, j)
+    session_is_within(second, first, j, i)
+    workouts_are_within(first, second, i, j)
+    workouts_are_within(second, first, j, i)
+    order_is_strict(first, i)
+    order_is_strict(second, j)
+    same_members_sorted(ours.workouts, theirs.workouts, (a, b) => a.sort_key() < b.sort_key())
+    prove ours == theirs
+  }
+}
+
+// If a session went past the end of one that it overlaps, a workout would span that end.
+proof fn session_is_within(first: Logbook, second: Logbook, i: Int, j: Int) {
+  require have_same_workouts(first, second)
+  require 0 <= i < first.entries.size and 0 <= j < second.entries.size
+  require first.entries[i].session.overlaps(second.entries[j].session)
+  claim second.entries[j].session.start <= first.entries[i].session.start
+  claim first.entries[i].session.end <= second.entries[j].session.end
+
+  ours = first.entries[i].session
+  theirs = second.entries[j].session
+  prove every workout in ours.workouts {
+    not (workout.start < theirs.start < workout.end)
+      and not (workout.start < theirs.end < workout.end)
+  } by {
+    prove first.has(workout) and is_in(second.entries, workout)
+  }
+
+  prove not is_spanned(ours.workouts, theirs.start) and not is_spanned(ours.workouts, theirs.end)
+}
+
+proof fn workouts_are_within(first: Logbook, second: Logbook, i: Int, j: Int) {
+  require have_same_workouts(first, second)
+  require 0 <= i < first.entries.size and 0 <= j < second.entries.size
+  require first.entries[i].session.start == second.entries[j].session.start
+  require first.entries[i].session.end == second.entries[j].session.end
+  claim every workout in first.entries[i].session.workouts {
+    second.entries[j].session.workouts.has(workout)
+  }
+
+  prove every workout in first.entries[i].session.workouts {
+    second.entries[j].session.workouts.has(workout)
+  } by {
+    prove first.has(workout) and is_in(second.entries, workout)
+  }
+}
+
+// Two workouts could only tie if they had the same key.
+proof fn order_is_strict(logbook: Logbook, i: Int) {
+  require 0 <= i < logbook.entries.size
+  claim logbook.entries[i].session.workouts.strictly_sorted((a, b) => a.sort_key() < b.sort_key())
+
+  workouts = logbook.entries[i].session.workouts
+  prove every k in 1..workouts.size { workouts[k - 1].key != workouts[k].key } by {
+    key = workouts[k].key
+    prove logbook.copies_of(key) <= 1
+    prove workouts.count(workout => workout.key == key) <= 1
+  }
+}
+
+// ## Workouts without length
+
+proof fn same_without_length(first: Logbook, second: Logbook, ours: [Span], theirs: [Span]) {
+  require have_same_workouts(first, second)
+  require is_listing(ours, first) and is_listing(theirs, second)
+  claim ours == theirs
+
+  listing_is_within(first, second, ours, theirs)
+  listing_is_within(second, first, theirs, ours)
+  listing_is_strict(first, ours)
+  listing_is_strict(second, theirs)
+  same_members_sorted(ours, theirs, (a, b) => list_order(a) < list_order(b))
+}
+
+spec fn is_listing(spans: [Span], logbook: Logbook) -> Bool {
+  is_permutation(spans, logbook.without_length.map(workout => Span.of(workout)))
+    and every i in 1..spans.size { list_order(spans[i - 1]) <= list_order(spans[i]) }
+}
+
+proof fn listing_is_within(first: Logbook, second: Logbook, ours: [Span], theirs: [Span]) {
+  require have_same_workouts(first, second)
+  require is_listing(ours, first) and is_listing(theirs, second)
+  claim every span in ours { theirs.has(span) }
+
+  prove every workout in first.without_length { theirs.has(Span.of(workout)) } by {
+    prove first.has(workout) and second.without_length.has(workout)
+  }
+}
+
+proof fn listing_is_strict(logbook: Logbook, spans: [Span]) {
+  require is_listing(spans, logbook)
+  claim spans.strictly_sorted((a, b) => list_order(a) < list_order(b))
+
+  prove every k in 1..spans.size { spans[k - 1].key != spans[k].key } by {
+    key = spans[k].key
+    prove logbook.copies_of(key) <= 1
+    prove spans.count(span => span.key == key) <= 1
+  }
+}

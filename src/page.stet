@@ -3,8 +3,15 @@ import json { Json }
 import time { Timestamp }
 import ./workout { Bpm, Key, Reading, Second, Tracker, Workout }
 
-// `next_cursor` is the position after these workouts. Only the last page may have none.
-pub data Page { tracker: Tracker, workouts: List<Workout>, next_cursor: Text?, has_more: Bool }
+// `cursor` is the position before these workouts, and `next_cursor` the one after them. Only the
+// first page may lack the one, and only the last page the other.
+pub data Page {
+  tracker: Tracker,
+  cursor: Text?,
+  workouts: List<Workout>,
+  next_cursor: Text?,
+  has_more: Bool,
+}
 
 pub data PageJson is Json { workouts: List<WorkoutJson>, next_cursor: Text?, has_more: Bool }
   where not has_more or (next_cursor is some(cursor) and not cursor.is_empty()),
@@ -19,9 +26,10 @@ data WorkoutJson { id: Id, start: Timestamp, end: Timestamp, heart_rate: List<Re
 // A sensor that has lost contact reports 0 or null.
 data ReadingJson { time: Timestamp, bpm: PulseJson? }
 
-pub fn PageJson.to_page(self, tracker: Tracker) -> Page {
+pub fn PageJson.to_page(self, tracker: Tracker, take cursor: Text?) -> Page {
   Page {
     tracker,
+    cursor,
     workouts: @workouts.map(workout => workout.to_workout(tracker)),
     next_cursor: if @next_cursor == "" { none } else { @next_cursor },
     has_more: @has_more,

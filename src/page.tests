@@ -1,4 +1,4 @@
-fn parse(text: Str) -> Page { json.decode<PageJson>(text).to_page(:watch) }
+fn parse(text: Str) -> Page { json.decode<PageJson>(text).to_page(:watch, none) }
 
 fn page_of(workout: Str) -> Text { `{"has_more": false, "workouts": [` + workout + "]\}" }
 

@@ -28,6 +28,18 @@ pub fn Service.pull<E>(
   edit ledger: Ledger,
   deliver: fn(take Page) fails E,
 ) {
+  // Each page is asked for from where the one before it ended.
+  claim before Service.fetch(_, cursor, _) {
+    if Service.fetch called {
+      last Service.fetch returned previous and cursor == previous.next_cursor
+    } else {
+      cursor == start
+    }
+  }
+
+  // It only succeeds once the service has said that there's no more.
+  claim if succeeds { last Service.fetch returned page and not page.has_more }
+
   limit = rate_limit.WindowLimit { n: @allowance.requests, per: @allowance.window }
   with Limit = rate_limit.Limiter.new(limit) {
     var cursor = start, asked_for = Set<Text?>()
@@ -43,6 +55,8 @@ pub fn Service.pull<E>(
 }
 
 fn Service.fetch(self, cursor: Text?, edit ledger: Ledger) -> Page {
+  claim if succeeds { result.tracker == @tracker and result.cursor == cursor }
+
   path: Url = if cursor is some(after) { "/workouts?cursor={after}" } else { "/workouts" }
   request = web.Request {
     // On a connection that's reused, the client may send a GET twice without saying so.
@@ -61,7 +75,7 @@ fn Service.fetch(self, cursor: Text?, edit ledger: Ledger) -> Page {
           fail NoPage { reason: e.operator_message() }
         }
 
-        return body.to_page(@tracker)
+        return body.to_page(@tracker, cursor)
       }
       :give_up(e, _) => fail NoPage { reason: e.operator_message() }
       :retry(e) | :busy(e) | :outcome_unknown(e) => {

@@ -21,9 +21,7 @@ pub fn sync(sources: [Source], edit logbook: Logbook) -> List<Outcome> {
 
   (_, outcomes) = queue.Queue<Page>.new(1).with_handle(
     pages => tasks.all(
-      () => {
-        while queue.pop(pages) is :ok(page) { record(page, edit logbook) }
-      },
+      () => record_all(sources, pages, edit logbook),
       () => {
         pulled = tasks.map(sources, source => pull(source, pages))
         queue.close(pages)
@@ -49,6 +47,32 @@ fn pull(
   }
 
   outcome
+}
+
+// A proof can't follow a page through the queue, so its place is checked when it comes out.
+fn record_all(
+  sources: [Source],
+  pages: concurrent fn(take queue.Request<Page>) -> queue.Response<Page>,
+  edit logbook: Logbook,
+) {
+  // No page is passed over: each starts at its service's saved position, or where a recorded one
+  // ended.
+  claim before record(page, _) { is_reached(sources, page.tracker, page.cursor) }
+
+  var positions = Map.of(sources, source => (source.service.tracker, copy source.cursor))
+  while queue.pop(pages) is :ok(page) {
+    invariant every tracker, cursor in positions { is_reached(sources, tracker, cursor) }
+
+    if positions[page.tracker] != page.cursor { panic("a service's pages come in order") }
+    record(page, edit logbook)
+    positions[page.tracker] = page.next_cursor
+  }
+}
+
+spec fn is_reached(sources: [Source], tracker: Tracker, cursor: Text?) -> Bool {
+  (any source in sources {
+    source.service.tracker == tracker and source.cursor == cursor
+  }) or any record(page, _) returned _ { page.tracker == tracker and page.next_cursor == cursor }
 }
 
 // A run that stops partway leaves the old position, so the next one records the page again.

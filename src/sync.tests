@@ -1,5 +1,6 @@
 import client
 import fake_net
+import sim
 import test_peers { Step }
 import ./allowance { Allowance }
 import ./logbook { Log }
@@ -95,4 +96,36 @@ test "one service's allowance and waits don't hold up the other" with Store = No
 test "a last page with no cursor leaves the position where it was" with Store = NoDisk {} {
   _ = sync_with([page(["a"], "a"), last_page(["b"], "")], [last_page([], "")])
   expect saved_positions(:watch) == ["a"] and saved_positions(:strap).is_empty()
+}
+
+// Records watch pages that each run from one cursor to another. Returns false if that's stopped.
+fn records(start: Text?, moves: [(Text?, Text)]) -> Bool {
+  sources = [Source { service: service_for(:watch, plenty), cursor: start, ledger: Ledger() }]
+  tasks.isolated(() => queue.Queue<Page>.new(moves.size).with_handle(pages => {
+    for (cursor, next_cursor) in moves {
+      expect queue.put(pages, Page {
+        tracker: :watch,
+        cursor,
+        workouts: [],
+        next_cursor,
+        has_more: true,
+      })
+    }
+
+    queue.close(pages)
+    var logbook = Logbook(200)
+    record_all(sources, pages, edit logbook)
+    true
+  })) catch tasks.StopReport(_) {
+    false
+  }
+}
+
+test "a page that's out of its place is refused before the position can pass it"
+    with Store = NoDisk {} {
+  sim.allow_panics(3)
+  expect not records(none, [("1", "2")]) and not records("1", [(none, "1")])
+  expect not records("1", [("1", "2"), ("3", "4"), ("2", "3")])
+  expect saved_positions(:watch) == ["2"]
+  expect records("2", [("2", "3"), ("3", "4")]) and saved_positions(:watch) == ["2", "3", "4"]
 }

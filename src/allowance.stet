@@ -2,6 +2,8 @@
 import json { Json }
 import time
 
+part proofs/allowance
+
 // The bounds are those of a rate_limit.WindowLimit.
 type Requests = Int where 1 <= it <= 0x7fff_ffff
 type Window = Duration where 0s < it <= 366 * 24h
@@ -44,9 +46,43 @@ pub Ledger is Json { is_saved = true }
 
 pub fn Ledger.new() -> Ledger { Ledger {} }
 
+// Returns how many of the requests that arrived at these times still count at `at`.
+spec fn counting(arrivals: [Moment], allowance: Allowance, at: Moment) -> Int {
+  arrivals.count(arrival => arrival + allowance.window > at)
+}
+
+// From `now` on, it counts the same requests as `earlier`, and any that was left open. None of them
+// can arrive more than 60 seconds from now. It has the same wait, which can't have begun after now.
+pub spec fn Ledger.is_caught_up(self, earlier: Ledger, allowance: Allowance, now: Moment) -> Bool {
+  not @has_open_request
+    and (every at: Moment {
+      if at >= now {
+        counting(@arrivals, allowance, at)
+          == if at < now + 60s + allowance.window {
+            counting(earlier.arrivals, allowance, at) + Int(earlier.has_open_request)
+          } else {
+            0
+          }
+      }
+    })
+    and if earlier.pause is some(pause) {
+      @has_wait(min(pause.since, now), pause.length)
+    } else {
+      @pause is none
+    }
+}
+
+pub spec fn Ledger.has_wait(self, since: Moment, length: Duration) -> Bool {
+  @pause is some(pause) and pause.since == since and pause.length == length
+}
+
+pub spec fn Ledger.has_same_wait(self, other: Ledger) -> Bool { @pause == other.pause }
+
 // Call this between requests. It counts one that a killed run left open, and forgets those that no
 // longer count. If the clock has been set back, it keeps that from making any wait longer.
 pub fn Ledger.catch_up(edit self, allowance: Allowance, now: Moment) {
+  claim @is_caught_up(old self, allowance, now)
+
   latest = now + request_timeout
   if @has_open_request { @close_request(latest) }
 
@@ -78,18 +114,28 @@ pub fn Ledger.next_turn(self, allowance: Allowance, now: Moment) -> Moment {
   turn
 }
 
-spec fn Ledger.allows(self, allowance: Allowance, at: Moment) -> Bool {
-  @arrivals.count(arrival => arrival + allowance.window > at) < allowance.requests
+pub spec fn Ledger.allows(self, allowance: Allowance, at: Moment) -> Bool {
+  counting(@arrivals, allowance, at) < allowance.requests
     and if @pause is some(pause) { at >= pause.since + pause.length }
 }
 
-pub fn Ledger.open_request(edit self) { @has_open_request = true }
+pub fn Ledger.open_request(edit self) {
+  claim self == Ledger { ..old self, has_open_request: true }
+
+  @has_open_request = true
+}
 
 pub fn Ledger.close_request(edit self, latest_arrival: Moment) {
+  claim @arrivals == old @arrivals + [latest_arrival] and not @has_open_request
+  claim @has_same_wait(old self)
+
   @has_open_request = false
   @arrivals.push(latest_arrival)
 }
 
 pub fn Ledger.note_wait(edit self, now: Moment, length: Duration) {
+  claim @has_wait(now, length)
+  claim @arrivals == old @arrivals and @has_open_request == old @has_open_request
+
   @pause = Pause { since: now, length }
 }

@@ -69,3 +69,18 @@ test "however requests are delayed or cut off, no minute has more than two" (
 
   expect arrivals.all(first => arrivals.count(other => first <= other < first + 1m) <= 2)
 }
+
+// The proof would also hold of a ledger that let nothing through.
+test "the tries that the proof is about reach the service as soon as they may" {
+  prompt = Try { idle: 0s, late: 0s, transit: 1s, lag: 0s, fate: :answered, wait: none }
+  tries = [
+    prompt,
+    prompt,
+    Try { ..prompt, wait: 10m },
+    Try { ..prompt, fate: :killed_in_flight },
+    prompt,
+    prompt,
+  ]
+  expect heard_by_service(tries, two_a_minute, at(0)).map(request => request.arrived)
+    == [1, 2, 62, 663, 663, 724].map(seconds => at(seconds))
+}

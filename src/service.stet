@@ -40,6 +40,15 @@ pub fn Service.pull<E>(
   // It only succeeds once the service has said that there's no more.
   claim if succeeds { last Service.fetch returned page and not page.has_more }
 
+  // Every try, of every page, goes by the ledger that the one before it left.
+  claim before Service.send_in_turn(_, _, _, given) {
+    if Service.send_in_turn called {
+      last Service.send_in_turn(_, _, _, left) returned _ and given == left
+    } else {
+      given == old ledger
+    }
+  }
+
   limit = rate_limit.WindowLimit { n: @allowance.requests, per: @allowance.window }
   with Limit = rate_limit.Limiter.new(limit) {
     var cursor = start, asked_for = Set<Text?>()
@@ -101,11 +110,51 @@ fn Service.send_in_turn(
       and saved.has_open_request
   }
 
+  // What's saved then still has every request and wait that the turn went by.
+  claim before web.Client.send(_, _, _) {
+    Service.wait_for_turn.calls.size == 1
+      and any Service.wait_for_turn(_, waited) returned _ {
+        last store.save(item) returned _
+          and item is :ledger(_, saved)
+          and saved.arrivals == waited.arrivals
+          and saved.has_same_wait(waited)
+      }
+  }
+
+  claim before Service.wait_for_turn(_, given) { given == old ledger }
+
+  // Once it's over, it's noted in that same ledger, which is then saved again.
+  claim before note_outcome(given, outcome) {
+    last web.Client.send returned sent
+      and sent == outcome
+      and last store.save(item) returned _
+      and item == :ledger(@tracker, given)
+  }
+
+  claim if succeeds {
+    note_outcome.calls.size == 1
+      and (any note_outcome(noted, _) returned _ { noted == ledger })
+      and last store.save(item) returned _
+      and item == :ledger(@tracker, ledger)
+  }
+
   @wait_for_turn(edit ledger)
   ledger.open_request()
   store.save(:ledger(@tracker, ledger))
 
   sent = @api.send(path, request)
+
+  note_outcome(edit ledger, sent)
+  store.save(:ledger(@tracker, ledger))
+  sent
+}
+
+fn note_outcome(edit ledger: Ledger, sent: web.SendResult) {
+  claim last Clock.now returned now and has_noted(ledger, old ledger, sent, now)
+
+  // The limiter is told of a wait too, in case the date jumps past it.
+  claim last Clock.now returned now
+    and if wait_asked(sent, now) is some(wait) { Limit.pause(wait) called }
 
   now = Clock.now()
   ledger.close_request(if may_still_arrive(sent) { now + request_timeout } else { now })
@@ -113,12 +162,41 @@ fn Service.send_in_turn(
     ledger.note_wait(now, wait)
     Limit.pause(wait)
   }
+}
 
-  store.save(:ledger(@tracker, ledger))
-  sent
+// A request counts from when it ended, or from 60 seconds later if it may still be on its way.
+spec fn has_noted(ledger: Ledger, earlier: Ledger, sent: web.SendResult, now: Moment) -> Bool {
+  is_over = sent is :not_sent(_) or sent.status() is some(200..=299 | 429)
+  not ledger.has_open_request
+    and ledger.arrivals == earlier.arrivals + [if is_over { now } else { now + 60s }]
+    and if wait_asked(sent, now) is some(wait) {
+      ledger.has_wait(now, wait)
+    } else {
+      ledger.has_same_wait(earlier)
+    }
+}
+
+spec fn wait_asked(sent: web.SendResult, now: Moment) -> Duration? {
+  :response(response) = sent else return none
+  response.retry_after(now, limit: forever)
 }
 
 fn Service.wait_for_turn(self, edit ledger: Ledger) {
+  claim if succeeds {
+    last Clock.now returned now and ledger.is_caught_up(old ledger, @allowance, now)
+  }
+
+  // The limiter is paused until a time that the ledger allows, and then has to give a turn.
+  claim if succeeds {
+    last Clock.now returned now
+      and last Limit.pause(wait) returned _
+      and ledger.allows(@allowance, now + wait)
+  }
+
+  claim if succeeds {
+    after Limit.pause(_) returned _ { rate_limit.wait_for_turn returned _ }
+  }
+
   now = Clock.now()
   ledger.catch_up(@allowance, now)
   turn = ledger.next_turn(@allowance, now)

@@ -13,6 +13,14 @@ import ./sync { Outcome, Source }
 import ./workout { Tracker }
 import ./zones { MaxBpm }
 
+// The claims on requests and on what's saved are made of these functions, so nothing may go round
+// them.
+claim never uses network except [Service.send_in_turn]
+claim never uses Service.send_in_turn except [Service.pull]
+claim never uses Store except [store.save]
+claim never uses store.save except [Service.send_in_turn, sync.rewrite_log, sync.record]
+claim never uses sync.record except [sync.record_all]
+
 // Pulls new workouts from the services at WATCH_URL and STRAP_URL, with WATCH_TOKEN and
 // STRAP_TOKEN, and merges them into FOLDER/log.json.
 data Options {

@@ -100,6 +100,9 @@ fn Service.send_in_turn(
   request: web.Request,
   edit ledger: Ledger,
 ) -> web.SendResult {
+  // It saves nothing but this service's ledger.
+  claim before store.save(item) { item is :ledger(tracker, _) and tracker == @tracker }
+
   // A request is sent only after it has had its turn, and has been saved for later runs to count.
   claim web.Client.send.calls.size <= 1
   claim before web.Client.send(_, _, _) {

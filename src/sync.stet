@@ -16,8 +16,7 @@ pub data Outcome { tracker: Tracker, workouts: Int = 0, failure: Text? = none }
 
 // One service's failure doesn't stop the other, but a failure to save stops both.
 pub fn sync(sources: [Source], edit logbook: Logbook) -> List<Outcome> {
-  // The last run's log may go by other rules, and a page may be a long time coming, or never come.
-  if not logbook.is_empty() { store.save(:log(logbook.log())) }
+  rewrite_log(edit logbook)
 
   (_, outcomes) = queue.Queue<Page>.new(1).with_handle(
     pages => tasks.all(
@@ -32,6 +31,18 @@ pub fn sync(sources: [Source], edit logbook: Logbook) -> List<Outcome> {
   if tasks.cancel_reason() is some(reason) { fail reason }
 
   outcomes
+}
+
+// The last run's log may go by other rules, and a page may be a long time coming, or never come.
+fn rewrite_log(edit logbook: Logbook) {
+  claim before store.save(item) {
+    item is :log(log)
+      and any Logbook.log(current) returned made {
+        made == log and log.is_true_to(current) and current.is_after(old logbook, [])
+      }
+  }
+
+  if not logbook.is_empty() { store.save(:log(logbook.log())) }
 }
 
 fn pull(

@@ -139,3 +139,19 @@ pub fn Ledger.note_wait(edit self, now: Moment, length: Duration) {
 
   @pause = Pause { since: now, length }
 }
+
+// A ledger of this run's requests alone, on a clock that never jumps. A rate limiter can't do that
+// job, since it counts a request from when it's sent, and a slow one arrives later.
+pub port type Pacer { allowance: Allowance, began: MonotonicTime, ledger: Ledger }
+
+pub fn Pacer.new(allowance: Allowance, began: MonotonicTime) -> Pacer {
+  Pacer { allowance, began, ledger: Ledger() }
+}
+
+// Counts a request that has just ended, and returns how long the next has to wait.
+pub fn Pacer.count(edit self, ended: MonotonicTime, arrives_within: Duration) -> Duration {
+  now = Moment.epoch() + (ended - @began)
+  @ledger.catch_up(@allowance, now)
+  @ledger.close_request(now + arrives_within)
+  @ledger.next_turn(@allowance, now) - now
+}

@@ -42,6 +42,16 @@ test "a ledger from a clock that was years ahead doesn't block a service for yea
   expect first_turn(ledger, at(0)) == at(600)
 }
 
+test "a pacer counts each request from when it can last have arrived" {
+  began = Clock.monotonic()
+  var pacer = Pacer(two_a_minute, began)
+  expect pacer.count(began + 50s, 0s) == 0s
+  expect pacer.count(began + 55s, 60s) == 55s
+  expect pacer.count(began + 111s, 0s) == 60s
+  expect pacer.count(began + 172s, 0s) == 3s
+  expect pacer.count(began + 1h, 0s) == 0s
+}
+
 // A request is sent after `idle` seconds at the earliest, and arrives `delay` seconds later.
 type Lag = Int where 0 <= it <= 60
 type Ending = answered | timed_out | killed

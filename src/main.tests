@@ -438,6 +438,50 @@ test "a date that jumps ahead during a run doesn't free the allowance" {
   })
 }
 
+test "a request that was slow to arrive still counts in full after the date jumps ahead" {
+  with_services(() => {
+    Peers.accounts[:watch].workouts.push(Recorded {
+      id: "third",
+      start: 300,
+      end: 310,
+      step: 5m,
+      bpm: 95,
+    })
+
+    // The first request takes 50 seconds to arrive, and the date jumps during the second.
+    set_peer("watch", :slow(50s))
+    process = start_command(command)
+    wait(1s)
+    set_peer("watch", :slow(10s))
+    wait(54s)
+    move_clock(24h)
+    set_peer("watch", :ok)
+
+    expect process.wait_for_exit(11m) == 0
+    heard = Peers.accounts[:watch].heard
+    expect heard.size == 3 and 10m <= heard[2] - heard[0] < 10m + 2s
+  })
+}
+
+test "a date that jumps ahead during a run doesn't end a wait" {
+  with_services(() => {
+    began = Clock.monotonic()
+    set_peer_behavior("watch", Behavior {
+      response: :status(429),
+      headers: [("retry-after", "7200")],
+    })
+
+    // The date jumps in the moment before the page is tried again, or during the wait.
+    process = start_command(command)
+    wait(each(300ms, 1m))
+    move_clock(24h)
+    set_peer_behavior("watch", Behavior {})
+
+    expect process.wait_for_exit(3h) == 0
+    expect Peers.accounts[:watch].heard.all(at => at >= began + 2h)
+  })
+}
+
 test "of two runs at once, one does the work and the other is refused" {
   with_services(() => {
     runs = simulate(only: [], () => tasks.map_index(2, _ => run_command(command)))

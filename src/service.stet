@@ -3,7 +3,7 @@ import backoff { Backoff }
 import rate_limit
 import system
 import web
-import ./allowance { Allowance, Ledger, request_timeout }
+import ./allowance { Allowance, Ledger, Pacer, request_timeout }
 import ./page { Page, PageJson }
 import ./store
 import ./workout { Tracker }
@@ -18,8 +18,9 @@ const max_attempts = 5
 const shortest_announced_wait = 5s
 
 // The ledger goes by the date, so that it can outlast a run. The limiter does the waiting, and
-// still holds to the allowance if the date jumps during a run.
+// with the pacer it still holds to the allowance if the date jumps during a run.
 port Limit = rate_limit.Limiter
+port Pace = Pacer
 
 // Passes each page after `start` to `deliver`, in order.
 pub fn Service.pull<E>(
@@ -50,7 +51,7 @@ pub fn Service.pull<E>(
   }
 
   limit = rate_limit.WindowLimit { n: @allowance.requests, per: @allowance.window }
-  with Limit = rate_limit.Limiter.new(limit) {
+  with Limit = rate_limit.Limiter.new(limit), Pace = Pacer(@allowance, Clock.monotonic()) {
     var cursor = start, asked_for = Set<Text?>()
     loop {
       if not asked_for.add(cursor) { fail NoPage { reason: "its pages go round in a circle" } }
@@ -159,8 +160,16 @@ fn note_outcome(edit ledger: Ledger, sent: web.SendResult) {
   claim last Clock.now returned now
     and if wait_asked(sent, now) is some(wait) { Limit.pause(wait) called }
 
+  // For the same reason, it's paused for as long as the pacer says.
+  claim Pace.count.calls.size == 1
+  claim every Pace.count(_, arrives_within) returned wait {
+    arrives_within == time_to_arrive(sent)
+      and Limit.pause.calls.any(call => call.args.duration == wait)
+  }
+
   now = Clock.now()
-  ledger.close_request(if may_still_arrive(sent) { now + request_timeout } else { now })
+  ledger.close_request(now + time_to_arrive(sent))
+  Limit.pause(Pace.count(Clock.monotonic(), time_to_arrive(sent)))
   if sent is :response(response) and response.retry_after(now, limit: forever) is some(wait) {
     ledger.note_wait(now, wait)
     Limit.pause(wait)
@@ -212,7 +221,8 @@ fn Service.wait_for_turn(self, edit ledger: Ledger) {
   rate_limit.wait_for_turn(Limit)
 }
 
-// Any other status may be a gateway's, which can answer before the service has had the request.
-fn may_still_arrive(sent: web.SendResult) -> Bool {
-  not (sent is :not_sent(_) or sent.status() is some(200..=299 | 429))
+// Returns how much longer the request may take to reach the service. Any other status may be a
+// gateway's, which can answer before the service has had the request.
+fn time_to_arrive(sent: web.SendResult) -> Duration {
+  if sent is :not_sent(_) or sent.status() is some(200..=299 | 429) { 0s } else { request_timeout }
 }

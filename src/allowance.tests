@@ -52,6 +52,22 @@ test "a pacer counts each request from when it can last have arrived" {
   expect pacer.count(began + 1h, 0s) == 0s
 }
 
+// Up to about 30 years, to the microsecond.
+type Micros = Int where 0 <= it <= 1_000_000_000_000_000
+
+test "a ledger reads back exactly, so no request or wait ends early" (
+  arrivals: List<Micros>,
+  is_open: Bool,
+  wait: (Micros, Micros)?,
+) {
+  var ledger = Ledger()
+  for arrival in arrivals { ledger.close_request(at(0) + 1us * arrival) }
+  if is_open { ledger.open_request() }
+  if wait is some((since, length)) { ledger.note_wait(at(0) + 1us * since, 1us * length) }
+
+  expect json.decode_saved<Ledger>(json.encode(ledger)) == ledger
+}
+
 // A request is sent after `idle` seconds at the earliest, and arrives `delay` seconds later.
 type Lag = Int where 0 <= it <= 60
 type Ending = answered | timed_out | killed

@@ -53,6 +53,15 @@ fn services_from(options: Options) -> List<Service> {
 }
 
 fn sync_folder(path: Path, services: [Service], max_bpm: MaxBpm) -> List<Outcome> {
+  // Syncing starts from a logbook that has every workout which was read from either service's
+  // folder.
+  claim before sync.sync(_, loaded) {
+    (every tracker in Tracker.all { Folder.workouts(tracker: tracker) returned _ })
+      and every Folder.workouts(_, _) returned saved {
+        every workout in saved { loaded.copies_of(workout.key) == 1 }
+      }
+  }
+
   folder = Folder.create(path)
   _lock = folder.lock() catch io.Error { reason: :busy, .. } { fail FolderInUse {} }
 

@@ -25,8 +25,17 @@ pub data Workout { start: Second, end: Second, key: Key, readings: List<Reading>
 
 pub Workout is Bytes { is_saved = true }
 
+// Each run makes the log from the saved workouts, so they have to read back as they were.
+claim every workout: Workout { bytes.try_decode<Workout>(bytes.encode(workout)) == workout }
+
 // Puts the readings in order, and keeps only the first for each second of the workout.
 pub fn Workout.new(take key: Key, start: Second, end: Second, readings: [Reading]) -> Workout {
+  claim result.key == old key and result.start == start and result.end == end
+  claim every reading in result.readings { readings.has(reading) and start <= reading.at < end }
+  claim every reading in readings {
+    if start <= reading.at < end { result.readings.any(kept => kept.at == reading.at) }
+  }
+
   var kept = readings.filter(reading => start <= reading.at < end)
   kept.sort_by(reading => reading.at)
   kept.dedup_by(reading => reading.at)

@@ -1,5 +1,7 @@
+import arrays
 import ./logbook { Logbook }
 import ./samples { steady }
+import ./workout { Key }
 
 test "minutes keep their seconds" {
   expect [0, 59, 60, 3725].map(seconds => minutes(seconds)) == ["0:00", "0:59", "1:00", "62:05"]
@@ -36,4 +38,61 @@ test "the log has each session's zones, workouts and sources" {
     }
     `
   expect encode(logbook.log()).words().list().join("") == expected.words().list().join("")
+}
+
+// ## Reading the JSON back
+
+// Times of up to about 30 years.
+type Length = Int where 0 <= it <= 1_000_000_000
+data Draft { tracker: Tracker, id: Text, start: Length, end: Length }
+
+fn Draft.span(self) -> Span {
+  Span { key: Key { tracker: @tracker, id: @id }, start: @start, end: @end }
+}
+
+fn SpanJson.span(self) -> Span {
+  Span {
+    key: Key { tracker: @service, id: @id },
+    start: @start.moment().seconds(),
+    end: @end.moment().seconds(),
+  }
+}
+
+fn seconds_in(text: Str) -> Int? {
+  (whole, rest) = text.cut(':')
+  seconds = try (try rest).to_int()
+  if seconds >= 60 { return none }
+  (try whole.to_int()) * 60 + seconds
+}
+
+test "the JSON says exactly what the summary does" (
+  start: Length,
+  zones: [Length; 5],
+  unmeasured: Length,
+  workouts: List<Draft>,
+  sources: List<Draft>,
+) {
+  summary = Summary {
+    start,
+    end: start + zones.sum(),
+    zone_seconds: arrays.map(zones, seconds => Int(seconds)),
+    unmeasured_seconds: unmeasured,
+    workouts: workouts.map(draft => draft.span()),
+    heart_rate_from: sources.map(draft => draft.span()),
+  }
+
+  log = Log { max_bpm: 200, sessions: [summary, summary], without_length: [] }
+  sessions = json.decode<LogJson>(encode(log)).sessions
+  expect sessions.size == 2
+  for written in sessions {
+    expect written.start.moment().seconds() == start
+      and written.end.moment().seconds() == summary.end
+    expect seconds_in(written.minutes) == zones.sum()
+      and seconds_in(written.unmeasured_minutes) == unmeasured
+    expect written.zone_seconds == summary.zone_seconds
+    expect written.zone_minutes.map(text => seconds_in(text))
+      == zones.map(seconds => some(Int(seconds)))
+    expect written.workouts.map(span => span.span()) == summary.workouts
+    expect written.heart_rate_from.map(span => span.span()) == summary.heart_rate_from
+  }
 }

@@ -44,6 +44,16 @@ test "pages are followed from the starting position, even past an empty one" {
     == ["/workouts?cursor=1", "/workouts?cursor=2%26x%3D%2F%20%C3%A9", "/workouts?cursor=3"]
 }
 
+test "a cursor is sent back as it came, with its case, spaces and padding" {
+  run = pull_from([page([], " aB+%41== "), last_page([], "2")])
+  expect run.watch[1].path == "/workouts?cursor=%20aB%2B%2541%3D%3D%20"
+}
+
+test "a request with no answer is given up after 60 seconds, and counts for 60 longer" {
+  expect seconds(pull_from([[], last_page([], "1")], Allowance { requests: 1, window: 10s }))
+    == [0, 130]
+}
+
 test "requests wait for room in the allowance, and a retry counts too" {
   replies = [page(["a"], "1"), reply(429), page(["b"], "2"), page(["c"], "3"), last_page([], "3")]
   run = pull_from(replies, Allowance { requests: 2, window: 1m })

@@ -78,6 +78,11 @@ pub fn Workout.sort_key(self) -> (Int, Int, Int, Str, [Reading]) {
   (@start, @end, Int(@key.tracker), @key.id[..], @readings[..])
 }
 
+test "of two readings in one second, the first is kept, whether it's the lower or the higher" {
+  readings = [(10, 150), (11, 90), (10, 100), (11, 95)].map(((at, bpm)) => Reading { at, bpm })
+  expect Workout(Key { tracker: :watch, id: "a" }, 10, 20, readings).readings == readings[..2]
+}
+
 test "readings are put in order, with one for each second of the workout" {
   readings =
     [(12, 120), (9, 90), (10, 100), (12, 125), (20, 200)].map(((at, bpm)) => Reading { at, bpm })

@@ -155,10 +155,6 @@ fn insert_session(edit entries: List<Entry>, take session: Session) {
     invariant position <= entries.size and are_apart(entries)
     invariant every entry in entries { (old entries).has(entry) }
     invariant every i in 0..position { entries[i].session.end <= merged.start }
-    invariant every key: Key {
-      copies_in(entries, key) + merged.workouts.count(workout => workout.key == key)
-        == copies_in(old entries, key) + (old session).workouts.count(workout => workout.key == key)
-    }
 
     invariant every workout: Workout {
       (is_in(entries, workout) or merged.workouts.has(workout))

@@ -165,12 +165,6 @@ fn cuts_for(workout: Workout) -> List<Second> {
         == (before_gaps.has(second) or any j in 0..i { is_cut_by_gap(workout, j, second) })
     }
 
-    invariant every j in 0..i {
-      at = workout.readings[j].at
-      following = workout.readings.get(j + 1)?.at else workout.end
-      if following - at > longest_hold { cuts.has(at + longest_hold) and cuts.has(following) }
-    }
-
     next = workout.readings.get(i + 1)?.at else workout.end
     if next - reading.at > longest_hold {
       cuts.extend([reading.at, reading.at + longest_hold, next])

@@ -135,6 +135,9 @@ fn record(page: Page, edit logbook: Logbook) {
     invariant logbook.is_after(old logbook, page.workouts[..done])
     invariant store.save.calls.size == done
 
+    // A later version replaces an earlier one, so each key stays in the logbook once.
+    invariant every earlier in page.workouts[..done] { logbook.copies_of(earlier.key) == 1 }
+
     store.save(:workout(workout))
     logbook.put(workout)
   }

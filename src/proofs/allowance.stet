@@ -32,6 +32,7 @@ pub fn heard_by_service(tries: [Try], allowance: Allowance, began: Moment) -> Li
 
   var ledger = Ledger(), now = began, heard = List<Heard>()
   for attempt in tries {
+    // The rules have held so far, and the ledger knows enough to keep them.
     invariant is_within(heard.map(request => request.arrived), allowance) and obeys_waits(heard)
     invariant ledger.accounts_for(heard.map(request => request.arrived), allowance, now)
     invariant ledger.remembers_waits(heard, now)

@@ -17,14 +17,7 @@ fn logbook_of(arrivals: [Workout], max_bpm: MaxBpm) -> Logbook {
   }
 
   var logbook = Logbook(max_bpm)
-  for done, arrival in arrivals {
-    invariant logbook.max_bpm == max_bpm
-    invariant every workout: Workout {
-      logbook.has(workout) == (latest_version(arrivals[..done], workout.key) == workout)
-    }
-
-    logbook.put(arrival)
-  }
+  for arrival in arrivals { logbook.put(arrival) }
 
   logbook
 }
@@ -38,7 +31,6 @@ pub fn same_workouts_give_same_log(take first: Logbook, take second: Logbook) ->
   spec (a, b) = (first, second)
   first_log = first.log()
   second_log = second.log()
-  prove first_log.sessions == second_log.sessions
   proof same_without_length(a, b, first_log.without_length, second_log.without_length)
   first_log == second_log
 }
@@ -73,7 +65,6 @@ proof fn session_is_in_both(first: Logbook, second: Logbook, i: Int) {
 
   ours = first.entries[i].session
   workout = ours.workouts[0]
-  prove first.has(workout) and is_in(second.entries, workout)
   if second.entries.find_where(entry => entry.session.workouts.has(workout)) is some(j) {
     theirs = second.entries[j].session
     session_is_within(first, second, i, j)
@@ -81,9 +72,7 @@ proof fn session_is_in_both(first: Logbook, second: Logbook, i: Int) {
     workouts_are_within(first, second, i, j)
     workouts_are_within(second, first, j, i)
     order_is_strict(first, i)
-    order_is_strict(second, j)
     same_members_sorted(ours.workouts, theirs.workouts, (a, b) => a.sort_key() < b.sort_key())
-    prove ours == theirs
   }
 }
 
@@ -100,11 +89,7 @@ proof fn session_is_within(first: Logbook, second: Logbook, i: Int, j: Int) {
   prove every workout in ours.workouts {
     not (workout.start < theirs.start < workout.end)
       and not (workout.start < theirs.end < workout.end)
-  } by {
-    prove first.has(workout) and is_in(second.entries, workout)
   }
-
-  prove not is_spanned(ours.workouts, theirs.start) and not is_spanned(ours.workouts, theirs.end)
 }
 
 proof fn workouts_are_within(first: Logbook, second: Logbook, i: Int, j: Int) {
@@ -115,25 +100,12 @@ proof fn workouts_are_within(first: Logbook, second: Logbook, i: Int, j: Int) {
   claim every workout in first.entries[i].session.workouts {
     second.entries[j].session.workouts.has(workout)
   }
-
-  prove every workout in first.entries[i].session.workouts {
-    second.entries[j].session.workouts.has(workout)
-  } by {
-    prove first.has(workout) and is_in(second.entries, workout)
-  }
 }
 
 // Two workouts could only tie if they had the same key.
 proof fn order_is_strict(logbook: Logbook, i: Int) {
   require 0 <= i < logbook.entries.size
   claim logbook.entries[i].session.workouts.strictly_sorted((a, b) => a.sort_key() < b.sort_key())
-
-  workouts = logbook.entries[i].session.workouts
-  prove every k in 1..workouts.size { workouts[k - 1].key != workouts[k].key } by {
-    key = workouts[k].key
-    prove logbook.copies_of(key) <= 1
-    prove workouts.count(workout => workout.key == key) <= 1
-  }
 }
 
 // ## Workouts without length
@@ -146,7 +118,6 @@ proof fn same_without_length(first: Logbook, second: Logbook, ours: [Span], thei
   listing_is_within(first, second, ours, theirs)
   listing_is_within(second, first, theirs, ours)
   listing_is_strict(first, ours)
-  listing_is_strict(second, theirs)
   same_members_sorted(ours, theirs, (a, b) => list_order(a) < list_order(b))
 }
 

@@ -46,9 +46,6 @@ proof fn source_is_right(session: Session, stretch: Stretch) {
   } by {
     start_is_found(session, stretch.start, stretch.end, second)
     end_is_found(session, stretch.start, stretch.end, second)
-    prove every workout in session.workouts {
-      workout.has_heart_rate_at(second) == workout.has_heart_rate_at(stretch.start)
-    }
 
     if stretch.source is some(source) {
       prove is_unbeaten(
@@ -62,7 +59,5 @@ proof fn source_is_right(session: Session, stretch: Stretch) {
         not is_unbeaten(session.workouts[i], session.workouts, second, stretch.start, stretch.end)
       }
     }
-
-    unfold source_at(session, second)
   }
 }

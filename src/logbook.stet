@@ -1,5 +1,5 @@
 // Every workout that has been synced, grouped into sessions.
-import ./session { Session, is_covered, is_spanned, merge }
+import ./session { Session, merge }
 import ./summary { Span, Summary, summarize }
 import ./workout { Key, Workout }
 import ./zones { MaxBpm }

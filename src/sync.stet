@@ -16,6 +16,9 @@ pub data Outcome { tracker: Tracker, workouts: Int = 0, failure: Text? = none }
 
 // One service's failure doesn't stop the other, but a failure to save stops both.
 pub fn sync(sources: [Source], edit logbook: Logbook) -> List<Outcome> {
+  claim before rewrite_log(given) { given == old logbook }
+  claim before record_all(_, _, given) { given.is_after(old logbook, []) }
+
   rewrite_log(edit logbook)
 
   (_, outcomes) = queue.Queue<Page>.new(1).with_handle(
@@ -41,6 +44,8 @@ fn rewrite_log(edit logbook: Logbook) {
         made == log and log.is_true_to(current) and current.is_after(old logbook, [])
       }
   }
+
+  claim logbook.is_after(old logbook, [])
 
   if not logbook.is_empty() { store.save(:log(logbook.log())) }
 }
@@ -69,6 +74,15 @@ fn record_all(
   // No page is passed over: each starts at its service's saved position, or where a recorded one
   // ended.
   claim before record(page, _) { is_reached(sources, page.tracker, page.cursor) }
+
+  // Each page is added to the logbook that the one before it left.
+  claim before record(_, given) {
+    if record called {
+      last record(_, left) returned _ and given == left
+    } else {
+      given == old logbook
+    }
+  }
 
   var positions = Map.of(sources, source => (source.service.tracker, copy source.cursor))
   while queue.pop(pages) is :ok(page) {

@@ -54,13 +54,32 @@ The last page's `next_cursor` is where the next run starts. A service asks for a
 
 ## What's proved
 
-- A session's seconds in the five zones add up to exactly the time that its workouts cover. No two sessions in the log overlap, and no workout is in it twice.
-- Merging two sessions gives the same session in either order.
-- No second is counted as measured unless the workout named for it has a reading within 60 seconds of it. The unmeasured time is exactly the seconds for which no workout has a heart rate, and zone 1 has at least that much.
-- Of the workouts that have a heart rate in a stretch, one with the most readings in it is chosen, and a heart rate is given the right zone. Ties, where the stretches are cut, and which reading holds at each second are only tested.
-- A page's position is saved only after its workouts, and a log that lists them all, have been saved. That pages are recorded in order, and that the next run reads them back, is only tested.
-- Going by the record of earlier requests, the time that's chosen for the next has room in the allowance and is after any wait. If it could be sent at once, it's given no later time. Keeping that record and waiting until that time are only tested.
+**The log.** These hold of every session, including one whose summary was kept from an earlier page.
+
+- A session's seconds in the five zones add up to exactly the time that its workouts cover. No two sessions overlap, workouts that only touch aren't merged, and no workout is in the log twice.
+- Each measured second is credited to one workout: of those that have a heart rate for it, the one with the most readings in its stretch. The cuts between stretches and the ties are as NOTES.md says.
+- Each measured second is in the zone of that workout's reading that holds then, by the run's maximum heart rate. No second is above zone 1 unless a reading within 60 seconds of it is in that zone.
+- No second is counted as measured unless the workout named for it has a reading within 60 seconds of it. The unmeasured time is exactly the seconds for which no workout has a heart rate, and is in zone 1.
+- Merging two sessions gives the same session in either order. The whole log depends only on the latest version of each workout and the maximum heart rate, whatever order the workouts arrive in.
+- No workout can make the adding up of a session crash or run forever, short of using up memory.
+
+These proofs start from workouts that have been read, and stop before the log is turned into JSON. A workout is proved to keep one of its readings for each of its seconds that has any. That it's the first is only tested.
+
+**The saved position.**
+
+- A page's position is saved only after its workouts, and then a log made from their latest versions and all the other workouts so far. Nothing else saves a position.
+- Each page is asked for from where the one before it ended. A proof can't follow a page from the task that pulls it to the one that records it, so that none is passed over on the way is checked on every page. The run would stop before saving a page that's out of its place.
+- A saved workout's bytes read back as the same workout, and a run starts with a version of every workout that it read. That the folder gives back what was saved, even after a kill or a power cut, is only tested.
+
+**Allowances and waits.**
+
+- The record of requests keeps each one for as long as it counts, including one that a killed run left open, and keeps the wait that was last asked for.
+- Before each request, the rate limiter is paused until a time that, by that record, has room in the allowance and is after any wait, and then has to give a turn. The record is saved before the request is sent, and again with its outcome and any wait. Each try goes by the record that the last one left, and nothing else uses the network.
+- If the record has room at once and no wait is running, the time that's chosen is no later. That a run otherwise waits no longer than it has to is only tested.
+- In a model of any sequence of tries that use the record in that way, however they're delayed, lost or killed, no window has more requests than the allowance, and none comes during a wait that was noted. The model takes it that the date doesn't jump, that the allowance stays the same, and that a request arrives within 60 seconds or never.
+
+These proofs trust the standard library's limiter to wait as long as it's told to, and its HTTP client to send a request once. It's only tested that the next run reads the record back, and that a run keeps to its own requests' allowance and waits if the date jumps.
 
 ## What's only tested
 
-Besides those: reading the services' JSON, writing the log's, and the command as a whole. Fake services check their allowances while runs are killed, lose power, fill the disk and lose replies. test/sync.py runs the built program on a year of daily workouts. With ten years (`DAYS=3650`), it took under a minute, 400 MB of memory and 160 MB of disk.
+Besides those: reading the services' JSON, putting a cursor in a URL, retries, writing the log's JSON, and the command as a whole. The log is also compared with a model that goes second by second. Fake services check their allowances while runs are killed, lose power, fill the disk and lose replies. test/sync.py runs the built program on a year of daily workouts. With ten years (`DAYS=3650`), it took under a minute, 400 MB of memory and 160 MB of disk.

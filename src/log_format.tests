@@ -1,4 +1,3 @@
-import arrays
 import ./logbook { Logbook }
 import ./samples { steady }
 import ./workout { Key }
@@ -75,7 +74,7 @@ test "the JSON says exactly what the summary does" (
   summary = Summary {
     start,
     end: start + zones.sum(),
-    zone_seconds: arrays.map(zones, seconds => Int(seconds)),
+    zone_seconds: [zones[0], zones[1], zones[2], zones[3], zones[4]],
     unmeasured_seconds: unmeasured,
     workouts: workouts.map(draft => draft.span()),
     heart_rate_from: sources.map(draft => draft.span()),

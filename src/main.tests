@@ -1,4 +1,5 @@
 // These tests run the real main against two fake services, on a simulated machine.
+import io
 import json
 import tasks
 import server/scenarios {
@@ -491,6 +492,21 @@ test "of two runs at once, one does the work and the other is refused" {
       stderr: "workout-sync: another run is using the folder\n",
     })
 
+    expect logged_zones() == all_zones
+  })
+}
+
+// ## A folder that changes during a run
+
+test "a service's folder that's deleted while a run waits is pulled again in full" {
+  with_services(() => {
+    process = start_command(command)
+    wait(1m)
+    io.remove_tree("data/strap")
+    expect run_command(command).exit_code == 3
+    _ = process.wait_for_exit(5m)
+
+    expect run_command(command).exit_code == 0
     expect logged_zones() == all_zones
   })
 }

@@ -510,3 +510,43 @@ test "a service's folder that's deleted while a run waits is pulled again in ful
     expect logged_zones() == all_zones
   })
 }
+
+// `restored` is put back as it was after the first page, as from a backup.
+type Upset = emptied | made_again | restored
+
+fn upset_folder(folder: Path, upset: Upset, backup: [(Text, List<u8>)]) {
+  for name in io.list_names(folder) { io.remove("{folder}/{name}") }
+  match upset {
+    :emptied => {}
+    :made_again => {
+      io.remove(folder)
+      io.make_folders(folder)
+    }
+    :restored => for (name, contents) in backup { io.save("{folder}/{name}", contents) }
+  }
+}
+
+test "whenever and however a service's folder is reset, the next run logs every workout" {
+  upset = each(Upset.all)
+  pages_saved = each(1..=3)
+  with_services(() => {
+    Peers.accounts[:strap].workouts.push(Recorded {
+      id: "row",
+      start: 300,
+      end: 305,
+      step: 1m,
+      bpm: 145,
+    })
+
+    folder: Path = "data/strap"
+    process = start_command(command)
+    wait(1m)
+    backup = io.list_names(folder).map(name => (name, io.read("{folder}/{name}")))
+    wait(3m * (pages_saved - 1))
+    upset_folder(folder, upset, backup)
+    _ = process.wait_for_exit(10m)
+
+    expect run_command(command).exit_code == 0
+    expect logged_zones() == all_zones + ["5:00 = 0:00 0:00 5:00 0:00 0:00"]
+  })
+}

@@ -35,7 +35,7 @@ data/log.json lists the `sessions` in order. Minutes are written as minutes:seco
 | `workouts` | The workouts that were merged |
 | `heart_rate_from` | Which workout's heart rates were used when. Unmeasured time is left out |
 
-Each run makes the log afresh from data/watch/ and data/strap/, which hold each service's workouts and position. So it corrects earlier sessions without pulling them again, even if neither service answers. To pull everything from a service again, delete its folder.
+Each run makes the log afresh from data/watch/ and data/strap/, which hold each service's workouts and position. So it corrects earlier sessions without pulling them again, even if neither service answers. To pull everything from a service again, delete its folder. A run that's still pulling from it then stops with 3, and the next starts over.
 
 ## What a service has to offer
 
@@ -68,6 +68,7 @@ These proofs start from workouts that have been read, and stop before the log is
 **The saved position.**
 
 - A page's position is saved only after its workouts, and then a log made from their latest versions and all the other workouts so far. Nothing else saves a position.
+- A position is saved only if the folder still has the one that the page started from. It's read just before, so a change in that instant isn't noticed.
 - Each page is asked for from where the one before it ended. A proof can't follow a page from the task that pulls it to the one that records it, so that none is passed over on the way is checked on every page. The run would stop before saving a page that's out of its place.
 - A saved workout's bytes read back as the same workout, and a run starts with a version of every workout that it read. That the folder gives back what was saved, even after a kill or a power cut, is only tested.
 

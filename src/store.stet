@@ -12,7 +12,7 @@ import ./workout { Key, Tracker, Workout }
 pub type Item =
   | workout(Workout)
   | log(Log)
-  | position(tracker: Tracker, cursor: Text)
+  | position(tracker: Tracker, from: Text?, to: Text)
   | ledger(Tracker, Ledger)
 
 pub port Store {
@@ -77,9 +77,22 @@ fn Folder.write(self, item: Item) {
   match item {
     :workout(workout) => io.save(@workout_path(workout.key), bytes.encode(workout))
     :log(log) => io.save(@log_path(), log_format.encode(log))
-    :position(tracker, cursor) => io.save(@position_path(tracker), json.encode(Position { cursor }))
+    :position(tracker, from, to) => @move_position(tracker, from, to)
     :ledger(tracker, ledger) => io.save(@ledger_path(tracker), json.encode(ledger))
   }
+}
+
+// The lock doesn't stop the user from deleting or restoring a service's folder during a run. Its
+// position then isn't where the run left it, and the workouts before that may be gone.
+fn Folder.move_position(self, tracker: Tracker, from: Text?, to: Str) {
+  claim before io.save(_, _) {
+    last Folder.cursor(_, whose) returned found and whose == tracker and found == from
+  }
+
+  path = @position_path(tracker)
+  found = @cursor(tracker) catch Damaged(_) { fail io.error(path, :changed) }
+  if found != from { fail io.error(path, :changed) }
+  io.save(path, json.encode(Position { cursor: to }))
 }
 
 pub fn Folder.workouts(self, tracker: Tracker) -> List<Workout> {

@@ -15,7 +15,9 @@ test "each service's items read back, apart from the other's" {
   var ledger = Ledger()
   ledger.open_request()
   with Store = folder {
-    for item in [Item.workout(run), :position(:watch, "p2"), :ledger(:watch, ledger)] { save(item) }
+    for item in [Item.workout(run), :position(:watch, none, "p2"), :ledger(:watch, ledger)] {
+      save(item)
+    }
   }
 
   expect folder.workouts(:watch) == [run] and folder.workouts(:strap).is_empty()
@@ -48,5 +50,7 @@ test "a damaged file isn't taken for a missing one" {
 test "a full disk is reported" {
   folder = Folder.create("data")
   Fs.free_bytes = 0
-  with Store = folder { expect save(:position(:watch, "p2")) fails NotSaved { .. } }
+  with Store = folder {
+    expect save(:position(:watch, none, "p2")) fails NotSaved { .. }
+  }
 }

@@ -104,9 +104,10 @@ spec fn is_reached(sources: [Source], tracker: Tracker, cursor: Text?) -> Bool {
 fn record(page: Page, edit logbook: Logbook) {
   // The position is saved only after each of the page's workouts, and a log that has them all.
   claim before store.save(item) {
-    if item is :position(tracker, cursor) {
+    if item is :position(tracker, from, to) {
       tracker == page.tracker
-        and cursor == page.next_cursor
+        and from == page.cursor
+        and to == page.next_cursor
         and (every workout in page.workouts { store.save(:workout(workout)) returned _ })
         and last store.save(previous) returned _
         and previous is :log(log)
@@ -142,7 +143,7 @@ fn record(page: Page, edit logbook: Logbook) {
   }
 
   claim if succeeds and page.next_cursor is some(cursor) {
-    store.save(:position(page.tracker, cursor)) returned _
+    store.save(:position(page.tracker, page.cursor, cursor)) returned _
   }
 
   for done, workout in page.workouts {
@@ -157,5 +158,5 @@ fn record(page: Page, edit logbook: Logbook) {
   }
 
   store.save(:log(logbook.log()))
-  if page.next_cursor is some(cursor) { store.save(:position(page.tracker, cursor)) }
+  if page.next_cursor is some(cursor) { store.save(:position(page.tracker, page.cursor, cursor)) }
 }

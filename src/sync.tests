@@ -28,7 +28,11 @@ fn sync_with(
 
 fn saved_positions(wanted: Tracker) -> List<Text> {
   Store.save.calls.filter_map(call => {
-    if call.args.item is :position(tracker, cursor) and tracker == wanted { cursor } else { none }
+    if call.args.item is :position(tracker, _, cursor) and tracker == wanted {
+      cursor
+    } else {
+      none
+    }
   })
 }
 
@@ -48,7 +52,7 @@ test "a position is saved only after a log with every workout before it" with St
   expect saved_positions(:strap) == ["a", "a,x,y"]
 
   expect before Store.save(item) {
-    if item is :position(tracker, cursor) {
+    if item is :position(tracker, _, cursor) {
       any Store.save(earlier) returned :saved {
         earlier is :log(log)
           and log.sessions.size == 1

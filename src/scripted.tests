@@ -31,6 +31,11 @@ pub fn reply(status: Int, body: Str = "", retry_after: Str = "", after_ms: Int =
   ]
 }
 
+// `head` is the header lines, which have to give any length themselves.
+pub fn raw_reply(status: Int, head: [Text], body: Str = "") -> List<Step> {
+  [test_peers.send(0, "HTTP/1.1 {status} X\r\n{head.join("\r\n")}\r\n\r\n{body}")]
+}
+
 pub fn hang_up() -> List<Step> { [Step { action: :close }] }
 
 // Each workout has one of these ids, and they all cover the same hour.

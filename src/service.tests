@@ -3,7 +3,7 @@ import fake_net
 import test_peers { Step }
 import time
 import ./scripted {
-  NoDisk, Run, hang_up, last_page, page, page_body, reply, service_for, with_script,
+  NoDisk, Run, hang_up, last_page, page, page_body, raw_reply, reply, service_for, with_script,
 }
 import ./store { Store }
 
@@ -83,6 +83,21 @@ test "a wait is obeyed, however long, and whatever status it comes with" {
 test "a wait can be a date" {
   first = reply(429, retry_after: time.format_http(Clock.now() + 10m))
   expect seconds(pull_from([first, last_page([], "1")])) == [0, 600]
+}
+
+test "a wait until a date goes by the service's clock, when the machine's is ahead" {
+  service_now = Clock.now() - 2m
+  first = raw_reply(429, [
+    "date: {time.format_http(service_now)}",
+    "retry-after: {time.format_http(service_now + 90s)}",
+    "content-length: 0",
+  ])
+  expect seconds(pull_from([first, last_page([], "1")])) == [0, 90]
+}
+
+test "of two waits in one reply, the longer is obeyed" {
+  first = raw_reply(429, ["retry-after: 2", "retry-after: 90", "content-length: 0"])
+  expect seconds(pull_from([first, last_page([], "1")])) == [0, 90]
 }
 
 test "a wait is obeyed even if the reply's body breaks off" {

@@ -100,6 +100,26 @@ test "of two waits in one reply, the longer is obeyed" {
   expect seconds(pull_from([first, last_page([], "1")])) == [0, 90]
 }
 
+type Offset = Int where -1_000_000 <= it <= 1_000_000
+data Ask { seconds: Int where 2 <= it <= 100_000, is_date: Bool }
+
+test "the next request comes just as every wait is over, however the two clocks differ" (
+  first: Ask,
+  others: List<Ask>,
+  clock_offset: Offset,
+) {
+  asks = [first] + others
+  service_now = Clock.now() + 1s * clock_offset
+  var head: List<Text> = ["date: {time.format_http(service_now)}", "content-length: 0"]
+  for ask in asks {
+    until = time.format_http(service_now + 1s * ask.seconds)
+    head.push(if ask.is_date { "retry-after: {until}" } else { "retry-after: {ask.seconds}" })
+  }
+
+  waited = seconds(pull_from([raw_reply(429, head), last_page([], "1")]))[1]
+  expect asks.all(ask => waited >= ask.seconds) and asks.any(ask => waited == ask.seconds)
+}
+
 test "a wait is obeyed even if the reply's body breaks off" {
   broken = [test_peers.send(0, "HTTP/1.1 429 X\r\nretry-after: 90\r\ncontent-length: 9\r\n\r\n")]
     + hang_up()

@@ -50,7 +50,7 @@ Each run makes the log afresh from data/watch/ and data/strap/, which hold each 
       "has_more": false
     }
 
-The last page's `next_cursor` is where the next run starts. A service asks for a wait with `Retry-After`.
+The last page's `next_cursor` is where the next run starts. A service asks for a wait with `Retry-After`, in seconds or as an HTTP date. A date goes by the clock in the reply's `Date` header, or by the machine's if there's none. Of several waits, the longest is obeyed.
 
 ## What's proved
 
@@ -83,4 +83,4 @@ These proofs trust the standard library's limiter to wait as long as it's told t
 
 ## What's only tested
 
-Besides those: reading the services' JSON, putting a cursor in a URL, retries, writing the log's JSON, and the command as a whole. The log is also compared with a model that goes second by second. Fake services check their allowances while runs are killed, lose power, fill the disk and lose replies. test/sync.py runs the built program on a year of daily workouts. With ten years (`DAYS=3650`), it took under a minute, 400 MB of memory and 160 MB of disk.
+Besides those: reading the services' JSON and `Retry-After`, putting a cursor in a URL, retries, writing the log's JSON, and the command as a whole. The log is also compared with a model that goes second by second. Fake services check their allowances while runs are killed, lose power, fill the disk and lose replies. test/sync.py runs the built program on a year of daily workouts. With ten years (`DAYS=3650`), it took under a minute, 400 MB of memory and 160 MB of disk.

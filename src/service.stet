@@ -2,6 +2,7 @@
 import backoff { Backoff }
 import rate_limit
 import system
+import time
 import web
 import ./allowance { Allowance, Ledger, Pacer, request_timeout }
 import ./page { Page, PageJson }
@@ -170,7 +171,7 @@ fn note_outcome(edit ledger: Ledger, sent: web.SendResult) {
   now = Clock.now()
   ledger.close_request(now + time_to_arrive(sent))
   Limit.pause(Pace.count(Clock.monotonic(), time_to_arrive(sent)))
-  if sent is :response(response) and response.retry_after(now, limit: forever) is some(wait) {
+  if sent is :response(response) and longest_wait(response.headers, now) is some(wait) {
     ledger.note_wait(now, wait)
     Limit.pause(wait)
   }
@@ -190,7 +191,15 @@ spec fn has_noted(ledger: Ledger, earlier: Ledger, sent: web.SendResult, now: Mo
 
 spec fn wait_asked(sent: web.SendResult, now: Moment) -> Duration? {
   :response(response) = sent else return none
-  response.retry_after(now, limit: forever)
+  longest_wait(response.headers, now)
+}
+
+// A wait until a date is by the service's clock, which the Date header gives.
+fn longest_wait(headers: web.Headers, now: Moment) -> Duration? {
+  service_now = time.parse_http(headers.get("date") else "", now) else now
+  headers.all("retry-after")
+    .filter_map(value => time.parse_retry_after(value, service_now, limit: forever))
+    .max()
 }
 
 fn Service.wait_for_turn(self, edit ledger: Ledger) {

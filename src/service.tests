@@ -126,6 +126,16 @@ test "a wait is obeyed even if the reply's body breaks off" {
   expect seconds(pull_from([broken, last_page([], "1")])) == [0, 90]
 }
 
+test "a wait is obeyed even if an error's body isn't the gzip that it's said to be" {
+  first = raw_reply(429, ["retry-after: 90", "content-encoding: gzip", "content-length: 4"], "slow")
+  expect seconds(pull_from([first, last_page([], "1")])) == [0, 90]
+}
+
+test "a wait is obeyed even if the page that it comes with breaks off" {
+  first = raw_reply(200, ["retry-after: 90", "content-length: 99"], "\{") + hang_up()
+  expect seconds(pull_from([first, last_page([], "1")])) == [0, 90]
+}
+
 test "a page is tried five times, unless the service refuses it" {
   expect pull_from(List.filled(4, reply(502)) + [last_page(["a"], "1")]).result == ["a"]
   expect pull_from(List.filled(5, reply(502))).result == ["the peer responded with 502"]

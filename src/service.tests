@@ -136,6 +136,29 @@ test "a wait is obeyed even if the page that it comes with breaks off" {
   expect seconds(pull_from([first, last_page([], "1")])) == [0, 90]
 }
 
+// The headers and the body of a reply that's no good, and whether the service then hangs up.
+const bad_bodies: List<(List<Text>, Text, Bool)> = [
+  (["content-length: 99"], "\{", true),
+  (["content-length: 99"], "\{", false),
+  (["transfer-encoding: chunked"], "5\r\nab", true),
+  (["transfer-encoding: chunked"], "zz\r\n", false),
+  (["content-encoding: gzip", "content-length: 4"], "slow", false),
+  (["content-encoding: gzip", "content-length: 99"], "slow", true),
+  (["content-encoding: gzip"], "slow", true),
+]
+
+test "whatever is wrong with a body, the page is tried again once the reply's wait is over" {
+  status = each(200, 408, 429, 500, 503)
+  (head, body, hangs_up) = each(bad_bodies)
+  var first = raw_reply(status, head + ["retry-after: 600"], body)
+  if hangs_up { first.append(hang_up()) }
+
+  // The wait starts when the try ends, which takes 60 seconds if the body just stops.
+  stalls = not hangs_up and head.has("content-length: 99")
+  run = pull_from([first, last_page(["a"], "1")])
+  expect run.result == ["a"] and seconds(run) == [0, if stalls { 660 } else { 600 }]
+}
+
 test "a page is tried five times, unless the service refuses it" {
   expect pull_from(List.filled(4, reply(502)) + [last_page(["a"], "1")]).result == ["a"]
   expect pull_from(List.filled(5, reply(502))).result == ["the peer responded with 502"]

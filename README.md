@@ -50,7 +50,7 @@ Each run makes the log afresh from data/watch/ and data/strap/, which hold each 
       "has_more": false
     }
 
-The last page's `next_cursor` is where the next run starts. A service asks for a wait with `Retry-After`, in seconds or as an HTTP date. A date goes by the clock in the reply's `Date` header, or by the machine's if there's none. Of several waits, the longest is obeyed.
+The last page's `next_cursor` is where the next run starts. A service asks for a wait with `Retry-After`, in seconds or as an HTTP date. A date goes by the clock in the reply's `Date` header, or by the machine's if there's none. Of several waits, the longest is obeyed. A wait is missed if it's in any other form, if the reply's headers are malformed, or if it comes with a redirect whose body breaks off.
 
 ## What's proved
 

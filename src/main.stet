@@ -7,6 +7,7 @@ import tasks
 import web
 import ./allowance { Allowance }
 import ./logbook { Logbook }
+import ./reply
 import ./service { Service }
 import ./store { Damaged, Folder, NotSaved, Store }
 import ./sync { Outcome, Source }
@@ -15,7 +16,8 @@ import ./zones { MaxBpm }
 
 // The claims on requests and on what's saved are made of these functions, so nothing may go round
 // them.
-claim never uses network except [Service.send_in_turn]
+claim never uses network except [reply.get]
+claim never uses reply.get except [Service.send_in_turn]
 claim never uses Service.send_in_turn except [Service.pull]
 claim never uses Store except [store.save]
 claim never uses store.save except [Service.send_in_turn, sync.rewrite_log, sync.record]

@@ -2,10 +2,10 @@
 import backoff { Backoff }
 import rate_limit
 import system
-import time
 import web
 import ./allowance { Allowance, Ledger, Pacer, request_timeout }
 import ./page { Page, PageJson }
+import ./reply { Reply }
 import ./store
 import ./workout { Tracker }
 
@@ -43,9 +43,9 @@ pub fn Service.pull<E>(
   claim if succeeds { last Service.fetch returned page and not page.has_more }
 
   // Every try, of every page, goes by the ledger that the one before it left.
-  claim before Service.send_in_turn(_, _, _, given) {
+  claim before Service.send_in_turn(_, _, given) {
     if Service.send_in_turn called {
-      last Service.send_in_turn(_, _, _, left) returned _ and given == left
+      last Service.send_in_turn(_, _, left) returned _ and given == left
     } else {
       given == old ledger
     }
@@ -69,18 +69,9 @@ fn Service.fetch(self, cursor: Text?, edit ledger: Ledger) -> Page {
   claim if succeeds { result.tracker == @tracker and result.cursor == cursor }
 
   path: Url = if cursor is some(after) { "/workouts?cursor={after}" } else { "/workouts" }
-  request = web.Request {
-    // On a connection that's reused, the client may send a GET twice without saying so.
-    headers: [("accept", "application/json"), ("connection", "close")],
-    timeout: request_timeout,
-    max_body: 1 << 30,
-    truncate_body: true,  // This keeps the Retry-After of an error whose body breaks off.
-    decompress: true,
-  }
-
   var retries = Backoff.new(max_attempts, first_delay: 1s)
   loop {
-    match web.verdict(request, @send_in_turn(path, request, edit ledger)) {
+    match @send_in_turn(path, edit ledger).verdict() {
       :done(response) => {
         body = response.parse_json<PageJson>() catch e {
           fail NoPage { reason: e.operator_message() }
@@ -96,18 +87,13 @@ fn Service.fetch(self, cursor: Text?, edit ledger: Ledger) -> Page {
   }
 }
 
-fn Service.send_in_turn(
-  self,
-  path: Url,
-  request: web.Request,
-  edit ledger: Ledger,
-) -> web.SendResult {
+fn Service.send_in_turn(self, path: Url, edit ledger: Ledger) -> Reply {
   // It saves nothing but this service's ledger.
   claim before store.save(item) { item is :ledger(tracker, _) and tracker == @tracker }
 
   // A request is sent only after it has had its turn, and has been saved for later runs to count.
-  claim web.Client.send.calls.size <= 1
-  claim before web.Client.send(_, _, _) {
+  claim reply.get.calls.size <= 1
+  claim before reply.get(_, _) {
     Service.wait_for_turn returned _
       and last store.save(item) returned _
       and item is :ledger(tracker, saved)
@@ -116,7 +102,7 @@ fn Service.send_in_turn(
   }
 
   // What's saved then still has every request and wait that the turn went by.
-  claim before web.Client.send(_, _, _) {
+  claim before reply.get(_, _) {
     Service.wait_for_turn.calls.size == 1
       and any Service.wait_for_turn(_, waited) returned _ {
         last store.save(item) returned _
@@ -130,7 +116,7 @@ fn Service.send_in_turn(
 
   // Once it's over, it's noted in that same ledger, which is then saved again.
   claim before note_outcome(given, outcome) {
-    last web.Client.send returned sent
+    last reply.get returned sent
       and sent == outcome
       and last store.save(item) returned _
       and item == :ledger(@tracker, given)
@@ -147,19 +133,19 @@ fn Service.send_in_turn(
   ledger.open_request()
   store.save(:ledger(@tracker, ledger))
 
-  sent = @api.send(path, request)
+  sent = reply.get(@api, path)
 
   note_outcome(edit ledger, sent)
   store.save(:ledger(@tracker, ledger))
   sent
 }
 
-fn note_outcome(edit ledger: Ledger, sent: web.SendResult) {
+fn note_outcome(edit ledger: Ledger, sent: Reply) {
   claim last Clock.now returned now and has_noted(ledger, old ledger, sent, now)
 
   // The limiter is told of a wait too, in case the date jumps past it.
   claim last Clock.now returned now
-    and if wait_asked(sent, now) is some(wait) { Limit.pause(wait) called }
+    and if sent.longest_wait(now) is some(wait) { Limit.pause(wait) called }
 
   // For the same reason, it's paused for as long as the pacer says.
   claim Pace.count.calls.size == 1
@@ -171,35 +157,22 @@ fn note_outcome(edit ledger: Ledger, sent: web.SendResult) {
   now = Clock.now()
   ledger.close_request(now + time_to_arrive(sent))
   Limit.pause(Pace.count(Clock.monotonic(), time_to_arrive(sent)))
-  if sent is :response(response) and longest_wait(response.headers, now) is some(wait) {
+  if sent.longest_wait(now) is some(wait) {
     ledger.note_wait(now, wait)
     Limit.pause(wait)
   }
 }
 
 // A request counts from when it ended, or from 60 seconds later if it may still be on its way.
-spec fn has_noted(ledger: Ledger, earlier: Ledger, sent: web.SendResult, now: Moment) -> Bool {
-  is_over = sent is :not_sent(_) or sent.status() is some(200..=299 | 429)
+spec fn has_noted(ledger: Ledger, earlier: Ledger, sent: Reply, now: Moment) -> Bool {
+  is_over = sent.outcome is :not_sent(_) or sent.outcome.status() is some(200..=299 | 429)
   not ledger.has_open_request
     and ledger.arrivals == earlier.arrivals + [if is_over { now } else { now + 60s }]
-    and if wait_asked(sent, now) is some(wait) {
+    and if sent.longest_wait(now) is some(wait) {
       ledger.has_wait(now, wait)
     } else {
       ledger.has_same_wait(earlier)
     }
-}
-
-spec fn wait_asked(sent: web.SendResult, now: Moment) -> Duration? {
-  :response(response) = sent else return none
-  longest_wait(response.headers, now)
-}
-
-// A wait until a date is by the service's clock, which the Date header gives.
-fn longest_wait(headers: web.Headers, now: Moment) -> Duration? {
-  service_now = time.parse_http(headers.get("date") else "", now) else now
-  headers.all("retry-after")
-    .filter_map(value => time.parse_retry_after(value, service_now, limit: forever))
-    .max()
 }
 
 fn Service.wait_for_turn(self, edit ledger: Ledger) {
@@ -232,6 +205,10 @@ fn Service.wait_for_turn(self, edit ledger: Ledger) {
 
 // Returns how much longer the request may take to reach the service. Any other status may be a
 // gateway's, which can answer before the service has had the request.
-fn time_to_arrive(sent: web.SendResult) -> Duration {
-  if sent is :not_sent(_) or sent.status() is some(200..=299 | 429) { 0s } else { request_timeout }
+fn time_to_arrive(sent: Reply) -> Duration {
+  if sent.outcome is :not_sent(_) or sent.outcome.status() is some(200..=299 | 429) {
+    0s
+  } else {
+    request_timeout
+  }
 }

@@ -1,5 +1,6 @@
 import client
 import fake_net
+import gzip
 import test_peers { Step }
 import time
 import ./scripted {
@@ -157,6 +158,25 @@ test "whatever is wrong with a body, the page is tried again once the reply's wa
   stalls = not hangs_up and head.has("content-length: 99")
   run = pull_from([first, last_page(["a"], "1")])
   expect run.result == ["a"] and seconds(run) == [0, if stalls { 660 } else { 600 }]
+}
+
+fn gzipped(coding: Str, body: Str) -> List<Step> {
+  packed = gzip.compress(body)
+  raw_reply(200, ["content-encoding: {coding}", "content-length: {packed.size}"])
+    + [Step { action: :send(packed) }]
+}
+
+test "a page that's compressed is read like any other" {
+  coding = each("gzip", "GZIP", "x-gzip")
+  expect pull_from([gzipped(coding, page_body(["a"], "1", true)), gzipped(coding, "<html>")]).result
+    == ["a", "the response isn't the expected JSON: must be JSON, but has a syntax error at byte 0"]
+}
+
+test "a page that trickles in has 60 seconds in all" {
+  slow = raw_reply(200, ["content-length: 99"])
+    + [test_peers.send(25_000, " "), test_peers.send(25_000, " ")]
+  expect seconds(pull_from([slow, last_page([], "1")], Allowance { requests: 1, window: 10s }))
+    == [0, 70]
 }
 
 test "a page is tried five times, unless the service refuses it" {

@@ -1,7 +1,9 @@
 #!/usr/bin/env python3
-# Runs the built program against servers that end a reply by hanging up. The simulated network can't
-# show this over https, since its TLS always closes cleanly. Python's sends no close_notify.
+# Runs the built program on pages that end in every way, over http and https. The simulated network
+# can't show them all, since its TLS always closes cleanly. Python's sends no close_notify.
+import gzip
 import http.server
+import itertools
 import json
 import os
 import ssl
@@ -19,15 +21,40 @@ tls = ssl.SSLContext(ssl.PROTOCOL_TLS_SERVER)
 tls.load_cert_chain("server.pem", "server.key")
 
 
+# There's a page for each way to mark a body's end, with and without gzip. Each is cut short at first.
+PAGES = list(itertools.product(["length", "chunks", "hang-up"], ["identity", "gzip"]))
+
+
+def reply(number):
+    framing, coding = PAGES[number]
+    workout = {"id": str(number), "start": "2027-01-05T07:00:00Z", "end": "2027-01-05T07:45:00Z"}
+    page = {"workouts": [workout], "next_cursor": str(number + 1), "has_more": number + 1 < len(PAGES)}
+    body = json.dumps(page).encode()
+    if coding == "gzip":
+        body = gzip.compress(body)
+
+    head = f"HTTP/1.1 200 OK\r\nConnection: close\r\nContent-Encoding: {coding}\r\n"
+    if framing == "length":
+        head += f"Content-Length: {len(body)}\r\n"
+    if framing == "chunks":
+        head += "Transfer-Encoding: chunked\r\n"
+        body = b"%x\r\n%s\r\n0\r\n\r\n" % (len(body), body)
+    return head.encode() + b"\r\n" + body
+
+
 class Service(http.server.BaseHTTPRequestHandler):
     def do_GET(self):
-        workout = {"id": "0", "start": "2027-01-05T07:00:00Z", "end": "2027-01-05T07:45:00Z"}
-        body = json.dumps({"workouts": [workout], "next_cursor": "1", "has_more": False}).encode()
-        self.wfile.write(b"HTTP/1.1 200 OK\r\nConnection: close\r\n\r\n" + body)
+        number = int(self.path.partition("cursor=")[2] or 0)
+        is_retry = number in self.server.asked_for
+        self.server.asked_for.append(number)
+        self.wfile.write(reply(number) if is_retry else reply(number)[:-20])
 
 
+servers = []
 for name, scheme in ("WATCH", "https"), ("STRAP", "http"):
     server = http.server.HTTPServer(("127.0.0.1", 0), Service)
+    server.asked_for = []
+    servers.append(server)
     if scheme == "https":
         server.socket = tls.wrap_socket(server.socket, server_side=True)
     threading.Thread(target=server.serve_forever, daemon=True).start()
@@ -36,4 +63,6 @@ for name, scheme in ("WATCH", "https"), ("STRAP", "http"):
 
 command = [os.environ["PROGRAM"], "data", "--watch-allowance", "99/1s", "--strap-allowance", "99/1s"]
 run = subprocess.run(command, timeout=120, capture_output=True, text=True)
-assert (run.returncode, run.stdout) == (0, "watch: 1 workout pulled\nstrap: 1 workout pulled\n"), run
+assert (run.returncode, run.stdout) == (0, "watch: 6 workouts pulled\nstrap: 6 workouts pulled\n"), run
+for server in servers:
+    assert server.asked_for == sorted(2 * list(range(len(PAGES)))), server.asked_for

@@ -22,7 +22,7 @@ Rules 4 and 5 trust the machine's date between runs. README.md says when a later
 - A workout that doesn't end after it starts is in no session. The log lists it under `workouts_without_length`.
 - A run's maximum heart rate applies to the whole log, including earlier sessions.
 - A page that can't be read, or pages that go round in a circle, stop that service, and its position stays before them. If the last page has no cursor, the next run pulls that page again.
-- A page is tried five times after a 429, a 408, a 5xx or no answer, and once after any other refusal. Each try has 60 seconds and up to 1 GiB. Redirects aren't followed.
+- A page is tried five times after a 429, a 408, a 5xx, no answer or one that may have been cut short, and once after any other refusal. Each try has 60 seconds and up to 1 GiB. Redirects aren't followed.
 - Every try counts against the allowance, from when it ended. One that may still be on its way, as after an error or a kill, counts for 60 seconds longer.
 - A run sleeps through any wait, however long, and says so on standard error if it's 5 seconds or more. To drop a wait that a service asked for by mistake, delete its `-requests.json` file.
 - A second run on the same folder is refused, and doesn't wait for the first.

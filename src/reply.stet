@@ -16,7 +16,8 @@ const request = web.Request {
   headers: [("accept", "application/json"), ("accept-encoding", "gzip"), ("connection", "close")],
   timeout: request_timeout,
   max_body,
-  truncate_body: true,  // This keeps the headers of an error whose body breaks off.
+  truncate_body: true,          // This keeps the headers of an error whose body breaks off.
+  allow_close_delimited: true,  // A page that's cut short isn't JSON, so it can't pass for whole.
 }
 
 pub fn get(api: web.Client, path: Url) -> Reply {

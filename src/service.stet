@@ -74,6 +74,7 @@ fn Service.fetch(self, cursor: Text?, edit ledger: Ledger) -> Page {
     match @send_in_turn(path, edit ledger).verdict() {
       :done(response) => {
         body = response.parse_json<PageJson>() catch e {
+          if response.maybe_truncated and retries.wait() { continue }
           fail NoPage { reason: e.operator_message() }
         }
 

@@ -172,6 +172,13 @@ test "a page that's compressed is read like any other" {
     == ["a", "the response isn't the expected JSON: must be JSON, but has a syntax error at byte 0"]
 }
 
+test "a page with no length that can't be read may be cut short, so it's tried five times" {
+  cut = raw_reply(200, ["connection: close"], page_body(["a"], "1", false).trim_suffix("\}"))
+    + hang_up()
+  expect pull_from(List.filled(5, cut)).result
+    == ["the response only ended because the connection closed, so it may be incomplete"]
+}
+
 test "a page that trickles in has 60 seconds in all" {
   slow = raw_reply(200, ["content-length: 99"])
     + [test_peers.send(25_000, " "), test_peers.send(25_000, " ")]

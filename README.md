@@ -19,7 +19,7 @@ Allowances and waits carry over from one run to the next by the machine's date, 
 - the date has been set ahead since the earlier requests
 - it's given a longer window than the earlier run was
 - it's given another folder, or those files were deleted
-- the earlier run was killed, or couldn't save, just as a service asked it to wait
+- the earlier run was killed, or couldn't save, while a reply that asked it to wait was arriving, which can take up to 60 seconds
 
 It exits with 0 if both services are up to date, 1 if one failed (the other is still synced), 2 for a bad option or setting, and 3 if the folder is in use, damaged or can't be written.
 
@@ -69,7 +69,7 @@ These proofs start from workouts that have been read, and stop before the log is
 
 - A page's position is saved only after its workouts, and then a log made from their latest versions and all the other workouts so far. Nothing else saves a position.
 - A position is saved only if the folder still has the one that the page started from. It's read just before, so a change in that instant isn't noticed.
-- Each page is asked for from where the one before it ended. A proof can't follow a page from the task that pulls it to the one that records it, so that none is passed over on the way is checked on every page. The run would stop before saving a page that's out of its place.
+- Each page is asked for from where the one before it ended. A proof can't follow a page from the task that pulls it to the one that records it, so that none is passed over on the way is checked on every page. The run would stop before saving a page that's out of its place. That a page keeps all its workouts on the way is only tested.
 - A saved workout's bytes read back as the same workout, and a run starts with a version of every workout that it read. That the folder gives back what was saved, even after a kill or a power cut, is only tested.
 
 **Allowances and waits.**
@@ -83,4 +83,4 @@ These proofs trust the standard library's limiter to wait as long as it's told t
 
 ## What's only tested
 
-Besides those: reading the services' JSON and `Retry-After`, putting a cursor in a URL, retries, writing the log's JSON, and the command as a whole. The log is also compared with a model that goes second by second. Fake services check their allowances while runs are killed, lose power, fill the disk and lose replies. test/sync.py runs the built program on a year of daily workouts. With ten years (`DAYS=3650`), it took under a minute, 400 MB of memory and 160 MB of disk.
+Besides those: reading the services' JSON and `Retry-After`, putting a cursor in a URL, retries, writing the log's JSON, and the command as a whole. The log is also compared with a model that goes second by second. Fake services check their allowances while runs are killed, lose power, fill the disk and lose replies. test/sync.py runs the built program on a year of daily workouts. With ten years (`DAYS=3650`), it took under a minute, 400 MB of memory and 160 MB of disk. test/framing.py runs it on pages that are cut short, over http and https, and needs openssl.

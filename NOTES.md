@@ -6,7 +6,7 @@
 3. **Should one unreadable workout stop its service?** A `bpm` of 120.5 or -1, or an `end` of null, stops every run at that page, with an error. Skipping the workout would keep the sync going, but move the position past something that isn't in the log.
 4. **Should a workout's file that's removed or copied by hand be noticed?** Between runs, removing one drops the workout from the log for good, without a warning, and an old copy under another name can take the latest version's place. Noticing would stop the run or pull again, but removing its file is now the only way to drop a bad workout.
 5. **Should a run give up on a long wait?** It sleeps and keeps the folder, so the other service's new workouts wait too. It could exit, and leave that service to a later run.
-6. **Are the early calls that README.md lists acceptable?** For example, after two requests at `2/1s`, a run at `2/1h` sends a third at once. Keeping old requests on record would mend that one.
+6. **Are the early calls that README.md lists acceptable?** For example, after two requests at `2/1s`, a run at `2/1h` can send a third at once. Keeping old requests on record would mend that one.
 
 ## Rules that must always hold
 1. No minute is counted twice or left out: a session's zone minutes add up to exactly the time that its workouts cover, and no two sessions overlap.

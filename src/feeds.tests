@@ -1,0 +1,92 @@
+// Tracker services that send whatever JSON a test gives them, for the real main to sync.
+import json
+import time
+import server/scenarios { FakeResponse, PeerRequest, Peers, peer_address, read_file }
+
+// A page is a list of workouts, and a cursor is the number of pages before it.
+pub data Feed {
+  pages: List<List<Text>> = [],
+  heard: List<MonotonicTime> = [],
+  cursors: List<Text> = [],
+}
+
+pub shared data Feeds { watch: Feed = Feed {}, strap: Feed = Feed {} }
+
+pub Feeds is Peers {
+  fn respond(edit self, request: PeerRequest) -> FakeResponse {
+    edit feed = if request.peer == "watch" { @watch } else { @strap }
+    cursor = request.query.get("cursor") else "0"
+    feed.heard.push(Clock.monotonic())
+    feed.cursors.push(cursor)
+
+    first = cursor.to_int() else panic("the cursor isn't one of this service's")
+    next = min(first + 1, feed.pages.size)
+    body = json.object()
+      .raw_list("workouts", feed.pages[first..next].flat_map(page => page))
+      .put("next_cursor", "{next}")
+      .put("has_more", next < feed.pages.size)
+    FakeResponse { body: body.finish() }
+  }
+}
+
+pub fn settings() -> List<Text> {
+  [
+    "WATCH_URL={peer_address("watch")}",
+    "WATCH_TOKEN=placeholder-watch",
+    "STRAP_URL={peer_address("strap")}",
+    "STRAP_TOKEN=placeholder-strap",
+  ]
+}
+
+// ## Writing workouts
+
+// A time such as "07:00:00" is on 2027-01-05, unless it has a date in front.
+pub fn at(clock: Str) -> Moment {
+  text = if clock.has('T') { "{clock}Z" } else { "2027-01-05T{clock}Z" }
+  time.parse(text) else panic("it isn't a time")
+}
+
+// `bpm` is JSON.
+pub fn reading(when: Moment, bpm: Str) -> Text {
+  json.object().put("time", when).finish().trim_suffix("\}") + ", \"bpm\": {bpm}\}"
+}
+
+pub fn workout(id: Str, start: Str, end: Str, readings: [Text] = []) -> Text {
+  json.object()
+    .put("id", id)
+    .put("start", at(start))
+    .put("end", at(end))
+    .raw_list("heart_rate", readings)
+    .finish()
+}
+
+// It has a reading every 5 seconds.
+pub fn steady(id: Str, start: Str, end: Str, bpm: Str) -> Text {
+  count = (at(end) - at(start)).seconds() / 5
+  workout(id, start, end, List.filled_by(count, i => reading(at(start) + 5s * i, bpm)))
+}
+
+// ## Reading the log
+
+pub fn log_text() -> Text { read_file("data/log.json") else panic("there's no log") }
+
+// Returns each session's workouts, its minutes in each zone, and its unmeasured minutes.
+pub fn sessions() -> List<Text> {
+  log = json.parse(log_text())
+  var lines = List<Text>()
+  for session in log.at("sessions").items() {
+    names = session.at("workouts").list(f: entry => name_of(entry))
+    zones = session.at("zone_minutes").decode<List<Text>>()
+    unmeasured = session.at("unmeasured_minutes").text()
+    lines.push("{names.join(", ")}: {zones.join(" ")}, {unmeasured} unmeasured")
+  }
+
+  lines
+}
+
+pub fn set_aside() -> List<Text> {
+  log = json.parse(log_text())
+  log.at("workouts_set_aside").list(f: entry => "{name_of(entry)}: {entry.at("reason").text()}")
+}
+
+fn name_of(entry: json.Node) -> Text { "{entry.at("service").text()} {entry.at("id").text()}" }

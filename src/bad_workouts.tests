@@ -1,6 +1,6 @@
 // These tests run the real main on workouts that can't be read or can't be true.
 import json
-import server/scenarios { Peers, run_command }
+import server/scenarios { Peers, read_file, run_command }
 import ./feeds { Feeds, at, log_text, reading, sessions, set_aside, steady, workout }
 import ./main
 
@@ -76,4 +76,100 @@ test "a workout with no id stops its service at that page" {
 
     expect Peers.watch.cursors == ["0", "0"]
   })
+}
+
+// ## Any history of good and bad workouts
+
+type Field = start | end | heart_rate | reading | time | bpm
+
+// No field can have one of these values.
+table Junk | json: Str {
+  word     | `"high"`
+  digits   | `"139"`
+  nan      | `"NaN"`
+  no_date  | `"2027-02-30T07:00:00Z"`
+  truth    | `true`
+  list     | `[[1]]`
+  object   | `{"a": 1, "a": 2}`
+}
+
+type Service = watch | strap
+type Id = a | b | c
+type Minute = Int where 0 <= it <= 9
+
+// A version of a workout. It lasts two minutes.
+data Draft { service: Service, id: Id, minute: Minute, flaw: (Field, Junk)? }
+
+fn Draft.name(self) -> Text { "{@service.name} {@id.name}" }
+
+fn Draft.reason(self) -> Text? {
+  if @flaw is none { none } else { "unreadable" }
+}
+
+fn Draft.value(self, field: Field, sound: Str) -> Text {
+  if @flaw is some((flawed, junk)) and flawed == field { junk.json } else { sound }
+}
+
+fn Draft.json(self) -> Text {
+  began = at("07:00:00") + 1m * @minute
+  time = @value(:time, json.encode(began))
+  reading = @value(:reading, "\{\"time\": {time}, \"bpm\": {@value(:bpm, "150")}\}")
+  members = [
+    "\"start\": {@value(:start, json.encode(began))}",
+    "\"end\": {@value(:end, json.encode(began + 2m))}",
+    "\"heart_rate\": {@value(:heart_rate, "[{reading}]")}",
+    "\"id\": \"{@id.name}\"",
+  ]
+  "\{{members.join(", ")}\}"
+}
+
+fn add_pages(drafts: [Draft]) {
+  Peers.watch.pages.push(drafts.filter(draft => draft.service is :watch).map(draft => draft.json()))
+  Peers.strap.pages.push(drafts.filter(draft => draft.service is :strap).map(draft => draft.json()))
+}
+
+// Each run pulls one page from each service.
+fn check_history(runs: [List<Draft>]) {
+  with_feeds(() => {
+    var latest = Map<Text, Draft>()
+    for drafts in runs {
+      add_pages(drafts)
+      run = run_command(command)
+      bad = drafts.filter(draft => draft.reason() is not none)
+      expect run.exit_code == 0 and run.stderr.count("\n") == bad.size
+      for draft in bad {
+        expect run.stderr.contains("{draft.service.name}: workout {draft.id.name} is set aside")
+      }
+
+      for draft in drafts { latest[draft.name()] = draft }
+      expect set_aside()
+        == latest.values()
+          .sorted_by(draft => (Int(draft.service), draft.id.name))
+          .filter_map(draft => "{draft.name()}: {try draft.reason()}")
+    }
+
+    // A new folder that gets only the other workouts has the same sessions.
+    if runs.is_empty() { return }
+    (Peers.watch.pages, Peers.strap.pages) = ([], [])
+    add_pages(latest.values().filter(draft => draft.reason() is none))
+    expect run_command(command.replace("data", "others")).exit_code == 0
+    expect sessions_in("data") == sessions_in("others")
+  })
+}
+
+fn sessions_in(folder: Str) -> Text {
+  log = json.parse(read_file("{folder}/log.json") else panic("there's no log"))
+  log.at("sessions").json()
+}
+
+test "whichever field of a workout is junk, that workout alone is set aside" {
+  good = Draft { service: :watch, id: :a, minute: 0, flaw: none }
+  bad = Draft { ..good, id: :b, minute: 1, flaw: (each(Field.all), each(Junk.all)) }
+  check_history([[good, bad, Draft { ..good, id: :c, minute: 2 }]])
+}
+
+test "in any history, each bad workout is reported and listed, and changes no session" (
+  runs: List<List<Draft>>,
+) {
+  check_history(runs)
 }

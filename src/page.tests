@@ -37,3 +37,33 @@ test "a page that may hide a workout is refused" {
   )
   expect parse(text) fails json.Error { .. }
 }
+
+// Returns the heart rates that are kept of a workout with this one reading.
+fn heart_rates(bpm: Str) -> List<Int> {
+  workout = `{"id": "7", "start": "2027-01-01T09:00:00Z", "end": "2027-01-01T10:00:00Z",`
+    + ` "heart_rate": [{"time": "2027-01-01T09:00:00Z", "bpm": `
+    + bpm
+    + "\}]\}"
+  parse(page_of(workout)).workouts[0].readings.map(reading => Int(reading.bpm))
+}
+
+type Whole = Int where 0 <= it <= 300
+type Digit = Int where 0 <= it <= 9
+
+test "any number is a heart rate, once it's rounded down, or else is ignored" (
+  is_negative: Bool,
+  whole: Whole,
+  fraction: List<Digit>,
+) {
+  sign = if is_negative { "-" } else { "" }
+  digits = fraction.map(digit => "{digit}").join("")
+  var spellings = [
+    "{whole}",
+    "{whole}.{digits}0",
+    "{whole}.{"9".repeat(30)}",
+    "0.{whole.zero_pad(3)}{digits}E+3",
+  ]
+  for number in spellings {
+    expect heart_rates(sign + number) == if is_negative or whole < 1 { [] } else { [whole] }
+  }
+}

@@ -3,30 +3,32 @@
 ## Open questions
 1. **Should "denser" be judged minute by minute?** A stretch can be a whole workout. A watch that reads every second for half an hour and then once a minute wins the whole hour from a strap that reads every two seconds. Shorter stretches would give the strap the second half, and change logged zones.
 2. **Should an impossible workout or reading be set aside?** They're taken as they come. A workout that starts in 1970 merges every session before its end into one, and 65535 bpm is zone 5. A limit would need numbers from the owner.
-3. **Should one unreadable workout stop its service?** A `bpm` of 120.5 or -1, or an `end` of null, stops every run at that page, with an error. Skipping the workout would keep the sync going, but move the position past something that isn't in the log.
-4. **Should a workout's file that's removed or copied by hand be noticed?** Between runs, removing one drops the workout from the log for good, without a warning, and an old copy under another name can take the latest version's place. Noticing would stop the run or pull again, but removing its file is now the only way to drop a bad workout.
-5. **Should a run give up on a long wait?** It sleeps and keeps the folder, so the other service's new workouts wait too. It could exit, and leave that service to a later run.
-6. **Are the early calls that README.md lists acceptable?** For example, after two requests at `2/1s`, a run at `2/1h` can send a third at once. Keeping old requests on record would mend that one.
+3. **Should a workout's file that's removed or copied by hand be noticed?** Between runs, removing one drops the workout from the log for good, without a warning, and an old copy under another name can take the latest version's place. Noticing would stop the run or pull again, but removing its file is now the only way to drop a bad workout.
+4. **Should a run give up on a long wait?** It sleeps and keeps the folder, so the other service's new workouts wait too. It could exit, and leave that service to a later run.
+5. **Are the early calls that README.md lists acceptable?** For example, after two requests at `2/1s`, a run at `2/1h` can send a third at once. Keeping old requests on record would mend that one.
 
 ## Rules that must always hold
 1. No minute is counted twice or left out: a session's zone minutes add up to exactly the time that its workouts cover, and no two sessions overlap.
 2. It doesn't matter which workout arrives first: merging two sessions gives the same result in either order.
-3. No workout is lost: a service's saved position moves only after every workout before it is in the written log.
+3. No workout is lost: a service's saved position moves only after every workout before it is in the written log, in a session or in one of its lists.
 4. Neither service gets more requests in any window than its allowance, even over several runs.
 5. A service that asks for a wait isn't called until the wait is over, even by the next run.
 6. No second is counted as measured unless the workout named for it has a reading within 60 seconds of it.
 7. No second is unmeasured while any workout has a heart rate for it.
+8. A workout that's set aside changes no session: the sessions are those that the other workouts alone would give.
 
 Rules 4 and 5 trust the machine's date between runs. README.md says when a later run can call too early, and when a wait is missed.
 
 ## Other rules
 - Times are rounded down to whole seconds. Workouts that only touch aren't merged. Two that overlap are, even from the same service.
 - A session is cut into stretches where a workout starts or ends, at both ends of a gap of over a minute in a workout's readings, and where a reading runs out. Only workouts that have a heart rate in a stretch compete for it, and the one with more readings in it wins. The strap wins a tie, and then the earlier workout.
-- A reading of 0 or null, outside its workout, or in the same second as one that's listed before it is ignored.
-- A workout whose id comes again from the same service replaces the old version.
+- A reading that's null, outside its workout, or in the same second as one that's listed before it is ignored.
+- A workout whose id comes again from the same service replaces the old version, whichever of them is set aside.
 - A workout that doesn't end after it starts is in no session. The log lists it under `workouts_without_length`.
+- A usable id is a string that isn't empty. The log orders ids by their bytes, so `w10` comes before `w9`.
+- A `bpm` that's neither a number nor null, even `"139"`, makes its workout unreadable. A syntax error, such as a bare `NaN`, makes its whole page unreadable, even inside a workout.
 - A run's maximum heart rate applies to the whole log, including earlier sessions.
-- A page that can't be read, or pages that go round in a circle, stop that service, and its position stays before them. If the last page has no cursor, the next run pulls that page again.
+- A page that can't be read or has a workout with no usable id, or pages that go round in a circle, stop that service, and its position stays before them. If the last page has no cursor, the next run pulls that page again.
 - A page is tried five times after a 429, a 408, a 5xx, no answer or one that may have been cut short, and once after any other refusal. Each try has 60 seconds and up to 1 GiB. Redirects aren't followed.
 - Every try counts against the allowance, from when it ended. One that may still be on its way, as after an error, counts for 60 seconds longer. One that a killed run left open counts from 60 seconds after the next run starts, however much later that is.
 - A run sleeps through any wait, however long, and says so on standard error if it's 5 seconds or more. To drop a wait that a service asked for by mistake, delete its `-requests.json` file.

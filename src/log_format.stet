@@ -3,6 +3,7 @@ import json { Json }
 import time { Timestamp }
 import ./logbook { Log }
 import ./summary { Span, Summary }
+import ./version { Reason }
 import ./workout { Second, Tracker }
 import ./zones { ZoneSeconds }
 
@@ -10,6 +11,7 @@ data LogJson is Json {
   max_heart_rate: Int,
   sessions: List<SessionJson>,
   workouts_without_length: List<SpanJson>,
+  workouts_set_aside: List<SetAsideJson>,
 }
 
 data SessionJson {
@@ -24,12 +26,18 @@ data SessionJson {
 }
 
 data SpanJson { service: Tracker, id: Text, start: Timestamp, end: Timestamp }
+data SetAsideJson { service: Tracker, id: Text, reason: Reason }
 
 pub fn encode(log: Log) -> Text {
   written = json.encode(LogJson {
     max_heart_rate: log.max_bpm,
     sessions: log.sessions.map(session => session_json(session)),
     workouts_without_length: log.without_length.map(span => span_json(span)),
+    workouts_set_aside: log.set_aside.map(entry => SetAsideJson {
+      service: entry.key.tracker,
+      id: entry.key.id,
+      reason: entry.reason,
+    }),
   })
 
   json.pretty(written) + "\n"

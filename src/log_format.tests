@@ -8,9 +8,10 @@ test "minutes keep their seconds" {
 
 test "the log has each session's zones, workouts and sources" {
   var logbook = Logbook(200)
-  logbook.put(steady(:watch, "w", 0, 100, step: 5, bpm: 130))
-  logbook.put(steady(:strap, "s", 20, 150, bpm: 165))
-  logbook.put(steady(:watch, "tap", 200, 200))
+  logbook.put(:readable(steady(:watch, "w", 0, 100, step: 5, bpm: 130)))
+  logbook.put(:readable(steady(:strap, "s", 20, 150, bpm: 165)))
+  logbook.put(:readable(steady(:watch, "tap", 200, 200)))
+  logbook.put(:unreadable(Key { tracker: :strap, id: "x" }, "end is null"))
 
   expected = `
     {
@@ -33,7 +34,8 @@ test "the log has each session's zones, workouts and sources" {
       }],
       "workouts_without_length": [
         {"service": "watch", "id": "tap", "start": "1970-01-01T00:03:20Z", "end": "1970-01-01T00:03:20Z"}
-      ]
+      ],
+      "workouts_set_aside": [{"service": "strap", "id": "x", "reason": "unreadable"}]
     }
     `
   expect encode(logbook.log()).words().list().join("") == expected.words().list().join("")
@@ -80,7 +82,7 @@ test "the JSON says exactly what the summary does" (
     heart_rate_from: sources.map(draft => draft.span()),
   }
 
-  log = Log { max_bpm: 200, sessions: [summary, summary], without_length: [] }
+  log = Log { max_bpm: 200, sessions: [summary, summary], without_length: [], set_aside: [] }
   sessions = json.decode<LogJson>(encode(log)).sessions
   expect sessions.size == 2
   for written in sessions {

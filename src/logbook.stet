@@ -1,6 +1,7 @@
 // Every workout that has been synced, grouped into sessions.
 import ./session { Session, merge }
 import ./summary { Span, Summary, summarize }
+import ./version { SetAside, Version }
 import ./workout { Key, Workout }
 import ./zones { MaxBpm }
 
@@ -9,13 +10,22 @@ part proofs/logbook
 // `summary` is kept until the session changes, since the log is written again after every page.
 data Entry { session: Session, summary: Summary? = none }
 
-pub type Logbook { max_bpm: MaxBpm, entries: List<Entry> = [], without_length: List<Workout> = [] }
+pub type Logbook {
+  max_bpm: MaxBpm,
+  entries: List<Entry> = [],
+  without_length: List<Workout> = [],
+  set_aside: List<Version> = [],
+}
   claim are_apart(@entries) and are_up_to_date(@entries, @max_bpm)
   // No workout is in it twice.
   claim every key: Key {
-    copies_in(@entries, key) + @without_length.count(workout => workout.key == key) <= 1
+    copies_in(@entries, key)
+        + @without_length.count(workout => workout.key == key)
+        + @set_aside.count(version => version.key() == key)
+      <= 1
   }
   claim every workout in @without_length { not workout.has_length() }
+  claim every version in @set_aside { version.is_set_aside() }
 
 // No second is in two sessions.
 spec fn are_apart(entries: [Entry]) -> Bool {
@@ -37,7 +47,9 @@ spec fn copies_in(entries: [Entry], key: Key) -> Int {
 }
 
 pub spec fn Logbook.copies_of(self, key: Key) -> Int {
-  copies_in(@entries, key) + @without_length.count(workout => workout.key == key)
+  copies_in(@entries, key)
+    + @without_length.count(workout => workout.key == key)
+    + @set_aside.count(version => version.key() == key)
 }
 
 spec fn is_in(entries: [Entry], workout: Workout) -> Bool {
@@ -45,47 +57,60 @@ spec fn is_in(entries: [Entry], workout: Workout) -> Bool {
 }
 
 // It has this very version of the workout, with the same times and readings.
-pub spec fn Logbook.has(self, workout: Workout) -> Bool {
+pub spec fn Logbook.has(self, version: Version) -> Bool {
+  @set_aside.has(version) or (version is :readable(workout) and @uses(workout))
+}
+
+spec fn Logbook.uses(self, workout: Workout) -> Bool {
   is_in(@entries, workout) or @without_length.has(workout)
 }
 
 // It has the last version of each workout in `arrivals`, and is otherwise like `earlier`.
-pub spec fn Logbook.is_after(self, earlier: Logbook, arrivals: [Workout]) -> Bool {
-  @max_bpm == earlier.max_bpm and every workout: Workout {
-    @has(workout)
-      == if latest_version(arrivals, workout.key) is some(latest) {
-        workout == latest
+pub spec fn Logbook.is_after(self, earlier: Logbook, arrivals: [Version]) -> Bool {
+  @max_bpm == earlier.max_bpm and every version: Version {
+    @has(version)
+      == if latest_version(arrivals, version.key()) is some(latest) {
+        version == latest
       } else {
-        earlier.has(workout)
+        earlier.has(version)
       }
   }
 }
 
-spec fn latest_version(arrivals: [Workout], key: Key) -> Workout? {
-  arrivals.last_where(workout => workout.key == key)
+spec fn latest_version(arrivals: [Version], key: Key) -> Version? {
+  arrivals.last_where(version => version.key() == key)
 }
 
 pub fn Logbook.new(max_bpm: MaxBpm) -> Logbook {
-  claim result.max_bpm == max_bpm and every workout: Workout { not result.has(workout) }
+  claim result.max_bpm == max_bpm and every version: Version { not result.has(version) }
 
   Logbook { max_bpm }
 }
 
-pub fn Logbook.is_empty(self) -> Bool { @entries.is_empty() and @without_length.is_empty() }
+pub fn Logbook.is_empty(self) -> Bool {
+  @entries.is_empty() and @without_length.is_empty() and @set_aside.is_empty()
+}
 
 // Adds a workout, in place of any earlier version of it.
-pub fn Logbook.put(edit self, take workout: Workout) {
+pub fn Logbook.put(edit self, take version: Version) {
   claim every key: Key {
-    @copies_of(key) == if key == old workout.key { 1 } else { (old self).copies_of(key) }
+    @copies_of(key) == if key == (old version).key() { 1 } else { (old self).copies_of(key) }
   }
 
-  claim every other: Workout {
+  claim every other: Version {
     @has(other)
-      == if other.key == old workout.key { other == old workout } else { (old self).has(other) }
+      == if other.key() == (old version).key() {
+        other == old version
+      } else {
+        (old self).has(other)
+      }
   }
 
-  @remove(workout.key)
-  @add(workout)
+  @remove(version.key())
+  match take version {
+    :readable(workout) => @add(workout)
+    unreadable => @set_aside.push(unreadable)
+  }
 }
 
 fn Logbook.remove(edit self, removed: Key) {
@@ -93,10 +118,11 @@ fn Logbook.remove(edit self, removed: Key) {
     @copies_of(key) == if key == removed { 0 } else { (old self).copies_of(key) }
   }
 
-  claim every workout: Workout {
-    @has(workout) == ((old self).has(workout) and workout.key != removed)
+  claim every version: Version {
+    @has(version) == ((old self).has(version) and version.key() != removed)
   }
 
+  @set_aside.retain(version => version.key() != removed)
   @without_length.retain(workout => workout.key != removed)
   position = @entries.find_where(
     entry => entry.session.workouts.any(workout => workout.key == removed)
@@ -111,8 +137,8 @@ fn Logbook.remove(edit self, removed: Key) {
     }
 
     invariant every workout: Workout {
-      (@has(workout) or others[done..].has(workout))
-        == ((old self).has(workout) and workout.key != removed)
+      (@uses(workout) or others[done..].has(workout))
+        == ((old self).uses(workout) and workout.key != removed)
     }
 
     @add(other)
@@ -126,8 +152,10 @@ fn Logbook.add(edit self, take workout: Workout) {
   }
 
   claim every other: Workout {
-    @has(other) == ((old self).has(other) or other == old workout)
+    @uses(other) == ((old self).uses(other) or other == old workout)
   }
+
+  claim @set_aside == old @set_aside
 
   if workout.has_length() {
     insert_session(edit @entries, Session.of(workout))
@@ -167,12 +195,19 @@ fn insert_session(edit entries: List<Entry>, take session: Session) {
   entries.insert(position, Entry { session: merged })
 }
 
-// What's written for the user. A workout that doesn't end after it starts is in no session.
-pub data Log { max_bpm: MaxBpm, sessions: List<Summary>, without_length: List<Span> }
+// What's written for the user. A workout that doesn't end after it starts is in no session, and nor
+// is one that's set aside.
+pub data Log {
+  max_bpm: MaxBpm,
+  sessions: List<Summary>,
+  without_length: List<Span>,
+  set_aside: List<SetAside>,
+}
 
 pub spec fn Log.copies_of(self, key: Key) -> Int {
   @sessions.sum(session => session.workouts.count(span => span.key == key))
     + @without_length.count(span => span.key == key)
+    + @set_aside.count(entry => entry.key == key)
 }
 
 pub spec fn Log.is_true_to(self, logbook: Logbook) -> Bool {
@@ -180,6 +215,7 @@ pub spec fn Log.is_true_to(self, logbook: Logbook) -> Bool {
     and @sessions.size == logbook.entries.size
     and (every i, summary in @sessions { summary.describes(logbook.entries[i].session, @max_bpm) })
     and is_permutation(@without_length, logbook.without_length.map(workout => Span.of(workout)))
+    and is_set_aside_listing(@set_aside, logbook.set_aside)
 }
 
 pub fn Logbook.log(edit self) -> Log {
@@ -195,9 +231,9 @@ pub fn Logbook.log(edit self) -> Log {
   // A summary that was kept from an earlier log is as true of its session as a new one.
   claim result.is_true_to(self)
   claim @max_bpm == old @max_bpm
-    and every workout: Workout { @has(workout) == (old self).has(workout) }
+    and every version: Version { @has(version) == (old self).has(version) }
 
-  // Nothing but the sessions and the workouts without length decides what the log says.
+  // Nothing but the sessions and the two lists decides what the log says.
   claim every i, summary in result.sessions {
     summary == summarize((old @entries)[i].session, @max_bpm)
   }
@@ -211,16 +247,39 @@ pub fn Logbook.log(edit self) -> Log {
     (old @without_length).map(workout => Span.of(workout)),
   )
   claim result.sessions.size == old @entries.size
+  claim is_set_aside_listing(result.set_aside, old @set_aside)
 
   for edit entry in @entries {
     if entry.summary is none { entry.summary = summarize(entry.session, @max_bpm) }
   }
 
   sessions = @entries.map(entry => entry.summary else panic("each session was just summarized"))
+  prove every key: Key {
+    sessions.sum(session => session.workouts.count(span => span.key == key))
+      == copies_in(old @entries, key)
+  }
+
   without_length =
     @without_length.map(workout => Span.of(workout)).sorted_by(span => list_order(span))
-  Log { max_bpm: @max_bpm, sessions, without_length }
+  Log { max_bpm: @max_bpm, sessions, without_length, set_aside: list_set_aside(@set_aside) }
 }
+
+fn list_set_aside(versions: [Version]) -> List<SetAside> {
+  claim is_set_aside_listing(result, versions)
+  claim every key: Key {
+    result.count(entry => entry.key == key) == versions.count(version => version.key() == key)
+  }
+
+  versions.map(version => SetAside.of(version)).sorted_by(entry => key_order(entry.key))
+}
+
+spec fn is_set_aside_listing(listed: [SetAside], versions: [Version]) -> Bool {
+  is_permutation(listed, versions.map(version => SetAside.of(version)))
+    and every i in 1..listed.size { key_order(listed[i - 1].key) <= key_order(listed[i].key) }
+}
+
+// The watch's come first.
+fn key_order(key: Key) -> (Int, Str) { (Int(key.tracker), key.id[..]) }
 
 fn list_order(span: Span) -> (Int, Int, Str) {
   (span.start, Int(span.key.tracker), span.key.id[..])

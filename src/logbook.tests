@@ -5,7 +5,7 @@ import ./workout { Reading, Tracker }
 fn log_of(workouts: [Workout]) -> Log {
   var logbook = Logbook(200)
   for workout in workouts {
-    logbook.put(workout)
+    logbook.put(:readable(workout))
     _ = logbook.log()
   }
 

@@ -60,7 +60,7 @@ fn sync_folder(path: Path, services: [Service], max_bpm: MaxBpm) -> List<Outcome
   claim before sync.sync(_, loaded) {
     (every tracker in Tracker.all { Folder.workouts(tracker: tracker) returned _ })
       and every Folder.workouts(_, _) returned saved {
-        every workout in saved { loaded.copies_of(workout.key) == 1 }
+        every workout in saved { loaded.copies_of(workout.key()) == 1 }
       }
   }
 

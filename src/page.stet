@@ -1,6 +1,7 @@
 // One page of a service's workouts, and the JSON that it comes as.
 import json { Json }
 import time { Timestamp }
+import ./version { Version }
 import ./workout { Bpm, Key, Reading, Second, Tracker, Workout }
 
 // `cursor` is the position before these workouts, and `next_cursor` the one after them. Only the
@@ -8,41 +9,72 @@ import ./workout { Bpm, Key, Reading, Second, Tracker, Workout }
 pub data Page {
   tracker: Tracker,
   cursor: Text?,
-  workouts: List<Workout>,
+  workouts: List<Version>,
   next_cursor: Text?,
   has_more: Bool,
 }
 
-pub data PageJson is Json { workouts: List<WorkoutJson>, next_cursor: Text?, has_more: Bool }
+// Each workout is read by itself, so that a bad one doesn't spoil the page.
+pub data PageJson is Json { workouts: List<json.RawJson>, next_cursor: Text?, has_more: Bool }
   where not has_more or (next_cursor is some(cursor) and not cursor.is_empty()),
     "has more pages, but no next_cursor"
 
 // An empty id is refused, since each workout that had it would replace the last.
 type Id = Text where not it.is_empty(), "can't be empty"
-type PulseJson = Int where it >= 0
+data IdJson is Json { id: Id }
 
-data WorkoutJson { id: Id, start: Timestamp, end: Timestamp, heart_rate: List<ReadingJson> = [] }
+data WorkoutJson is Json {
+  id: Id,
+  start: Timestamp,
+  end: Timestamp,
+  heart_rate: List<ReadingJson> = [],
+}
 
 // A sensor that has lost contact reports 0 or null.
-data ReadingJson { time: Timestamp, bpm: PulseJson? }
+data ReadingJson { time: Timestamp, bpm: json.Number? }
 
+// Fails if a workout has no usable id, since the log couldn't name what was lost.
 pub fn PageJson.to_page(self, tracker: Tracker, take cursor: Text?) -> Page {
+  var workouts = List<Version>()
+  for position, sent in @workouts {
+    workouts.push(read_version(sent, tracker) catch e {
+      fail json.Error { ..e, path: "workouts[{position}].{e.path}".trim_suffix(".") }
+    })
+  }
+
   Page {
     tracker,
     cursor,
-    workouts: @workouts.map(workout => workout.to_workout(tracker)),
+    workouts: workouts,
     next_cursor: if @next_cursor == "" { none } else { @next_cursor },
     has_more: @has_more,
   }
 }
 
+fn read_version(sent: json.RawJson, tracker: Tracker) -> Version {
+  workout = sent.decode<WorkoutJson>() catch e {
+    key = Key { tracker, id: sent.decode<IdJson>().id }
+    return :unreadable(key, "{e.path} {e.reason.unquoted()}")
+  }
+
+  :readable(workout.to_workout(tracker))
+}
+
 fn WorkoutJson.to_workout(self, tracker: Tracker) -> Workout {
   readings = @heart_rate.filter_map(reading => Reading {
     at: second_of(reading.time),
-    bpm: try Bpm.of(try reading.bpm),
+    bpm: try bpm_of(try reading.bpm),
   })
 
   Workout(Key { tracker, id: @id }, second_of(@start), second_of(@end), readings)
+}
+
+// Rounds down. The nearest float to 139.99… may be 140, so that's checked against the digits.
+fn bpm_of(number: json.Number) -> Bpm? {
+  if number.int() is some(whole) { return Bpm.of(whole) }
+
+  nearest = try (try number.float()).to_int(low: 1)
+  Bpm.of(if number.compare(json.Number.from_int(nearest)) == -1 { nearest - 1 } else { nearest })
 }
 
 fn second_of(timestamp: Timestamp) -> Second { timestamp.moment().seconds() }

@@ -1,5 +1,10 @@
 fn parse(text: Str) -> Page { json.decode<PageJson>(text).to_page(:watch, none) }
 
+fn only_workout(page: Str) -> Workout {
+  [:readable(workout)] = parse(page).workouts else panic("the workout wasn't read")
+  workout
+}
+
 fn page_of(workout: Str) -> Text { `{"has_more": false, "workouts": [` + workout + "]\}" }
 
 test "times are whole seconds in any zone, and a lost contact is no reading" {
@@ -11,15 +16,15 @@ test "times are whole seconds in any zone, and a lost contact is no reading" {
        {"time": "1970-01-01T00:00:12Z", "bpm": null}
      ]}
     `
-  expect parse(page_of(workout)).workouts
-    == [Workout(Key { tracker: :watch, id: "7" }, 10, 60, [Reading { at: 10, bpm: 120 }])]
+  expect only_workout(page_of(workout))
+    == Workout(Key { tracker: :watch, id: "7" }, 10, 60, [Reading { at: 10, bpm: 120 }])
 }
 
 test "a workout needs no heart rates" {
   rates = each("", `, "heart_rate": null`, `, "heart_rate": []`)
   workout =
     `{"id": "7", "start": "2027-01-01T09:00:00Z", "end": "2027-01-01T10:00:00Z"` + rates + "\}"
-  expect parse(page_of(workout)).workouts[0].readings.is_empty()
+  expect only_workout(page_of(workout)).readings.is_empty()
 }
 
 test "only the last page may have no cursor" {
@@ -31,11 +36,30 @@ test "only the last page may have no cursor" {
 test "a page that may hide a workout is refused" {
   text = each(
     `{"has_more": false, "next_cursor": "9"}`,
-    page_of(`{"id": "", "start": "2027-01-01T09:00:00Z", "end": "2027-01-01T10:00:00Z"}`),
-    page_of(`{"id": "7", "start": "yesterday", "end": "2027-01-01T10:00:00Z"}`),
-    page_of(`{"id": "7", "start": "2027-01-01T09:00:00Z"}`),
+    `{"has_more": false, "workouts": {"id": "7"}}`,
+    page_of(`{"id": "7", "start": yesterday}`),
   )
   expect parse(text) fails json.Error { .. }
+}
+
+test "a page with a workout that can't be named is refused" {
+  times = `"start": "2027-01-01T09:00:00Z", "end": "2027-01-01T10:00:00Z"}`
+  id = each("", `"id": "", `, `"id": null, `, `"id": 7, `, `"id": "7", "id": "8", `)
+  expect parse(page_of("\{" + id + times)) fails json.Error { path: "workouts[0].id", .. }
+  expect parse(page_of(each("null", `"7"`, `["7"]`))) fails json.Error { path: "workouts[0]", .. }
+}
+
+test "a workout that has an id is unreadable if anything else is wrong with it" {
+  (rest, problem) = each(
+    (`"start": "yesterday", "end": "2027-01-01T10:00:00Z"}`, "start must be a date and time"),
+    (`"start": "2027-01-01T09:00:00Z"}`, "end is needed"),
+    (`"end": "2027-01-01T09:00:00Z", "end": "2027-01-01T10:00:00Z"}`, "end appears twice"),
+    (`"heart_rate": [{"bpm": 0}]}`, "heart_rate[0].time is needed"),
+    (`"start": ` + "[".repeat(20_000) + "]".repeat(20_000) + "\}", "start must be a string"),
+  )
+  expect parse(page_of(`{"id": "7", ` + rest)).workouts is [:unreadable(key, told)]
+    and key == Key { tracker: :watch, id: "7" }
+    and told.starts_with(problem)
 }
 
 // Returns the heart rates that are kept of a workout with this one reading.
@@ -44,7 +68,7 @@ fn heart_rates(bpm: Str) -> List<Int> {
     + ` "heart_rate": [{"time": "2027-01-01T09:00:00Z", "bpm": `
     + bpm
     + "\}]\}"
-  parse(page_of(workout)).workouts[0].readings.map(reading => Int(reading.bpm))
+  only_workout(page_of(workout)).readings.map(reading => Int(reading.bpm))
 }
 
 type Whole = Int where 0 <= it <= 300

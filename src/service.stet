@@ -78,7 +78,12 @@ fn Service.fetch(self, cursor: Text?, edit ledger: Ledger) -> Page {
           fail NoPage { reason: e.operator_message() }
         }
 
-        return body.to_page(@tracker, cursor)
+        return body.to_page(@tracker, cursor) catch e {
+          if response.maybe_truncated and retries.wait() { continue }
+          fail NoPage {
+            reason: "{e.path}: the response isn't the expected JSON: {e.reason.unquoted()}",
+          }
+        }
       }
       :give_up(e, _) => fail NoPage { reason: e.operator_message() }
       :retry(e) | :busy(e) | :outcome_unknown(e) => {

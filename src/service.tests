@@ -24,7 +24,7 @@ fn pull_from(
     service.pull(
       start,
       edit ledger,
-      page => events.append(page.workouts.map(workout => workout.key.id)),
+      page => events.append(page.workouts.map(workout => workout.key().id)),
     ) catch e {
       events.push(if e is NoPage(failure) { failure.reason } else { "stopped" })
     }

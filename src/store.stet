@@ -7,10 +7,12 @@ import sha256
 import ./allowance { Ledger }
 import ./log_format
 import ./logbook { Log }
-import ./workout { Key, Tracker, Workout }
+import ./version { Version }
+import ./workout { Key, Tracker }
+import ./workout_file { WorkoutFile }
 
 pub type Item =
-  | workout(Workout)
+  | workout(Version)
   | log(Log)
   | position(tracker: Tracker, from: Text?, to: Text)
   | ledger(Tracker, Ledger)
@@ -75,7 +77,7 @@ pub Folder is Store {
 
 fn Folder.write(self, item: Item) {
   match item {
-    :workout(workout) => io.save(@workout_path(workout.key), bytes.encode(workout))
+    :workout(latest) => io.save(@workout_path(latest.key()), bytes.encode(WorkoutFile { latest }))
     :log(log) => io.save(@log_path(), log_format.encode(log))
     :position(tracker, from, to) => @move_position(tracker, from, to)
     :ledger(tracker, ledger) => io.save(@ledger_path(tracker), json.encode(ledger))
@@ -95,13 +97,13 @@ fn Folder.move_position(self, tracker: Tracker, from: Text?, to: Str) {
   io.save(path, json.encode(Position { cursor: to }))
 }
 
-pub fn Folder.workouts(self, tracker: Tracker) -> List<Workout> {
+pub fn Folder.workouts(self, tracker: Tracker) -> List<Version> {
   folder = @tracker_path(tracker)
   io.list_names(folder)
     .filter(name => name.ends_with(workout_suffix) and not name.starts_with("."))
     .map(name => {
       path: Path = "{folder}/{name}"
-      bytes.try_decode<Workout>(io.read(path)) else fail Damaged { path }
+      bytes.try_decode<WorkoutFile>(io.read(path))?.latest else fail Damaged { path }
     })
 }
 

@@ -1,5 +1,5 @@
 import system { FakeDisk }
-import ./samples { steady }
+import ./samples { first_format_file, first_format_name, steady }
 
 with Fs, Disk, FileInfo, FileControl = FakeDisk.new()
 
@@ -11,7 +11,7 @@ test "a new folder has nothing in it" {
 
 test "each service's items read back, apart from the other's" {
   folder = Folder.create("data")
-  run = steady(:watch, "1", 0, 60)
+  run = Version.readable(steady(:watch, "1", 0, 60))
   var ledger = Ledger()
   ledger.open_request()
   with Store = folder {
@@ -29,11 +29,23 @@ test "a workout with any id is saved once, in its latest version" {
   id = each("", "..", "../log.json", "a/b", "x".repeat(1000))
   folder = Folder.create("data")
   with Store = folder {
-    save(:workout(steady(:strap, id, 0, 60)))
-    save(:workout(steady(:strap, id, 0, 30)))
+    save(:workout(:readable(steady(:strap, id, 0, 60))))
+    save(:workout(:unreadable(Key { tracker: :strap, id }, "end is null")))
+    save(:workout(:readable(steady(:strap, id, 0, 30))))
   }
 
-  expect folder.workouts(:strap) == [steady(:strap, id, 0, 30)]
+  expect folder.workouts(:strap) == [:readable(steady(:strap, id, 0, 30))]
+}
+
+test "a workout that was saved before files had versions is read, and replaced" {
+  folder = Folder.create("data")
+  key = Key { tracker: :watch, id: "c" }
+  Fs.files["data/watch/{first_format_name}"] = first_format_file()
+  expect folder.workouts(:watch) is [:readable(read)]
+    and (read.key, read.start, read.end) == (key, 1_799_139_600, 1_799_139_660)
+
+  with Store = folder { save(:workout(:unreadable(key, "end is null"))) }
+  expect folder.workouts(:watch) == [:unreadable(key, "end is null")]
 }
 
 test "a damaged file isn't taken for a missing one" {

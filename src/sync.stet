@@ -1,11 +1,13 @@
 // Pulls from the services side by side, while one task records their pages in turn.
 import queue
+import system
 import tasks
 import ./allowance { Ledger }
 import ./logbook { Logbook }
 import ./page { Page }
 import ./service { NoPage, Service }
 import ./store
+import ./version { Version }
 import ./workout { Key, Tracker }
 
 // A service, and where the last run left off with it.
@@ -57,12 +59,21 @@ fn pull(
   var outcome = Outcome { tracker: source.service.tracker }, ledger = source.ledger
   source.service.pull(source.cursor, edit ledger, page => {
     outcome.workouts += page.workouts.size
+    for workout in page.workouts { report_if_set_aside(workout) }
     if not queue.put(pages, page) { fail tasks.CancelReason.by_sibling }
   }) catch NoPage(e) {
     outcome.failure = e.reason
   }
 
   outcome
+}
+
+// This comes before the page is recorded, so that a kill can't move the position past it untold.
+fn report_if_set_aside(workout: Version) {
+  complaint = workout.complaint() else return
+  Key { tracker, id } = workout.key()
+  service = system.unquoted_line(tracker.name)
+  Log.line("{service}: workout {id} is set aside as {system.unquoted_line(complaint)}")
 }
 
 // A proof can't follow a page through the queue, so its place is checked when it comes out.
@@ -111,7 +122,7 @@ fn record(page: Page, edit logbook: Logbook) {
         and (every workout in page.workouts { store.save(:workout(workout)) returned _ })
         and last store.save(previous) returned _
         and previous is :log(log)
-        and every workout in page.workouts { log.copies_of(workout.key) == 1 }
+        and every workout in page.workouts { log.copies_of(workout.key()) == 1 }
     }
   }
 
@@ -149,9 +160,10 @@ fn record(page: Page, edit logbook: Logbook) {
   for done, workout in page.workouts {
     invariant logbook.is_after(old logbook, page.workouts[..done])
     invariant store.save.calls.size == done
+    invariant every key: Key { logbook.copies_of(key) >= (old logbook).copies_of(key) }
 
     // A later version replaces an earlier one, so each key stays in the logbook once.
-    invariant every earlier in page.workouts[..done] { logbook.copies_of(earlier.key) == 1 }
+    invariant every earlier in page.workouts[..done] { logbook.copies_of(earlier.key()) == 1 }
 
     store.save(:workout(workout))
     logbook.put(workout)

@@ -25,9 +25,6 @@ pub data Workout { start: Second, end: Second, key: Key, readings: List<Reading>
 
 pub Workout is Bytes { is_saved = true }
 
-// Each run makes the log from the saved workouts, so they have to read back as they were.
-claim every workout: Workout { bytes.try_decode<Workout>(bytes.encode(workout)) == workout }
-
 // Puts the readings in order, and keeps only the first for each second of the workout.
 pub fn Workout.new(take key: Key, start: Second, end: Second, readings: [Reading]) -> Workout {
   claim result.key == old key and result.start == start and result.end == end

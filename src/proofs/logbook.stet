@@ -3,17 +3,17 @@
 part of logbook
 
 // However the workouts are ordered or repeated, the log depends only on the last version of each.
-pub fn order_of_arrival_is_ignored(first: [Workout], second: [Workout], max_bpm: MaxBpm) -> Bool {
+pub fn order_of_arrival_is_ignored(first: [Version], second: [Version], max_bpm: MaxBpm) -> Bool {
   proved require every key: Key { latest_version(first, key) == latest_version(second, key) }
   claim result
 
   same_workouts_give_same_log(logbook_of(first, max_bpm), logbook_of(second, max_bpm))
 }
 
-fn logbook_of(arrivals: [Workout], max_bpm: MaxBpm) -> Logbook {
+fn logbook_of(arrivals: [Version], max_bpm: MaxBpm) -> Logbook {
   claim result.max_bpm == max_bpm
-  claim every workout: Workout {
-    result.has(workout) == (latest_version(arrivals, workout.key) == workout)
+  claim every version: Version {
+    result.has(version) == (latest_version(arrivals, version.key()) == version)
   }
 
   var logbook = Logbook(max_bpm)
@@ -27,22 +27,31 @@ pub fn same_workouts_give_same_log(take first: Logbook, take second: Logbook) ->
   proved require have_same_workouts(first, second) and first.max_bpm == second.max_bpm
   claim result
 
+  prove every workout: Workout { first.uses(workout) == second.uses(workout) } by {
+    prove first.has(:readable(workout)) == second.has(:readable(workout))
+  }
+
   proof same_sessions(first, second)
   spec (a, b) = (first, second)
   first_log = first.log()
   second_log = second.log()
   proof same_without_length(a, b, first_log.without_length, second_log.without_length)
+  proof same_set_aside(a, b, first_log.set_aside, second_log.set_aside)
   first_log == second_log
 }
 
 spec fn have_same_workouts(first: Logbook, second: Logbook) -> Bool {
-  every workout: Workout { first.has(workout) == second.has(workout) }
+  every version: Version { first.has(version) == second.has(version) }
+}
+
+spec fn use_same_workouts(first: Logbook, second: Logbook) -> Bool {
+  every workout: Workout { first.uses(workout) == second.uses(workout) }
 }
 
 // ## Sessions
 
 proof fn same_sessions(first: Logbook, second: Logbook) {
-  require have_same_workouts(first, second)
+  require use_same_workouts(first, second)
   claim first.entries.size == second.entries.size
   claim every i in 0..first.entries.size { first.entries[i].session == second.entries[i].session }
 
@@ -60,7 +69,7 @@ proof fn same_sessions(first: Logbook, second: Logbook) {
 }
 
 proof fn session_is_in_both(first: Logbook, second: Logbook, i: Int) {
-  require have_same_workouts(first, second) and 0 <= i < first.entries.size
+  require use_same_workouts(first, second) and 0 <= i < first.entries.size
   claim any entry in second.entries { entry.session == first.entries[i].session }
 
   ours = first.entries[i].session
@@ -78,7 +87,7 @@ proof fn session_is_in_both(first: Logbook, second: Logbook, i: Int) {
 
 // If a session went past the end of one that it overlaps, a workout would span that end.
 proof fn session_is_within(first: Logbook, second: Logbook, i: Int, j: Int) {
-  require have_same_workouts(first, second)
+  require use_same_workouts(first, second)
   require 0 <= i < first.entries.size and 0 <= j < second.entries.size
   require first.entries[i].session.overlaps(second.entries[j].session)
   claim second.entries[j].session.start <= first.entries[i].session.start
@@ -93,7 +102,7 @@ proof fn session_is_within(first: Logbook, second: Logbook, i: Int, j: Int) {
 }
 
 proof fn workouts_are_within(first: Logbook, second: Logbook, i: Int, j: Int) {
-  require have_same_workouts(first, second)
+  require use_same_workouts(first, second)
   require 0 <= i < first.entries.size and 0 <= j < second.entries.size
   require first.entries[i].session.start == second.entries[j].session.start
   require first.entries[i].session.end == second.entries[j].session.end
@@ -111,7 +120,7 @@ proof fn order_is_strict(logbook: Logbook, i: Int) {
 // ## Workouts without length
 
 proof fn same_without_length(first: Logbook, second: Logbook, ours: [Span], theirs: [Span]) {
-  require have_same_workouts(first, second)
+  require use_same_workouts(first, second)
   require is_listing(ours, first) and is_listing(theirs, second)
   claim ours == theirs
 
@@ -127,12 +136,12 @@ spec fn is_listing(spans: [Span], logbook: Logbook) -> Bool {
 }
 
 proof fn listing_is_within(first: Logbook, second: Logbook, ours: [Span], theirs: [Span]) {
-  require have_same_workouts(first, second)
+  require use_same_workouts(first, second)
   require is_listing(ours, first) and is_listing(theirs, second)
   claim every span in ours { theirs.has(span) }
 
   prove every workout in first.without_length { theirs.has(Span.of(workout)) } by {
-    prove first.has(workout) and second.without_length.has(workout)
+    prove first.uses(workout) and second.without_length.has(workout)
   }
 }
 
@@ -144,5 +153,50 @@ proof fn listing_is_strict(logbook: Logbook, spans: [Span]) {
     key = spans[k].key
     prove logbook.copies_of(key) <= 1
     prove spans.count(span => span.key == key) <= 1
+  }
+}
+
+// ## Workouts that are set aside
+
+proof fn same_set_aside(first: Logbook, second: Logbook, ours: [SetAside], theirs: [SetAside]) {
+  require have_same_workouts(first, second)
+  require is_set_aside_listing(ours, first.set_aside)
+    and is_set_aside_listing(theirs, second.set_aside)
+  claim ours == theirs
+
+  set_aside_is_within(first, second, ours, theirs)
+  set_aside_is_within(second, first, theirs, ours)
+  set_aside_is_strict(first, ours)
+  same_members_sorted(ours, theirs, (a, b) => key_order(a.key) < key_order(b.key))
+}
+
+proof fn set_aside_is_within(
+  first: Logbook,
+  second: Logbook,
+  ours: [SetAside],
+  theirs: [SetAside],
+) {
+  require have_same_workouts(first, second)
+  require is_set_aside_listing(ours, first.set_aside)
+    and is_set_aside_listing(theirs, second.set_aside)
+  claim every entry in ours { theirs.has(entry) }
+
+  prove every version in first.set_aside { theirs.has(SetAside.of(version)) } by {
+    prove first.has(version) and second.set_aside.has(version)
+  }
+}
+
+proof fn set_aside_is_strict(logbook: Logbook, listed: [SetAside]) {
+  require is_set_aside_listing(listed, logbook.set_aside)
+  claim listed.strictly_sorted((a, b) => key_order(a.key) < key_order(b.key))
+
+  prove every k in 1..listed.size { listed[k - 1].key != listed[k].key } by {
+    key = listed[k].key
+    prove logbook.copies_of(key) <= 1
+    prove copies_in(logbook.entries, key) >= 0
+    prove logbook.set_aside.count(version => version.key() == key) <= 1
+    prove logbook.set_aside.map(version => SetAside.of(version)).count(entry => entry.key == key)
+      <= 1
+    prove listed.count(entry => entry.key == key) <= 1
   }
 }

@@ -1,8 +1,10 @@
 // These tests run the real main on workouts that can't be read or can't be true.
 import json
-import server/scenarios { Peers, read_file, run_command }
+import server/scenarios { CommandResult, Peers, read_file, run_command, set_peer, write_file }
 import ./feeds { Feeds, at, log_text, reading, sessions, set_aside, steady, workout }
+import ./first_release
 import ./main
+import ./workout as workouts { Key }
 
 with scenarios, Peers = Feeds {}
 
@@ -75,6 +77,89 @@ test "a workout with no id stops its service at that page" {
     }
 
     expect Peers.watch.cursors == ["0", "0"]
+  })
+}
+
+// ## Values that can't be true
+
+test "a heart rate that's below 1 or above 300 is ignored" {
+  with_feeds(() => {
+    readings = [
+      reading(at("07:00:00"), "139.5"),
+      reading(at("07:00:30"), "-1"),
+      reading(at("07:01:00"), "65535"),
+      reading(at("07:01:30"), "300"),
+      reading(at("07:01:45"), "301"),
+    ]
+    Peers.watch.pages = [[workout("a", "07:00:00", "07:02:00", readings)]]
+    run = run_command(command)
+    expect run.exit_code == 0 and run.stderr == ""
+    expect sessions() == ["watch a: 0:30 1:00 0:00 0:00 0:30, 0:30 unmeasured"]
+    expect set_aside().is_empty()
+  })
+}
+
+const earlier_sessions: List<Text> = [
+  "watch a: 0:00 30:00 0:00 0:00 0:00, 0:00 unmeasured",
+  "watch b: 0:00 30:00 0:00 0:00 0:00, 0:00 unmeasured",
+]
+
+test "a workout that starts in 1970 is set aside, and leaves earlier sessions as they were" {
+  with_feeds(() => {
+    Peers.watch.pages = [
+      [
+        steady("a", "2027-01-03T07:00:00", "2027-01-03T07:30:00", "130"),
+        steady("b", "2027-01-04T07:00:00", "2027-01-04T07:30:00", "130"),
+      ],
+    ]
+    Peers.strap.pages = [[workout("s", "1970-01-01T00:00:00", "07:10:00")]]
+    run = run_command(command)
+    expect sessions() == earlier_sessions and set_aside() == ["strap s: too_long"]
+    expect run == CommandResult {
+      stdout: "watch: 2 workouts pulled\nstrap: 1 workout pulled\n",
+      stderr: "strap: workout s is set aside as too_long: it lasts more than 7 days\n",
+    }
+  })
+}
+
+test "a workout may last 7 days, but not a second longer" {
+  with_feeds(() => {
+    Peers.watch.pages = [[workout("w", "07:00:00", "2027-01-12T07:00:00")]]
+    Peers.strap.pages = [[workout("s", "07:00:00", "2027-01-12T07:00:01")]]
+    expect run_command(command).exit_code == 0
+    expect sessions() == ["watch w: 10080:00 0:00 0:00 0:00 0:00, 10080:00 unmeasured"]
+    expect set_aside() == ["strap s: too_long"]
+  })
+}
+
+// It has a reading of `bpm` every `step` seconds, or none if there's no step.
+fn save_as_first_release(key: Key, start: Str, end: Str, step: Int? = none, bpm: Int = 130) {
+  (first, past_last) = (at(start).seconds(), at(end).seconds())
+  var readings = List<(Int, Int)>()
+  if step is some(seconds) {
+    for second in first..past_last by seconds { readings.push((second, bpm)) }
+  }
+
+  write_file(first_release.path(key), first_release.file(key, first, past_last, readings))
+}
+
+test "both limits apply to workouts that were saved without them, even if no service answers" {
+  is_down = each(false, true)
+  with_feeds(() => {
+    for (id, day) in [("a", "2027-01-03"), ("b", "2027-01-04")] {
+      save_as_first_release(Key { tracker: :watch, id }, "{day}T07:00:00", "{day}T07:30:00", 5)
+    }
+
+    save_as_first_release(Key { tracker: :watch, id: "c" }, "09:00:00", "09:01:00", 60, 65535)
+    save_as_first_release(Key { tracker: :strap, id: "s" }, "1970-01-01T00:00:00", "07:10:00")
+    if is_down {
+      for name in ["watch", "strap"] { set_peer(name, :status(401)) }
+    }
+
+    run = run_command(command)
+    expect run.exit_code == Int(is_down) and not run.stderr.contains("set aside")
+    expect sessions() == earlier_sessions + ["watch c: 1:00 0:00 0:00 0:00 0:00, 1:00 unmeasured"]
+    expect set_aside() == ["strap s: too_long"]
   })
 }
 

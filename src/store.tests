@@ -1,5 +1,6 @@
 import system { FakeDisk }
-import ./samples { first_format_file, first_format_name, steady }
+import ./first_release
+import ./samples { steady }
 
 with Fs, Disk, FileInfo, FileControl = FakeDisk.new()
 
@@ -40,7 +41,7 @@ test "a workout with any id is saved once, in its latest version" {
 test "a workout that was saved before files had versions is read, and replaced" {
   folder = Folder.create("data")
   key = Key { tracker: :watch, id: "c" }
-  Fs.files["data/watch/{first_format_name}"] = first_format_file()
+  Fs.files[first_release.path(key)] = first_release.sample()
   expect folder.workouts(:watch) is [:readable(read)]
     and (read.key, read.start, read.end) == (key, 1_799_139_600, 1_799_139_660)
 

@@ -182,13 +182,29 @@ type Service = watch | strap
 type Id = a | b | c
 type Minute = Int where 0 <= it <= 9
 
-// A version of a workout. It lasts two minutes.
-data Draft { service: Service, id: Id, minute: Minute, flaw: (Field, Junk)? }
+table Length  | seconds: Int {
+  short       | 120
+  zero        | 0
+  backward    | -1_000_000
+  week        | 604_800
+  over_a_week | 604_801
+  decades     | 1_800_000_000
+}
+
+// A version of a workout.
+data Draft {
+  service: Service,
+  id: Id,
+  minute: Minute,
+  length: Length = :short,
+  flaw: (Field, Junk)?,
+}
 
 fn Draft.name(self) -> Text { "{@service.name} {@id.name}" }
 
 fn Draft.reason(self) -> Text? {
-  if @flaw is none { none } else { "unreadable" }
+  if @flaw is not none { return "unreadable" }
+  if @length is :over_a_week | :decades { "too_long" } else { none }
 }
 
 fn Draft.value(self, field: Field, sound: Str) -> Text {
@@ -201,7 +217,7 @@ fn Draft.json(self) -> Text {
   reading = @value(:reading, "\{\"time\": {time}, \"bpm\": {@value(:bpm, "150")}\}")
   members = [
     "\"start\": {@value(:start, json.encode(began))}",
-    "\"end\": {@value(:end, json.encode(began + 2m))}",
+    "\"end\": {@value(:end, json.encode(began + 1s * @length.seconds))}",
     "\"heart_rate\": {@value(:heart_rate, "[{reading}]")}",
     "\"id\": \"{@id.name}\"",
   ]

@@ -25,7 +25,15 @@ pub type Logbook {
       <= 1
   }
   claim every workout in @without_length { not workout.has_length() }
-  claim every version in @set_aside { version.is_set_aside() }
+  // No session has an impossible workout or heart rate, and no usable workout is set aside.
+  claim every entry in @entries {
+    every workout in entry.session.workouts { is_possible(workout) }
+  }
+  claim every version in @set_aside { not version.is_usable() }
+
+spec fn is_possible(workout: Workout) -> Bool {
+  Version.readable(workout).is_usable() and every reading in workout.readings { reading.bpm <= 300 }
+}
 
 // No second is in two sessions.
 spec fn are_apart(entries: [Entry]) -> Bool {

@@ -71,7 +71,7 @@ fn heart_rates(bpm: Str) -> List<Int> {
   only_workout(page_of(workout)).readings.map(reading => Int(reading.bpm))
 }
 
-type Whole = Int where 0 <= it <= 300
+type Whole = Int where 0 <= it <= 999
 type Digit = Int where 0 <= it <= 9
 
 test "any number is a heart rate, once it's rounded down, or else is ignored" (
@@ -88,6 +88,19 @@ test "any number is a heart rate, once it's rounded down, or else is ignored" (
     "0.{whole.zero_pad(3)}{digits}E+3",
   ]
   for number in spellings {
-    expect heart_rates(sign + number) == if is_negative or whole < 1 { [] } else { [whole] }
+    expect heart_rates(sign + number)
+      == if is_negative or whole < 1 or whole > 300 { [] } else { [whole] }
   }
+}
+
+test "a heart rate is held to its limits by its digits, however many there are" {
+  expect heart_rates(
+    each("0.99999999999999999999", "301", "301.0", "1e-400", "1e400", "-1e400", "9".repeat(30))
+  ).is_empty()
+  expect heart_rates("1.0") == [1] and heart_rates("300.99999999999999999999") == [300]
+}
+
+test "an ignored reading doesn't hide another in the same second" {
+  next = `}, {"time": "2027-01-01T09:00:00Z", "bpm": 130`
+  expect heart_rates(each("0", "null", "-1", "0.5", "301", "65535") + next) == [130]
 }

@@ -18,7 +18,10 @@ pub fn Version.key(self) -> Key {
   }
 }
 
-pub fn Version.is_set_aside(self) -> Bool { self is :unreadable(_, _) }
+// It can be read, and lasts no more than 7 days.
+pub spec fn Version.is_usable(self) -> Bool {
+  self is :readable(workout) and workout.end - workout.start <= 7 * 24 * 60 * 60
+}
 
 pub fn SetAside.of(version: Version) -> SetAside {
   SetAside { key: version.key(), reason: :unreadable }

@@ -1,5 +1,5 @@
-// The proof that the log doesn't depend on the order in which workouts arrive. The program doesn't
-// call these functions.
+// The proofs that the log doesn't depend on the order in which workouts arrive, nor its sessions on
+// workouts that are set aside. The program doesn't call these functions.
 part of logbook
 
 // However the workouts are ordered or repeated, the log depends only on the last version of each.
@@ -8,6 +8,26 @@ pub fn order_of_arrival_is_ignored(first: [Version], second: [Version], max_bpm:
   claim result
 
   same_workouts_give_same_log(logbook_of(first, max_bpm), logbook_of(second, max_bpm))
+}
+
+// `others` leaves out each workout whose last version is unreadable or too long.
+pub fn set_aside_changes_no_session(all: [Version], others: [Version], max_bpm: MaxBpm) -> Bool {
+  proved require every key: Key {
+    latest_version(others, key)
+      == if latest_version(all, key) is some(latest) and latest.is_usable() { some(latest) } else { none }
+  }
+
+  claim result
+
+  var first = logbook_of(all, max_bpm), second = logbook_of(others, max_bpm)
+  prove every workout: Workout { first.uses(workout) == second.uses(workout) } by {
+    version = Version.readable(workout)
+    prove first.uses(workout) == (first.has(version) and version.is_usable())
+    prove second.uses(workout) == (second.has(version) and version.is_usable())
+  }
+
+  proof same_sessions(first, second)
+  first.log().sessions == second.log().sessions
 }
 
 fn logbook_of(arrivals: [Version], max_bpm: MaxBpm) -> Logbook {

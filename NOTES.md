@@ -2,10 +2,9 @@
 
 ## Open questions
 1. **Should "denser" be judged minute by minute?** A stretch can be a whole workout. A watch that reads every second for half an hour and then once a minute wins the whole hour from a strap that reads every two seconds. Shorter stretches would give the strap the second half, and change logged zones.
-2. **Should an impossible workout or reading be set aside?** They're taken as they come. A workout that starts in 1970 merges every session before its end into one, and 65535 bpm is zone 5. A limit would need numbers from the owner.
-3. **Should a workout's file that's removed or copied by hand be noticed?** Between runs, removing one drops the workout from the log for good, without a warning, and an old copy under another name can take the latest version's place. Noticing would stop the run or pull again, but removing its file is now the only way to drop a bad workout.
-4. **Should a run give up on a long wait?** It sleeps and keeps the folder, so the other service's new workouts wait too. It could exit, and leave that service to a later run.
-5. **Are the early calls that README.md lists acceptable?** For example, after two requests at `2/1s`, a run at `2/1h` can send a third at once. Keeping old requests on record would mend that one.
+2. **Should a workout's file that's removed or copied by hand be noticed?** Between runs, removing one drops the workout from the log for good, without a warning, and an old copy under another name can take the latest version's place. Noticing would stop the run or pull again, but removing its file is now the only way to drop a bad workout.
+3. **Should a run give up on a long wait?** It sleeps and keeps the folder, so the other service's new workouts wait too. It could exit, and leave that service to a later run.
+4. **Are the early calls that README.md lists acceptable?** For example, after two requests at `2/1s`, a run at `2/1h` can send a third at once. Keeping old requests on record would mend that one.
 
 ## Rules that must always hold
 1. No minute is counted twice or left out: a session's zone minutes add up to exactly the time that its workouts cover, and no two sessions overlap.
@@ -25,6 +24,8 @@ Rules 4 and 5 trust the machine's date between runs. README.md says when a later
 - A reading that's null, outside its workout, or in the same second as one that's listed before it is ignored.
 - A workout whose id comes again from the same service replaces the old version, whichever of them is set aside.
 - A workout that doesn't end after it starts is in no session. The log lists it under `workouts_without_length`.
+- The 7-day limit is on a workout's length in those whole seconds, and not on a session's. A workout that's both too long and unreadable is `unreadable`.
+- A workout that an earlier release saved is set aside without a message, since it isn't pulled. That release kept only the first reading of each second, so if that one is above 300, the second now has none.
 - A usable id is a string that isn't empty. The log orders ids by their bytes, so `w10` comes before `w9`.
 - A `bpm` that's neither a number nor null, even `"139"`, makes its workout unreadable. A syntax error, such as a bare `NaN`, makes its whole page unreadable, even inside a workout.
 - A run's maximum heart rate applies to the whole log, including earlier sessions.

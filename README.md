@@ -12,7 +12,7 @@ Pulls new workouts from two tracker services, a watch's and a chest strap's, and
 
 `100/15m` means at most 100 requests in any 15 minutes. Zones 2 to 5 start at 60, 70, 80 and 90% of the maximum heart rate, which is 190 by default. Anything lower is zone 1.
 
-A `bpm` is rounded down, and is ignored if it's then below 1. A reading holds until its workout's next, but for 60 seconds at most. A workout's first reading also stands for the time before it if that's 60 seconds or less, and otherwise for none of it. Time for which no workout has a heart rate is unmeasured, and counts in zone 1. So a strap that slips off leaves unmeasured time, and so does a tracker that reads less often than every 60 seconds.
+A `bpm` is rounded down, and is ignored if it's then below 1 or above 300. A reading holds until its workout's next, but for 60 seconds at most. A workout's first reading also stands for the time before it if that's 60 seconds or less, and otherwise for none of it. Time for which no workout has a heart rate is unmeasured, and counts in zone 1. So a strap that slips off leaves unmeasured time, and so does a tracker that reads less often than every 60 seconds.
 
 Allowances and waits carry over from one run to the next by the machine's date, in data/watch-requests.json and data/strap-requests.json. So a later run can call a service too early if:
 
@@ -35,7 +35,7 @@ data/log.json lists the `sessions` in order. Minutes are written as minutes:seco
 | `workouts` | The workouts that were merged |
 | `heart_rate_from` | Which workout's heart rates were used when. Unmeasured time is left out |
 
-A workout that has an id, but has anything else that can't be read, is set aside as `unreadable`. It's in no session, and the sync goes on past it. The run that pulls it counts it, says what's wrong on standard error, and doesn't exit with 1 for it. `workouts_set_aside` lists each one's `service`, `id` and `reason` until a usable version replaces it, with the watch's first and then by id.
+A workout is set aside as `too_long` if it lasts more than 7 days, and as `unreadable` if it has an id but anything else in it can't be read. It's then in no session, and the sync goes on past it. The run that pulls it counts it, says what's wrong on standard error, and doesn't exit with 1 for it. `workouts_set_aside` lists each one's `service`, `id` and `reason` until a usable version replaces it, with the watch's first and then by id.
 
 Each run makes the log afresh from data/watch/ and data/strap/, which hold each service's workouts and position. So it corrects earlier sessions without pulling them again, even if neither service answers. To pull everything from a service again, delete its folder. A run that's still pulling from it then stops with 3, and the next starts over.
 

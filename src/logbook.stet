@@ -1,7 +1,7 @@
 // Every workout that has been synced, grouped into sessions.
 import ./session { Session, merge }
 import ./summary { Span, Summary, summarize }
-import ./version { SetAside, Version }
+import ./version { SetAside, Version, is_too_long }
 import ./workout { Key, Workout }
 import ./zones { MaxBpm }
 
@@ -116,8 +116,8 @@ pub fn Logbook.put(edit self, take version: Version) {
 
   @remove(version.key())
   match take version {
-    :readable(workout) => @add(workout)
-    unreadable => @set_aside.push(unreadable)
+    :readable(workout) if not is_too_long(workout) => @add(workout)
+    unusable => @set_aside.push(unusable)
   }
 }
 
@@ -154,7 +154,7 @@ fn Logbook.remove(edit self, removed: Key) {
 }
 
 fn Logbook.add(edit self, take workout: Workout) {
-  proved require @copies_of(workout.key) == 0
+  proved require @copies_of(workout.key) == 0 and is_possible(workout)
   claim every key: Key {
     @copies_of(key) == if key == old workout.key { 1 } else { (old self).copies_of(key) }
   }

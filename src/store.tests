@@ -1,6 +1,7 @@
 import system { FakeDisk }
 import ./first_release
 import ./samples { steady }
+import ./workout { Reading, Workout }
 
 with Fs, Disk, FileInfo, FileControl = FakeDisk.new()
 
@@ -42,11 +43,23 @@ test "a workout that was saved before files had versions is read, and replaced" 
   folder = Folder.create("data")
   key = Key { tracker: :watch, id: "c" }
   Fs.files[first_release.path(key)] = first_release.sample()
-  expect folder.workouts(:watch) is [:readable(read)]
-    and (read.key, read.start, read.end) == (key, 1_799_139_600, 1_799_139_660)
+  expect folder.workouts(:watch) == [:readable(Workout(key, 1_799_139_600, 1_799_139_660, []))]
 
   with Store = folder { save(:workout(:unreadable(key, "end is null"))) }
   expect folder.workouts(:watch) == [:unreadable(key, "end is null")]
+}
+
+type Pulse = Int where 1 <= it <= 600
+
+test "such a workout loses its readings above 300, and no others" (pulses: List<Pulse>) {
+  folder = Folder.create("data")
+  key = Key { tracker: :strap, id: "s" }
+  saved = List.filled_by(pulses.size, second => (second, Int(pulses[second])))
+  Fs.files[first_release.path(key)] = first_release.file(key, 0, pulses.size, saved)
+
+  kept = saved.filter(((_, bpm)) => bpm <= 300).map(((at, bpm)) => Reading { at, bpm })
+  expect folder.workouts(:strap)
+    == [:readable(Workout { start: 0, end: pulses.size, key, readings: kept })]
 }
 
 test "a damaged file isn't taken for a missing one" {

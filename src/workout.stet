@@ -1,5 +1,4 @@
 // A workout as one tracker service recorded it.
-import bytes { Bytes }
 import json { Json }
 
 pub type Tracker = watch | strap
@@ -8,7 +7,7 @@ pub Tracker is Json
 // A time, in whole seconds since the start of 1970. The range is that of a Moment.
 pub type Second = Int where -576_460_752_304 <= it <= 576_460_752_303
 
-pub type Bpm = Int where it >= 1
+pub type Bpm = Int where 1 <= it <= 300
 
 // The most seconds that a reading holds for.
 pub const longest_hold = 60
@@ -22,8 +21,6 @@ pub data Key { tracker: Tracker, id: Text }
 // A workout lasts from `start` up to, but not including, `end`.
 pub data Workout { start: Second, end: Second, key: Key, readings: List<Reading> }
   where every i in 1..readings.size { readings[i - 1].at < readings[i].at }
-
-pub Workout is Bytes { is_saved = true }
 
 // Puts the readings in order, and keeps only the first for each second of the workout.
 pub fn Workout.new(take key: Key, start: Second, end: Second, readings: [Reading]) -> Workout {

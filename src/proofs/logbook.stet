@@ -14,7 +14,11 @@ pub fn order_of_arrival_is_ignored(first: [Version], second: [Version], max_bpm:
 pub fn set_aside_changes_no_session(all: [Version], others: [Version], max_bpm: MaxBpm) -> Bool {
   proved require every key: Key {
     latest_version(others, key)
-      == if latest_version(all, key) is some(latest) and latest.is_usable() { some(latest) } else { none }
+      == if latest_version(all, key) is some(latest) and latest.is_usable() {
+        some(latest)
+      } else {
+        none
+      }
   }
 
   claim result

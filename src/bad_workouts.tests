@@ -1,23 +1,13 @@
 // These tests run the real main on workouts that can't be read or can't be true.
 import json
 import server/scenarios { CommandResult, Peers, read_file, run_command, set_peer, write_file }
-import ./feeds { Feeds, at, log_text, reading, sessions, set_aside, steady, workout }
+import ./feeds { Feeds, at, log_text, reading, sessions, set_aside, steady, with_feeds, workout }
 import ./first_release
-import ./main
 import ./workout as workouts { Key }
 
 with scenarios, Peers = Feeds {}
 
 const command = "data --watch-allowance 100/1s --strap-allowance 100/1s --max-heart-rate 200"
-
-fn with_feeds(story: fn()) {
-  scenarios.run(
-    main.main,
-    autostart: false,
-    settings: feeds.settings().map(line => line[..]),
-    story,
-  )
-}
 
 // ## Workouts that can't be read
 

@@ -2,6 +2,7 @@
 import json
 import time
 import server/scenarios { FakeResponse, PeerRequest, Peers, peer_address, read_file }
+import ./main
 
 // A page is a list of workouts, and a cursor is the number of pages before it.
 pub data Feed {
@@ -29,13 +30,14 @@ pub Feeds is Peers {
   }
 }
 
-pub fn settings() -> List<Text> {
-  [
+pub fn with_feeds(story: fn()) {
+  settings: [Str] = [
     "WATCH_URL={peer_address("watch")}",
     "WATCH_TOKEN=placeholder-watch",
     "STRAP_URL={peer_address("strap")}",
     "STRAP_TOKEN=placeholder-strap",
   ]
+  scenarios.run(main.main, autostart: false, settings: settings, story)
 }
 
 // ## Writing workouts

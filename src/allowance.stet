@@ -47,29 +47,37 @@ pub Ledger is Json { is_saved = true }
 pub fn Ledger.new() -> Ledger { Ledger {} }
 
 // Returns how many of the requests that arrived at these times still count at `at`.
-spec fn counting(arrivals: [Moment], allowance: Allowance, at: Moment) -> Int {
-  arrivals.count(arrival => arrival + allowance.window > at)
+spec fn counting(arrivals: [Moment], window: Window, at: Moment) -> Int {
+  arrivals.count(arrival => arrival + window > at)
 }
 
-// From `now` on, it counts the same requests as `earlier`, and any that was left open. None of them
-// can arrive more than 60 seconds from now. It has the same wait, which can't have begun after now.
+// It has lost no request that counts in this allowance's window, or in any of up to 24 hours that a
+// later run may be given. It has the same wait, which can't have begun after now.
 pub spec fn Ledger.is_caught_up(self, earlier: Ledger, allowance: Allowance, now: Moment) -> Bool {
   not @has_open_request
-    and (every at: Moment {
-      if at >= now {
-        counting(@arrivals, allowance, at)
-          == if at < now + 60s + allowance.window {
-            counting(earlier.arrivals, allowance, at) + Int(earlier.has_open_request)
-          } else {
-            0
-          }
-      }
+    and (every window: Window {
+      if window <= allowance.window or window <= 24h { @counts_like(earlier, window, now) }
     })
     and if earlier.pause is some(pause) {
       @has_wait(min(pause.since, now), pause.length)
     } else {
       @pause is none
     }
+}
+
+// From `now` on, it counts the same requests as `earlier`, and any that was left open. None of them
+// can arrive more than 60 seconds from now.
+spec fn Ledger.counts_like(self, earlier: Ledger, window: Window, now: Moment) -> Bool {
+  every at: Moment {
+    if at >= now {
+      counting(@arrivals, window, at)
+        == if at < now + 60s + window {
+          counting(earlier.arrivals, window, at) + Int(earlier.has_open_request)
+        } else {
+          0
+        }
+    }
+  }
 }
 
 pub spec fn Ledger.has_wait(self, since: Moment, length: Duration) -> Bool {
@@ -115,7 +123,7 @@ pub fn Ledger.next_turn(self, allowance: Allowance, now: Moment) -> Moment {
 }
 
 pub spec fn Ledger.allows(self, allowance: Allowance, at: Moment) -> Bool {
-  counting(@arrivals, allowance, at) < allowance.requests
+  counting(@arrivals, allowance.window, at) < allowance.requests
     and if @pause is some(pause) { at >= pause.since + pause.length }
 }
 

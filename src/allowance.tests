@@ -98,7 +98,16 @@ test "however requests are delayed or cut off, no minute has more than two" (
 
 // The proof would also hold of a ledger that let nothing through.
 test "the tries that the proof is about reach the service as soon as they may" {
-  prompt = Try { idle: 0s, late: 0s, transit: 1s, lag: 0s, fate: :answered, wait: none }
+  prompt = Try {
+    allowance: two_a_minute,
+    idle: 0s,
+    late: 0s,
+    transit: 1s,
+    lag: 0s,
+    fate: :answered,
+    wait: none,
+  }
+
   tries = [
     prompt,
     prompt,

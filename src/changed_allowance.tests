@@ -1,5 +1,5 @@
 // These tests run the real main several times on one folder, with different allowances.
-import server/scenarios { Peers, run_command }
+import server/scenarios { Peers, run_command, start_command, wait }
 import ./feeds { Feeds, with_feeds }
 
 with scenarios, Peers = Feeds {}
@@ -15,5 +15,39 @@ test "a run with a longer window counts the requests that were sent under a shor
     sync_at("3/8s")
     heard = Peers.watch.heard
     expect heard.size == 4 and 8s <= heard[3] - heard[0] < 9s
+  })
+}
+
+table Span      | length: Duration {
+  instant       | 1ms
+  second        | 1s
+  minute        | 1m
+  hour          | 1h
+  most_of_a_day | 23h
+  day           | 24h
+}
+
+// A run starts after `idle`, and makes one request.
+data Rerun { idle: Span, requests: Int where 1 <= it <= 3, window: Span }
+
+test "however the allowance changes, each request goes just when its own has room" (
+  reruns: List<Rerun>,
+) {
+  with_feeds(() => {
+    for rerun in reruns {
+      wait(rerun.idle.length)
+      earlier = copy Peers.watch.heard
+      var due = Clock.monotonic()
+      if earlier.get(earlier.size - rerun.requests) is some(blocking) {
+        due = max(due, blocking + rerun.window.length)
+      }
+
+      process = start_command(
+        "data --watch-allowance {rerun.requests}/{rerun.window.length} --strap-allowance 100/1s"
+      )
+      expect process.wait_for_exit(25h) == 0
+      expect Peers.watch.heard.size == earlier.size + 1
+      expect due <= Peers.watch.heard[earlier.size] < due + 1s
+    }
   })
 }

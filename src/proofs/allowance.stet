@@ -8,8 +8,9 @@ type Transit = Duration where 0s <= it <= 60s
 
 // What becomes of one try. It starts after `idle`, is sent `late` after its turn, and reaches the
 // service, if at all, after `transit`. It's over `lag` after that, or after it's sent if it's never
-// answered. `wait` is what the reply asks for.
+// answered. `wait` is what the reply asks for, and `allowance` is what its run was given.
 pub data Try {
+  allowance: Allowance,
   idle: Delay,
   late: Delay,
   transit: Transit?,
@@ -20,12 +21,18 @@ pub data Try {
 
 pub type Fate = answered | unanswered | killed_in_flight | killed_waiting
 
-// A request as the service saw it. It wanted no other until `quiet_until`.
-pub data Heard { arrived: Moment, quiet_until: Moment? }
+// A request as the service saw it, and the allowance that it was sent under. The service wanted no
+// other until `quiet_until`.
+pub data Heard { arrived: Moment, allowance: Allowance, quiet_until: Moment? }
 
-pub fn heard_by_service(tries: [Try], allowance: Allowance, began: Moment) -> List<Heard> {
-  // No window has more requests than the allowance.
-  claim is_within(result.map(request => request.arrived), allowance)
+pub fn heard_by_service(tries: [Try], usual: Allowance, began: Moment) -> List<Heard> {
+  spec is_steady = every attempt in tries { attempt.allowance == usual }
+
+  // If the allowance stays the same, no window has more requests than that, however long it is.
+  claim if is_steady { is_within(result.map(request => request.arrived), usual) }
+
+  // However it changes, no request exceeds its own, counting all those of the last 24 hours.
+  claim each_had_room(result)
 
   // No request comes during a wait that an earlier one was told of.
   claim obeys_waits(result)
@@ -33,29 +40,51 @@ pub fn heard_by_service(tries: [Try], allowance: Allowance, began: Moment) -> Li
   var ledger = Ledger(), now = began, heard = List<Heard>()
   for attempt in tries {
     // The rules have held so far, and the ledger knows enough to keep them.
-    invariant is_within(heard.map(request => request.arrived), allowance) and obeys_waits(heard)
-    invariant ledger.accounts_for(heard.map(request => request.arrived), allowance, now)
+    invariant if is_steady { is_within(heard.map(request => request.arrived), usual) }
+    invariant each_had_room(heard) and obeys_waits(heard)
+    invariant every window: Window {
+      if window <= 24h or (is_steady and window == usual.window) {
+        ledger.accounts_for(heard.map(request => request.arrived), window, now)
+      }
+    }
+
     invariant ledger.remembers_waits(heard, now)
 
+    allowance = attempt.allowance
     now += attempt.idle
     spec earlier = ledger
     ledger.catch_up(allowance, now)
-    proof catching_up_loses_nothing(
-      earlier,
-      ledger,
-      heard.map(request => request.arrived),
-      allowance,
-      now,
-    )
+    prove every window: Window {
+      if window <= 24h or (is_steady and window == usual.window) {
+        ledger.accounts_for(heard.map(request => request.arrived), window, now)
+      }
+    } by {
+      if window <= 24h or (is_steady and window == usual.window) {
+        catching_up_loses_nothing(
+          earlier,
+          ledger,
+          heard.map(request => request.arrived),
+          window,
+          now,
+        )
+      }
+    }
+
     if attempt.fate is :killed_waiting { continue }
 
     now = ledger.next_turn(allowance, now) + attempt.late
     spec before_sending = heard.map(request => request.arrived)
-    prove counting(before_sending, allowance, now) < allowance.requests
+    prove ledger.accounts_for(before_sending, min(allowance.window, 24h), now)
+    prove counting(before_sending, min(allowance.window, 24h), now) < allowance.requests
+    prove if is_steady { counting(before_sending, usual.window, now) < usual.requests }
     ledger.open_request()
     sent = now
     arrived = sent + (attempt.transit else 0s)
-    proof room_keeps_within(before_sending, allowance, sent, arrived)
+    prove if is_steady { is_within(before_sending + [arrived], usual) } by {
+      room_keeps_within(before_sending, usual, sent, arrived)
+    }
+
+    prove counting(before_sending, min(allowance.window, 24h), arrived) < allowance.requests
 
     now = (if attempt.fate is :answered { arrived } else { sent }) + attempt.lag
     var quiet_until: Moment? = none
@@ -67,7 +96,7 @@ pub fn heard_by_service(tries: [Try], allowance: Allowance, began: Moment) -> Li
       }
     }
 
-    if attempt.transit is not none { heard.push(Heard { arrived, quiet_until }) }
+    if attempt.transit is not none { heard.push(Heard { arrived, allowance, quiet_until }) }
   }
 
   heard
@@ -76,6 +105,16 @@ pub fn heard_by_service(tries: [Try], allowance: Allowance, began: Moment) -> Li
 spec fn is_within(arrivals: [Moment], allowance: Allowance) -> Bool {
   every start: Moment {
     arrivals.count(arrival => start <= arrival < start + allowance.window) <= allowance.requests
+  }
+}
+
+spec fn each_had_room(heard: [Heard]) -> Bool {
+  every i, request in heard {
+    counting(
+      heard[..i].map(earlier => earlier.arrived),
+      min(request.allowance.window, 24h),
+      request.arrived,
+    ) < request.allowance.requests
   }
 }
 
@@ -88,11 +127,10 @@ spec fn obeys_waits(heard: [Heard]) -> Bool {
 }
 
 // From `now` on, the ledger counts at least as many requests as the service does.
-spec fn Ledger.accounts_for(self, arrivals: [Moment], allowance: Allowance, now: Moment) -> Bool {
+spec fn Ledger.accounts_for(self, arrivals: [Moment], window: Window, now: Moment) -> Bool {
   (every arrival in arrivals { arrival <= now + 60s }) and every at: Moment {
     if at >= now {
-      counting(arrivals, allowance, at)
-        <= counting(@arrivals, allowance, at) + Int(@has_open_request)
+      counting(arrivals, window, at) <= counting(@arrivals, window, at) + Int(@has_open_request)
     }
   }
 }
@@ -110,12 +148,11 @@ proof fn catching_up_loses_nothing(
   earlier: Ledger,
   later: Ledger,
   arrivals: [Moment],
-  allowance: Allowance,
+  window: Window,
   now: Moment,
 ) {
-  require earlier.accounts_for(arrivals, allowance, now)
-    and later.is_caught_up(earlier, allowance, now)
-  claim later.accounts_for(arrivals, allowance, now)
+  require earlier.accounts_for(arrivals, window, now) and later.counts_like(earlier, window, now)
+  claim later.accounts_for(arrivals, window, now)
 }
 
 // Any request that shares a window with the new one still counted when that was sent.
@@ -126,6 +163,6 @@ proof fn room_keeps_within(
   arrived: Moment,
 ) {
   require is_within(arrivals, allowance) and sent <= arrived
-  require counting(arrivals, allowance, sent) < allowance.requests
+  require counting(arrivals, allowance.window, sent) < allowance.requests
   claim is_within(arrivals + [arrived], allowance)
 }

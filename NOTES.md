@@ -4,13 +4,12 @@
 1. **Should "denser" be judged minute by minute?** A stretch can be a whole workout. A watch that reads every second for half an hour and then once a minute wins the whole hour from a strap that reads every two seconds. Shorter stretches would give the strap the second half, and change logged zones.
 2. **Should a workout's file that's removed or copied by hand be noticed?** Between runs, removing one drops the workout from the log for good, without a warning, and an old copy under another name can take the latest version's place. Noticing would stop the run or pull again, but removing its file is now the only way to drop a bad workout.
 3. **Should a run give up on a long wait?** It sleeps and keeps the folder, so the other service's new workouts wait too. It could exit, and leave that service to a later run.
-4. **Are the early calls that README.md lists acceptable?** For example, after two requests at `2/1s`, a run at `2/1h` can send a third at once. Keeping old requests on record would mend that one.
 
 ## Rules that must always hold
 1. No minute is counted twice or left out: a session's zone minutes add up to exactly the time that its workouts cover, and no two sessions overlap.
 2. It doesn't matter which workout arrives first: merging two sessions gives the same result in either order.
 3. No workout is lost: a service's saved position moves only after every workout before it is in the written log, in a session or in one of its lists.
-4. Neither service gets more requests in any window than its allowance, even over several runs.
+4. Neither service gets more requests in any window than its allowance, even over several runs. If the allowance changes, no request is sent that would exceed the run's own, counting all that were sent from that folder in the last 24 hours.
 5. A service that asks for a wait isn't called until the wait is over, even by the next run.
 6. No second is counted as measured unless the workout named for it has a reading within 60 seconds of it.
 7. No second is unmeasured while any workout has a heart rate for it.

@@ -14,10 +14,10 @@ Pulls new workouts from two tracker services, a watch's and a chest strap's, and
 
 A `bpm` is rounded down, and is ignored if it's then below 1 or above 300. A reading holds until its workout's next, but for 60 seconds at most. A workout's first reading also stands for the time before it if that's 60 seconds or less, and otherwise for none of it. Time for which no workout has a heart rate is unmeasured, and counts in zone 1. So a strap that slips off leaves unmeasured time, and so does a tracker that reads less often than every 60 seconds.
 
-Allowances and waits carry over from one run to the next by the machine's date, in data/watch-requests.json and data/strap-requests.json. So a later run can call a service too early if:
+Allowances and waits carry over from one run to the next by the machine's date, in data/watch-requests.json and data/strap-requests.json. A run counts every request of the last 24 hours that falls in its window, whatever allowance it was sent under. So a later run can call a service too early if:
 
 - the date has been set ahead since the earlier requests
-- it's given a longer window than the earlier run was
+- its window is over 24 hours, and an earlier run with a shorter one has forgotten requests that were over 24 hours old
 - it's given another folder, or those files were deleted
 - the earlier run was killed, or couldn't save, while a reply that asked it to wait was arriving, which can take up to 60 seconds
 

@@ -30,6 +30,9 @@ pub Allowance is FromText {
 // A request is abandoned after this long, and is taken not to reach the service any later.
 pub const request_timeout = 60s
 
+// A request stays on record for at least this long, since a later run may have a longer window.
+const shortest_memory = 24h
+
 // A wait that the service asked for.
 data Pause { since: Moment, length: time.Milliseconds }
 
@@ -86,15 +89,16 @@ pub spec fn Ledger.has_wait(self, since: Moment, length: Duration) -> Bool {
 
 pub spec fn Ledger.has_same_wait(self, other: Ledger) -> Bool { @pause == other.pause }
 
-// Call this between requests. It counts one that a killed run left open, and forgets those that no
-// longer count. If the clock has been set back, it keeps that from making any wait longer.
+// Call this between requests. It counts one that a killed run left open, and forgets old ones that
+// no longer count. If the clock has been set back, it keeps that from making any wait longer.
 pub fn Ledger.catch_up(edit self, allowance: Allowance, now: Moment) {
   claim @is_caught_up(old self, allowance, now)
 
   latest = now + request_timeout
   if @has_open_request { @close_request(latest) }
 
-  @arrivals.retain(arrival => arrival + allowance.window > now)
+  kept_for = max(allowance.window, shortest_memory)
+  @arrivals.retain(arrival => arrival + kept_for > now)
   for edit arrival in @arrivals { arrival = min(arrival, latest) }
   if edit @pause is some(pause) { pause.since = min(pause.since, now) }
 }

@@ -23,6 +23,13 @@ test "a full allowance has room when its oldest request is a window old" {
   expect first_turn(Ledger { arrivals: [at(0) + 1us, at(5)] }, at(20)) == at(60) + 1us
 }
 
+test "a request is kept for 24 hours, or for the run's window if that's longer" {
+  (window, kept_for) = each((1s, 24h), (24h, 24h), (72h, 72h))
+  var ledger = Ledger { arrivals: [at(0), at(1)] }
+  ledger.catch_up(Allowance { requests: 1, window }, at(0) + kept_for)
+  expect ledger.arrivals == [at(1)]
+}
+
 test "a request that a killed run left open still counts" {
   expect first_turn(Ledger { arrivals: [at(0)], has_open_request: true }, at(20)) == at(60)
 }

@@ -264,3 +264,25 @@ test "in any history, each bad workout is reported and listed, and changes no se
 ) {
   check_history(runs)
 }
+
+// ## Faults
+
+test "whatever fails, a position passes a bad workout only once it's listed and reported" {
+  set_time_limit(120s)
+  with_feeds(() => {
+    Peers.watch.pages = [[workout("x", "07:00:00", "07:10:00")]]
+    expect run_command(command).exit_code == 0
+
+    Peers.watch.pages.push([endless, workout("y", "1970-01-01T00:00:00", "07:10:00")])
+    listed: List<Text> = ["watch x: unreadable", "watch y: too_long"]
+    run = simulate(() => run_command(command))
+    if read_file("data/watch/position.json") != `{"cursor":"1"}` {
+      expect set_aside() == listed and sessions().is_empty()
+      expect run.stderr.contains("workout x is set aside")
+        and run.stderr.contains("workout y is set aside")
+    }
+
+    expect run_command(command).exit_code == 0
+    expect set_aside() == listed and sessions().is_empty()
+  })
+}

@@ -1,9 +1,7 @@
 # Notes
 
 ## Open questions
-1. **Should "denser" be judged minute by minute?** A stretch can be a whole workout. A watch that reads every second for half an hour and then once a minute wins the whole hour from a strap that reads every two seconds. Shorter stretches would give the strap the second half, and change logged zones.
-2. **Should a workout's file that's removed or copied by hand be noticed?** Between runs, removing one drops the workout from the log for good, without a warning, and an old copy under another name can take the latest version's place. Noticing would stop the run or pull again, but removing its file is now the only way to drop a bad workout.
-3. **Should a run give up on a long wait?** It sleeps and keeps the folder, so the other service's new workouts wait too. It could exit, and leave that service to a later run.
+1. **Should a syntax error inside a workout set just that workout aside?** A `bpm` of a bare `NaN`, as Python writes it, isn't JSON, so the whole page can't be read and its service stops there on every run. Getting past it would mean guessing where each workout ends.
 
 ## Rules that must always hold
 1. No minute is counted twice or left out: a session's zone minutes add up to exactly the time that its workouts cover, and no two sessions overlap.
@@ -19,14 +17,14 @@ Rules 4 and 5 trust the machine's date between runs. README.md says when a later
 
 ## Other rules
 - Times are rounded down to whole seconds. Workouts that only touch aren't merged. Two that overlap are, even from the same service.
-- A session is cut into stretches where a workout starts or ends, at both ends of a gap of over a minute in a workout's readings, and where a reading runs out. Only workouts that have a heart rate in a stretch compete for it, and the one with more readings in it wins. The strap wins a tie, and then the earlier workout.
+- A session is cut into stretches where a workout starts or ends, at both ends of a gap of over a minute in a workout's readings, and where a reading runs out. Only workouts that have a heart rate in a stretch compete for it, and the one with more readings in the whole stretch wins, however long that is. The strap wins a tie, and then the earlier workout.
 - A reading that's null, outside its workout, or in the same second as one that's listed before it is ignored.
 - A workout whose id comes again from the same service replaces the old version, whichever of them is set aside.
 - A workout that doesn't end after it starts is in no session. The log lists it under `workouts_without_length`.
 - The 7-day limit is on a workout's length in those whole seconds, and not on a session's. A workout that's both too long and unreadable is `unreadable`.
 - A workout that an earlier release saved is set aside without a message, since it isn't pulled. That release kept only the first reading of each second, so if that one is above 300, the second now has none.
 - A usable id is a string that isn't empty. The log orders ids by their bytes, so `w10` comes before `w9`.
-- A `bpm` that's neither a number nor null, even `"139"`, makes its workout unreadable. A syntax error, such as a bare `NaN`, makes its whole page unreadable, even inside a workout.
+- A `bpm` that's neither a number nor null, even `"139"`, makes its workout unreadable.
 - A run's maximum heart rate applies to the whole log, including earlier sessions.
 - A page that can't be read or has a workout with no usable id, or pages that go round in a circle, stop that service, and its position stays before them. If the last page has no cursor, the next run pulls that page again.
 - A page is tried five times after a 429, a 408, a 5xx, no answer or one that may have been cut short, and once after any other refusal. Each try has 60 seconds and up to 1 GiB. Redirects aren't followed.

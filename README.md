@@ -39,6 +39,8 @@ A workout is set aside as `too_long` if it lasts more than 7 days, and as `unrea
 
 Each run makes the log afresh from data/watch/ and data/strap/, which hold each service's workouts and position. So it corrects earlier sessions without pulling them again, even if neither service answers. To pull everything from a service again, delete its folder. A run that's still pulling from it then stops with 3, and the next starts over.
 
+The workouts' files aren't for editing by hand, and the program doesn't notice if they're changed. A workout whose file is removed drops out of the log, and isn't pulled again.
+
 ## What a service has to offer
 
 `GET URL/workouts?cursor=…`, with the token as a bearer token and no cursor the first time, returns a page:
@@ -52,6 +54,8 @@ Each run makes the log afresh from data/watch/ and data/strap/, which hold each 
       "has_more": false
     }
 
+A page that isn't JSON, isn't like this outside its workouts, or has a workout with no usable id stops that service, since the log couldn't name what was lost.
+
 The last page's `next_cursor` is where the next run starts. A service asks for a wait with `Retry-After`, in seconds or as an HTTP date. A date goes by the clock in the reply's `Date` header, or by the machine's if there's none. Of several waits, the longest is obeyed. A wait is missed if it's in any other form, if the reply's headers are malformed, or if it comes with a redirect whose body breaks off.
 
 ## What's proved
@@ -62,27 +66,28 @@ The last page's `next_cursor` is where the next run starts. A service asks for a
 - Each measured second is credited to one workout: of those that have a heart rate for it, the one with the most readings in its stretch. The cuts between stretches and the ties are as NOTES.md says.
 - Each measured second is in the zone of that workout's reading that holds then, by the run's maximum heart rate. No second is above zone 1 unless a reading within 60 seconds of it is in that zone.
 - No second is counted as measured unless the workout named for it has a reading within 60 seconds of it. The unmeasured time is exactly the seconds for which no workout has a heart rate, and is in zone 1.
+- No session has a workout of over 7 days or a heart rate above 300, and no workout that was read and lasts 7 days or less is set aside. The sessions are those that the workouts which aren't set aside would give alone.
 - Merging two sessions gives the same session in either order. The whole log depends only on the latest version of each workout and the maximum heart rate, whatever order the workouts arrive in.
 - No workout can make the adding up of a session crash or run forever, short of using up memory.
 
-These proofs start from workouts that have been read, and stop before the log is turned into JSON. A workout is proved to keep one of its readings for each of its seconds that has any. That it's the first is only tested.
+These proofs start from workouts that have been read, and stop before the log is turned into JSON. A workout is proved to keep one of its readings for each of its seconds that has any. That it's the first is only tested. So are which workouts can be read, the reason that's given for setting one aside, and the order of that list.
 
 **The saved position.**
 
-- A page's position is saved only after its workouts, and then a log made from their latest versions and all the other workouts so far. Nothing else saves a position.
+- A page's position is saved only after its workouts, and then a log made from their latest versions and all the other workouts so far. That log has each of them once, in a session or in one of its lists. Nothing else saves a position.
 - A position is saved only if the folder still has the one that the page started from. It's read just before, so a change in that instant isn't noticed.
 - Each page is asked for from where the one before it ended. A proof can't follow a page from the task that pulls it to the one that records it, so that none is passed over on the way is checked on every page. The run would stop before saving a page that's out of its place. That a page keeps all its workouts on the way is only tested.
-- A saved workout's bytes read back as the same workout, and a run starts with a version of every workout that it read. That the folder gives back what was saved, even after a kill or a power cut, is only tested.
+- A saved workout's bytes read back as the same workout, and a run starts with a version of every workout that it read. That the folder gives back what was saved, even after a kill or a power cut, is only tested, and so is reading an earlier release's files.
 
 **Allowances and waits.**
 
-- The record of requests keeps each one for as long as it counts, including one that a killed run left open, and keeps the wait that was last asked for.
+- The record of requests keeps each one for 24 hours, or for the run's window if that's longer, including one that a killed run left open, and keeps the wait that was last asked for.
 - Before each request, the rate limiter is paused until a time that, by that record, has room in the allowance and is after any wait, and then has to give a turn. The record is saved before the request is sent, and again with its outcome and any wait. Each try goes by the record that the last one left, and nothing else uses the network.
 - If the record has room at once and no wait is running, the time that's chosen is no later. That a run otherwise waits no longer than it has to is only tested.
-- In a model of any sequence of tries that use the record in that way, however they're delayed, lost or killed, no window has more requests than the allowance, and none comes during a wait that was noted. The model takes it that the date doesn't jump, that the allowance stays the same, and that a request arrives within 60 seconds or never.
+- In a model of any sequence of tries that use the record in that way, however they're delayed, lost or killed, no request exceeds the allowance that it's sent under, counting all those of the last 24 hours, and none comes during a wait that was noted. If the allowance stays the same, no window has more requests than that, even one of over 24 hours. The model takes it that the date doesn't jump, and that a request arrives within 60 seconds or never.
 
 These proofs trust the standard library's limiter to wait as long as it's told to, and its HTTP client to send a request once. It's only tested that the next run reads the record back, and that a run keeps to its own requests' allowance and waits if the date jumps.
 
 ## What's only tested
 
-Besides those: reading the services' JSON and `Retry-After`, putting a cursor in a URL, retries, writing the log's JSON, and the command as a whole. The log is also compared with a model that goes second by second. Fake services check their allowances while runs are killed, lose power, fill the disk and lose replies. test/sync.py runs the built program on a year of daily workouts. With ten years (`DAYS=3650`), it took under a minute, 400 MB of memory and 160 MB of disk. test/framing.py runs it on pages that are cut short, over http and https, and needs openssl.
+Besides those: reading the services' JSON and `Retry-After`, reporting a workout that's set aside, putting a cursor in a URL, retries, writing the log's JSON, and the command as a whole. The log is also compared with a model that goes second by second. Fake services check their allowances while runs are killed, lose power, fill the disk and lose replies. test/sync.py runs the built program on a year of daily workouts. With ten years (`DAYS=3650`), it took under a minute, 400 MB of memory and 160 MB of disk. test/framing.py runs it on pages that are cut short, over http and https, and needs openssl.

@@ -138,6 +138,12 @@ fn Logbook.remove(edit self, removed: Key) {
 
   // The workout may have been all that joined the others.
   others = @entries.remove(position).session.workouts.filter(workout => workout.key != removed)
+  prove every workout: Workout {
+    if @uses(workout) { workout.key != removed }
+  } by {
+    prove @copies_of(removed) == 0
+  }
+
   for done, other in others {
     invariant every key: Key {
       @copies_of(key) + others[done..].count(workout => workout.key == key)

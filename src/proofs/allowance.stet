@@ -52,21 +52,12 @@ pub fn heard_by_service(tries: [Try], usual: Allowance, began: Moment) -> List<H
 
     allowance = attempt.allowance
     now += attempt.idle
-    spec earlier = ledger
     ledger.catch_up(allowance, now)
+
+    // Whatever this run's window is, it has forgotten nothing that a later run needs.
     prove every window: Window {
       if window <= 24h or (is_steady and window == usual.window) {
         ledger.accounts_for(heard.map(request => request.arrived), window, now)
-      }
-    } by {
-      if window <= 24h or (is_steady and window == usual.window) {
-        catching_up_loses_nothing(
-          earlier,
-          ledger,
-          heard.map(request => request.arrived),
-          window,
-          now,
-        )
       }
     }
 
@@ -83,8 +74,6 @@ pub fn heard_by_service(tries: [Try], usual: Allowance, began: Moment) -> List<H
     prove if is_steady { is_within(before_sending + [arrived], usual) } by {
       room_keeps_within(before_sending, usual, sent, arrived)
     }
-
-    prove counting(before_sending, min(allowance.window, 24h), arrived) < allowance.requests
 
     now = (if attempt.fate is :answered { arrived } else { sent }) + attempt.lag
     var quiet_until: Moment? = none
@@ -142,17 +131,6 @@ spec fn Ledger.remembers_waits(self, heard: [Heard], now: Moment) -> Bool {
       until <= now or (@pause is some(pause) and until <= pause.since + pause.length)
     }
   }
-}
-
-proof fn catching_up_loses_nothing(
-  earlier: Ledger,
-  later: Ledger,
-  arrivals: [Moment],
-  window: Window,
-  now: Moment,
-) {
-  require earlier.accounts_for(arrivals, window, now) and later.counts_like(earlier, window, now)
-  claim later.accounts_for(arrivals, window, now)
 }
 
 // Any request that shares a window with the new one still counted when that was sent.

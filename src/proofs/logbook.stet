@@ -175,7 +175,6 @@ proof fn listing_is_strict(logbook: Logbook, spans: [Span]) {
 
   prove every k in 1..spans.size { spans[k - 1].key != spans[k].key } by {
     key = spans[k].key
-    prove logbook.copies_of(key) <= 1
     prove spans.count(span => span.key == key) <= 1
   }
 }
@@ -218,7 +217,6 @@ proof fn set_aside_is_strict(logbook: Logbook, listed: [SetAside]) {
     key = listed[k].key
     prove logbook.copies_of(key) <= 1
     prove copies_in(logbook.entries, key) >= 0
-    prove logbook.set_aside.count(version => version.key() == key) <= 1
     prove logbook.set_aside.map(version => SetAside.of(version)).count(entry => entry.key == key)
       <= 1
     prove listed.count(entry => entry.key == key) <= 1

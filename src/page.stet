@@ -45,7 +45,7 @@ pub fn PageJson.to_page(self, tracker: Tracker, take cursor: Text?) -> Page {
   Page {
     tracker,
     cursor,
-    workouts: workouts,
+    workouts,
     next_cursor: if @next_cursor == "" { none } else { @next_cursor },
     has_more: @has_more,
   }

@@ -1,7 +1,7 @@
 # Notes
 
 ## Open questions
-1. **Should a syntax error inside a workout set just that workout aside?** A `bpm` of a bare `NaN`, as Python writes it, isn't JSON, so the whole page can't be read and its service stops there on every run. Getting past it would mean guessing where each workout ends.
+1. **Should a report be refused after a service's folder is deleted?** The log names that service's workouts until the next sync, but they're no longer saved. For now a report goes by the saved workouts, as that sync would, so it leaves them out and exits with 0.
 
 ## Rules that must always hold
 1. No minute is counted twice or left out: a session's zone minutes add up to exactly the time that its workouts cover, and no two sessions overlap.
@@ -12,6 +12,8 @@
 6. No second is counted as measured unless the workout named for it has a reading within 60 seconds of it.
 7. No second is unmeasured while any workout has a heart rate for it.
 8. A workout that's set aside changes no session: the sessions are those that the other workouts alone would give.
+9. Every second of every session within a report's range is in exactly one row, in the zone that the whole session gives it. So over all dates, the totals are the same by day, week or month and in any time zone, and are the sums of the log that a sync would write from those workouts and that maximum.
+10. A report calls no service, changes nothing in the folder, and never makes a sync fail or wait.
 
 Rules 4 and 5 trust the machine's date between runs. README.md says when a later run can call too early, and when a wait is missed.
 
@@ -26,8 +28,15 @@ Rules 4 and 5 trust the machine's date between runs. README.md says when a later
 - A usable id is a string that isn't empty. The log orders ids by their bytes, so `w10` comes before `w9`.
 - A `bpm` that's neither a number nor null, even `"139"`, makes its workout unreadable.
 - A run's maximum heart rate applies to the whole log, including earlier sessions.
+- A page that isn't valid JSON stops its service wherever the error is, even inside a workout.
 - A page that can't be read or has a workout with no usable id, or pages that go round in a circle, stop that service, and its position stays before them. If the last page has no cursor, the next run pulls that page again.
 - A page is tried five times after a 429, a 408, a 5xx, no answer or one that may have been cut short, and once after any other refusal. Each try has 60 seconds and up to 1 GiB. Redirects aren't followed.
 - Every try counts against the allowance, from when it ended. One that may still be on its way, as after an error, counts for 60 seconds longer. One that a killed run left open counts from 60 seconds after the next run starts, however much later that is.
 - A run sleeps through any wait, however long, and says so on standard error if it's 5 seconds or more. To drop a wait that a service asked for by mistake, delete its `-requests.json` file.
-- A second run on the same folder is refused, and doesn't wait for the first.
+- A second sync on the same folder is refused, and doesn't wait for the first.
+- A report during a sync has every workout that was in the log when it began, or a later version, and may have newer ones.
+- A day starts at the first second that shows its date, and lasts until the next day starts, even if the clocks go back over midnight. A date that the clocks skip altogether is a day with no seconds, and still has a row.
+- A report's range defaults to the days of the first session's first second and the last session's last second. If that leaves no range, there's only the heading and any `total` row.
+- A local date just outside the years 0 to 9999 is reported too, as `-0001-12-31` or `10000-01-01`.
+- A report needs the log to exist, and the saved workouts. It doesn't read positions or the record of requests, and a damaged log doesn't stop it if `--max-heart-rate` is given.
+- A time zone's name is case-sensitive. Its rules are the machine's, or the program's own copy if the machine has none for it. Without `--time-zone`, a `TZ` that's unknown exits with 2.

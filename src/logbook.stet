@@ -99,6 +99,12 @@ pub fn Logbook.is_empty(self) -> Bool {
   @entries.is_empty() and @without_length.is_empty() and @set_aside.is_empty()
 }
 
+pub fn Logbook.into_sessions(take self) -> List<Session> {
+  var sessions = List<Session>()
+  for entry in take @entries { sessions.push(entry.session) }
+  sessions
+}
+
 // Adds a workout, in place of any earlier version of it.
 pub fn Logbook.put(edit self, take version: Version) {
   claim every key: Key {

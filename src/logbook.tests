@@ -1,3 +1,4 @@
+import ./figures { Figures, Timeline }
 import ./samples { steady }
 import ./workout { Reading, Tracker }
 
@@ -155,4 +156,33 @@ test "the log agrees with the model" (drafts: List<Draft>) {
 test "the log doesn't depend on the order in which workouts arrive" (drafts: List<Draft>) {
   workouts = drafts.map(draft => draft.workout())
   expect log_of(workouts) == log_of(latest_versions(workouts).reversed())
+}
+
+type Boundary = Int where -1 <= it <= 241
+
+test "the figures of any span of time agree with the model" (
+  drafts: List<Draft>,
+  one: Boundary,
+  other: Boundary,
+) {
+  workouts = drafts.map(draft => draft.workout())
+  latest = latest_versions(workouts).filter(workout => workout.start < workout.end)
+  (since, until) = (min(one, other), max(one, other))
+
+  var expected = Figures {}
+  for second in since..until {
+    if not latest.any(workout => workout.start <= second < workout.end) { continue }
+    if not latest.any(workout => workout.start < second < workout.end) { expected.sessions += 1 }
+    expected.seconds += 1
+    if model_source(latest, second) is some((_, bpm)) {
+      expected.zone_seconds[[120, 140, 160, 180].count(lowest => bpm >= lowest)] += 1
+    } else {
+      expected.zone_seconds[0] += 1
+      expected.unmeasured_seconds += 1
+    }
+  }
+
+  var logbook = Logbook(200)
+  for workout in workouts { logbook.put(:readable(workout)) }
+  expect Timeline.of(logbook.into_sessions()).between(since, until, 200) == expected
 }

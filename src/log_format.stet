@@ -68,4 +68,4 @@ fn span_json(span: Span) -> SpanJson {
 fn timestamp(second: Second) -> Timestamp { Timestamp.of(Moment.from_seconds(second)) }
 
 // Decimal minutes would have to be rounded, and the zones then wouldn't add up exactly.
-fn minutes(seconds: Int) -> Text { "{seconds / 60}:{(seconds % 60).zero_pad(2)}" }
+pub fn minutes(seconds: Int) -> Text { "{seconds / 60}:{(seconds % 60).zero_pad(2)}" }

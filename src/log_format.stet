@@ -4,8 +4,8 @@ import time { Timestamp }
 import ./logbook { Log }
 import ./summary { Span, Summary }
 import ./version { Reason }
-import ./workout { Second, Tracker }
-import ./zones { ZoneSeconds }
+import ./workout { Key, Second, Tracker }
+import ./zones { MaxBpm, ZoneSeconds }
 
 data LogJson is Json {
   max_heart_rate: Int,
@@ -69,3 +69,20 @@ fn timestamp(second: Second) -> Timestamp { Timestamp.of(Moment.from_seconds(sec
 
 // Decimal minutes would have to be rounded, and the zones then wouldn't add up exactly.
 pub fn minutes(seconds: Int) -> Text { "{seconds / 60}:{(seconds % 60).zero_pad(2)}" }
+
+// What a report reads of a log, which an earlier release may have written with fewer lists.
+pub data Outline is Json {
+  max_heart_rate: MaxBpm,
+  sessions: List<SessionOutline> = [],
+  workouts_without_length: List<NameJson> = [],
+  workouts_set_aside: List<NameJson> = [],
+}
+
+data SessionOutline { workouts: List<NameJson> }
+data NameJson { service: Tracker, id: Text }
+
+pub fn Outline.keys(self) -> List<Key> {
+  names =
+    @sessions.flat_map(session => session.workouts) + @workouts_without_length + @workouts_set_aside
+  names.map(name => Key { tracker: name.service, id: name.id })
+}

@@ -11,7 +11,7 @@ part proofs/logbook
 data Entry { session: Session, summary: Summary? = none }
 
 pub type Logbook {
-  max_bpm: MaxBpm,
+  pub readonly max_bpm: MaxBpm,
   entries: List<Entry> = [],
   without_length: List<Workout> = [],
   set_aside: List<Version> = [],
@@ -98,6 +98,8 @@ pub fn Logbook.new(max_bpm: MaxBpm) -> Logbook {
 pub fn Logbook.is_empty(self) -> Bool {
   @entries.is_empty() and @without_length.is_empty() and @set_aside.is_empty()
 }
+
+pub fn Logbook.set_aside_count(self) -> Size { @set_aside.size }
 
 pub fn Logbook.into_sessions(take self) -> List<Session> {
   var sessions = List<Session>()

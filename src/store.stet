@@ -5,11 +5,12 @@ import io
 import json { Json }
 import sha256
 import ./allowance { Ledger }
-import ./log_format
-import ./logbook { Log }
+import ./log_format { Outline }
+import ./logbook { Log, Logbook }
 import ./version { Version }
 import ./workout { Key, Tracker }
 import ./workout_file { WorkoutFile }
+import ./zones { MaxBpm }
 
 pub type Item =
   | workout(Version)
@@ -101,10 +102,11 @@ pub fn Folder.workouts(self, tracker: Tracker) -> List<Version> {
   folder = @tracker_path(tracker)
   io.list_names(folder)
     .filter(name => name.ends_with(workout_suffix) and not name.starts_with("."))
-    .map(name => {
-      path: Path = "{folder}/{name}"
-      bytes.try_decode<WorkoutFile>(io.read(path))?.latest else fail Damaged { path }
-    })
+    .map(name => read_workout("{folder}/{name}"))
+}
+
+fn read_workout(path: Path) -> Version {
+  bytes.try_decode<WorkoutFile>(io.read(path))?.latest else fail Damaged { path }
 }
 
 pub fn Folder.cursor(self, tracker: Tracker) -> Text? {
@@ -118,4 +120,35 @@ pub fn Folder.ledger(self, tracker: Tracker) -> Ledger {
 fn read_json<T: Json + Owned>(path: Path) -> T? {
   contents = io.read(path) catch io.Error { reason: :missing, .. } { return none }
   json.decode_saved<T>(contents) catch _ { fail Damaged { path } }
+}
+
+pub data NoLog { folder: Path }
+
+// Reads the saved workouts without the lock, so a sync may be running. That replaces each file
+// whole, and saves a workout before any log that has it. The maximum defaults to the log's.
+pub fn read_logbook(path: Path, max_bpm: MaxBpm?) -> Logbook {
+  folder = Folder { path }
+  log = io.read(folder.log_path()) catch io.Error { reason: :missing, .. } {
+    fail NoLog { folder: path }
+  }
+
+  outline: Outline? = json.decode<Outline>(log) catch _ { none }
+  chosen_max = max_bpm else outline?.max_heart_rate else fail Damaged { path: folder.log_path() }
+  var logbook = Logbook(chosen_max), unlisted = Set.of(outline?.keys() else [])
+  for tracker in Tracker.all {
+    // To a sync too, a service's folder that has been deleted has no workouts.
+    if not io.exists(folder.tracker_path(tracker)) { continue }
+    for workout in take folder.workouts(tracker) {
+      _ = unlisted.swap_remove(workout.key())
+      logbook.put(workout)
+    }
+  }
+
+  // On some disks, a listing can miss a file that's replaced while it's being made.
+  for key in unlisted {
+    file = folder.workout_path(key)
+    if io.exists(file) { logbook.put(read_workout(file)) }
+  }
+
+  logbook
 }

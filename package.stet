@@ -2,6 +2,8 @@ stet 55 sha384:26ddffcae810c9e652173bd82c143449b901fbec22662ef3d37be99e9c436ea6b
 
 // All that this program may access. If its code needs more, stet check says what to add.
 limits src/main.stet
+  may read /etc/localtime, /usr/share/zoneinfo
   may edit $1
   may connect to $WATCH_URL with WATCH_TOKEN, $STRAP_URL with STRAP_TOKEN
-  only src/store may use files
+  only src/store may use files except files.read
+  only src/store, src/time_zones may use files.read

@@ -62,10 +62,14 @@ pub fn workout(id: Str, start: Str, end: Str, readings: [Text] = []) -> Text {
     .finish()
 }
 
+pub fn readings_every(step: Duration, start: Str, end: Str, bpm: Str) -> List<Text> {
+  count = (at(end) - at(start)).seconds() / step.seconds()
+  List.filled_by(count, i => reading(at(start) + step * i, bpm))
+}
+
 // It has a reading every 5 seconds.
 pub fn steady(id: Str, start: Str, end: Str, bpm: Str) -> Text {
-  count = (at(end) - at(start)).seconds() / 5
-  workout(id, start, end, List.filled_by(count, i => reading(at(start) + 5s * i, bpm)))
+  workout(id, start, end, readings_every(5s, start, end, bpm))
 }
 
 // ## Reading the log

@@ -1,16 +1,23 @@
 // workout-sync FOLDER --watch-allowance N/TIME --strap-allowance N/TIME [--max-heart-rate BPM]
+// workout-sync FOLDER --report day|week|month [--time-zone NAME] [--from DATE] [--to DATE]
+//   [--max-heart-rate BPM] [--csv]
 import cli
 import client
 import io
 import system
 import tasks
+import time { Date }
 import web
 import ./allowance { Allowance }
+import ./calendar { Unit }
 import ./logbook { Logbook }
 import ./reply
+import ./report { Report, Request }
+import ./report_format
 import ./service { Service }
-import ./store { Damaged, Folder, NotSaved, Store }
+import ./store { Damaged, Folder, NoLog, NotSaved, Store }
 import ./sync { Outcome, Source }
+import ./time_zones
 import ./workout { Tracker }
 import ./zones { MaxBpm }
 
@@ -24,20 +31,38 @@ claim never uses store.save except [Service.send_in_turn, sync.rewrite_log, sync
 claim never uses sync.record except [sync.record_all]
 
 // Pulls new workouts from the services at WATCH_URL and STRAP_URL, with WATCH_TOKEN and
-// STRAP_TOKEN, and merges them into FOLDER/log.json.
+// STRAP_TOKEN, and merges them into FOLDER/log.json. That needs both allowances. With --report, it
+// instead prints the time in each zone of the workouts that have been pulled.
 data Options {
-  folder: cli.File,              // where the log and the saved positions are kept
-  watch_allowance: Allowance,    // the watch service's request allowance, such as 100/15m
-  strap_allowance: Allowance,    // the same for the strap service
-  max_heart_rate: MaxBpm = 190,  // zones 2 to 5 start at 60, 70, 80 and 90% of this
+  folder: cli.File,             // where the log and the saved positions are kept
+  watch_allowance: Allowance?,  // the watch service's request allowance, such as 100/15m
+  strap_allowance: Allowance?,  // the same for the strap service
+  // zones 2 to 5 start at 60, 70, 80 and 90% of this: by default 190, or in a report the log's
+  max_heart_rate: MaxBpm?,
+  report: Unit?,     // print a report, with a row for each of these
+  time_zone: Text?,  // the report's time zone, such as America/New_York: by default the machine's
+  from: Date?,       // its first day, as YYYY-MM-DD: by default that of the first session
+  to: Date?,         // its last day: by default the one on which the last session ends
+  csv: Bool,         // print it as CSV, in seconds
 }
+  where report is none or (watch_allowance is none and strap_allowance is none),
+    "--report takes no allowance",
+    report is not none or (time_zone is none and from is none and to is none and not csv),
+    "--time-zone, --from, --to and --csv need --report",
+    not (from is some(first) and to is some(last) and first > last), "--from is after --to"
 
 Options is cli.Cli {
   folder as "FOLDER",
   watch_allowance as "--watch-allowance N/TIME",
   strap_allowance as "--strap-allowance N/TIME",
-  max_heart_rate as "--max-heart-rate BPM"
+  max_heart_rate as "--max-heart-rate BPM",
+  report as "--report PERIOD",
+  time_zone as "--time-zone NAME",
+  from as "--from DATE",
+  to as "--to DATE"
 }
+
+const default_max_bpm: MaxBpm = 190
 
 const service_failed: u8 = 1
 const bad_setting: u8 = 2
@@ -45,12 +70,12 @@ const folder_failed: u8 = 3
 
 data FolderInUse {}
 
-fn services_from(options: Options) -> List<Service> {
+fn services_from(watch_allowance: Allowance, strap_allowance: Allowance) -> List<Service> {
   watch = web.from_env(url: "WATCH_URL", bearer: "WATCH_TOKEN")
   strap = web.from_env(url: "STRAP_URL", bearer: "STRAP_TOKEN")
   [
-    Service { tracker: :watch, api: watch, allowance: options.watch_allowance },
-    Service { tracker: :strap, api: strap, allowance: options.strap_allowance },
+    Service { tracker: :watch, api: watch, allowance: watch_allowance },
+    Service { tracker: :strap, api: strap, allowance: strap_allowance },
   ]
 }
 
@@ -87,11 +112,23 @@ fn report_error(exit_code: u8, message: Str) -> u8 {
 
 fn main() -> u8 {
   options = cli.read<Options>("workout-sync") catch e { return cli.report(e) }
-  services = services_from(options) catch e { return io.report(bad_setting, "workout-sync: {e}") }
-  outcomes = sync_folder(options.folder.path(), services, options.max_heart_rate) catch e {
+  if options.report is some(unit) { run_report(options, unit) } else { run_sync(options) }
+}
+
+fn run_sync(options: Options) -> u8 {
+  watch_allowance = options.watch_allowance
+    else return cli.report(cli.invalid("workout-sync", "--watch-allowance is needed"))
+  strap_allowance = options.strap_allowance
+    else return cli.report(cli.invalid("workout-sync", "--strap-allowance is needed"))
+  services = services_from(watch_allowance, strap_allowance) catch e {
+    return io.report(bad_setting, "workout-sync: {e}")
+  }
+
+  max_bpm = options.max_heart_rate else default_max_bpm
+  outcomes = sync_folder(options.folder.path(), services, max_bpm) catch e {
     return report_error(folder_failed, match e {
       FolderInUse(_) => "another run is using the folder"
-      Damaged(damaged) => "{damaged.path} is damaged, or is from a later version"
+      Damaged(damaged) => damaged.message()
       NotSaved(not_saved) => "can't save: {not_saved.reason}"
       io.Error(error) => error.text()
       tasks.CancelReason(_) => "the run was interrupted"
@@ -109,4 +146,40 @@ fn main() -> u8 {
   }
 
   exit_code
+}
+
+fn run_report(options: Options, unit: Unit) -> u8 {
+  time_zone = time_zones.find(options.time_zone) catch e {
+    return io.report(bad_setting, "workout-sync: unknown time zone {e.setting}")
+  }
+
+  logbook = store.read_logbook(options.folder.path(), options.max_heart_rate) catch e {
+    return report_error(folder_failed, match e {
+      NoLog(no_log) => "there's no log in {no_log.folder}, so sync it first"
+      Damaged(damaged) => damaged.message()
+      io.Error(error) => error.text()
+    })
+  }
+
+  if logbook.set_aside_count() > 0 {
+    set_aside = logbook.set_aside_count().with_noun("workout is", "workouts are")
+    Log.line("workout-sync: {system.unquoted_line(set_aside)} set aside, and not in these figures")
+  }
+
+  request = Request {
+    unit,
+    time_zone,
+    from: options.from?.day_number(),
+    to: options.to?.day_number(),
+  }
+
+  max_bpm = logbook.max_bpm
+  report = Report.of(logbook.into_sessions(), max_bpm, request)
+  if options.csv {
+    report_format.write_csv(report, line => Console.print(line))
+  } else {
+    report_format.write_table(report, line => Console.print(line))
+  }
+
+  0
 }

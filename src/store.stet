@@ -40,6 +40,8 @@ pub type Folder { path: Path }
 
 pub data Damaged { path: Path }
 
+pub fn Damaged.message(self) -> Text { "{@path} is damaged, or is from a later version" }
+
 data Position { cursor: Text }
 Position is Json { is_saved = true }
 

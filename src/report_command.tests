@@ -1,0 +1,181 @@
+// These tests run the real main to sync a folder, and then to report on it.
+import io
+import server/scenarios {
+  Behavior, CommandResult, Peers, main_host, run_command, set_peer_behavior, start_command, wait,
+}
+import ./feeds { Feeds, readings_every, steady, with_feeds, workout }
+
+with scenarios, Peers = Feeds {}
+
+const sync = "data --watch-allowance 100/1s --strap-allowance 100/1s --max-heart-rate 200"
+const no_services = "WATCH_URL= WATCH_TOKEN= STRAP_URL= STRAP_TOKEN="
+
+fn report(options: Str) -> CommandResult { run_command("{no_services} data --report {options}") }
+
+fn printed(lines: [Str]) -> CommandResult { CommandResult { stdout: lines.join("\n") + "\n" } }
+
+fn csv(unit: Str, rows: [Str]) -> CommandResult {
+  headings = "{unit},sessions,seconds,zone_1,zone_2,zone_3,zone_4,zone_5,unmeasured"
+  CommandResult { stdout: "{headings}\n{rows.join("\n")}\n" }
+}
+
+fn sync_four_workouts() {
+  (sunday, monday) = ("2027-01-03T23:40:00", "2027-01-04T00:20:00")
+  Peers.watch.pages = [
+    [
+      steady("b", "2026-12-30T07:00:00", "2026-12-30T08:00:00", "150"),
+      workout("c", sunday, monday, readings_every(5s, sunday, "2027-01-04T00:10:00", "130")),
+      steady("a", "2027-01-04T07:00:00", "2027-01-04T07:30:00", "130"),
+    ],
+  ]
+
+  (start, end) = ("2026-12-30T07:30:00", "2026-12-30T08:10:00")
+  Peers.strap.pages = [[workout("s", start, end, readings_every(1s, start, end, "170"))]]
+  expect run_command(sync).exit_code == 0
+}
+
+fn weekly_table() -> CommandResult {
+  printed([
+    "week        sessions  minutes  zone_1  zone_2  zone_3  zone_4  zone_5  unmeasured",
+    "2026-12-28         2    90:00    0:00   20:00   30:00   40:00    0:00        0:00",
+    "2027-01-04         1    50:00    9:05   40:55    0:00    0:00    0:00        9:05",
+    "total              3   140:00    9:05   60:55   30:00   40:00    0:00        9:05",
+  ])
+}
+
+fn all_files() -> Map<Text, List<u8>> { main_host().edit_disk(disk => copy disk.files) }
+
+test "a table has a row for each week, and a total" {
+  with_feeds(() => {
+    sync_four_workouts()
+    expect report("week") == weekly_table()
+  })
+}
+
+test "a range has a row for a rest day, and cuts a session at its end" {
+  with_feeds(() => {
+    sync_four_workouts()
+    expect report("day --from 2027-01-02 --to 2027-01-03 --csv")
+      == csv("day", ["2027-01-02,0,0,0,0,0,0,0,0", "2027-01-03,1,1200,0,1200,0,0,0,0"])
+  })
+}
+
+test "Sunday evening in New York is in that week, by the option or by TZ" {
+  with_feeds(() => {
+    sync_four_workouts()
+    expected = csv("week", [
+      "2026-12-28,2,6600,545,1855,1800,2400,0,545", "2027-01-04,1,1800,0,1800,0,0,0,0",
+    ])
+    expect report("week --time-zone America/New_York --csv") == expected
+    expect run_command("TZ=America/New_York data --report week --csv") == expected
+    expect run_command("TZ=Mars/Base data --report week --time-zone America/New_York --csv")
+      == expected
+  })
+}
+
+test "another maximum is for that report alone, which changes no file and calls no service" {
+  with_feeds(() => {
+    sync_four_workouts()
+    before = all_files()
+    expect run_command(
+      "data --report month --from 2027-01-04 --to 2027-02-01 --max-heart-rate 180 --csv"
+    ) == csv("month", ["2027-01,1,3000,545,0,2455,0,0,545", "2027-02,0,0,0,0,0,0,0,0"])
+    expect all_files() == before and report("week") == weekly_table()
+    expect Peers.watch.heard.size == 1 and Peers.strap.heard.size == 1
+  })
+}
+
+test "a split at midnight doesn't change which tracker is used" {
+  with_feeds(() => {
+    (start, midnight, end) = ("2027-01-04T23:50:00", "00:00:00", "00:10:00")
+    strap = readings_every(1s, start, midnight, "170") + readings_every(30s, midnight, end, "170")
+    Peers.watch.pages = [[workout("w", start, end, readings_every(2s, start, end, "130"))]]
+    Peers.strap.pages = [[workout("s", start, end, strap)]]
+    expect run_command(sync).exit_code == 0
+    expect report("day --csv")
+      == csv("day", ["2027-01-04,1,600,0,0,0,600,0,0", "2027-01-05,0,600,0,0,0,600,0,0"])
+  })
+}
+
+test "the day on which the clocks go back has 25 hours" {
+  with_feeds(() => {
+    Peers.watch.pages = [[workout("w", "2026-10-24T22:30:00", "2026-10-26T00:30:00")]]
+    expect run_command(sync).exit_code == 0
+    expect report("day --time-zone Europe/London --csv") == csv("day", [
+      "2026-10-24,1,1800,1800,0,0,0,0,1800",
+      "2026-10-25,0,90000,90000,0,0,0,0,90000",
+      "2026-10-26,0,1800,1800,0,0,0,0,1800",
+    ])
+  })
+}
+
+test "a report doesn't wait for a sync, and says how many workouts are set aside" {
+  with_feeds(() => {
+    sync_four_workouts()
+    Peers.strap.pages.push([workout("long", "1970-01-01T00:00:00", "07:10:00")])
+    expect run_command(sync).exit_code == 0
+
+    for name in ["watch", "strap"] {
+      set_peer_behavior(name, Behavior {
+        response: :status(429),
+        headers: [("retry-after", "3600")],
+      })
+    }
+
+    process = start_command(sync)
+    wait(1m)
+    began = Clock.monotonic()
+    expect report("week") == CommandResult {
+      ..weekly_table(),
+      stderr: "workout-sync: 1 workout is set aside, and not in these figures\n",
+    }
+
+    expect Clock.monotonic() - began < 1s and process.exit_code() is none
+
+    for name in ["watch", "strap"] { set_peer_behavior(name, Behavior {}) }
+    expect process.wait_for_exit(2h) == 0
+  })
+}
+
+test "a mistake in a report's options exits with 2" {
+  (command, message) = each(
+    ("data --report year", "--report has to be one of day, week, month (see --help)"),
+    ("data --report day --time-zone Mars/Base", "unknown time zone Mars/Base"),
+    ("TZ=Mars/Base data --report day", "unknown time zone Mars/Base"),
+    (
+      "data --report day --from 2027-02-30",
+      "--from must be a date, such as 2026-01-02 (see --help)",
+    ),
+    ("data --report day --from 2027-01-05 --to 2027-01-04", "--from is after --to (see --help)"),
+    ("data --report day --watch-allowance 5/1s", "--report takes no allowance (see --help)"),
+    ("data --report day --strap-allowance 5/1s", "--report takes no allowance (see --help)"),
+    ("data --strap-allowance 5/1s", "--watch-allowance is needed (see --help)"),
+    ("data --watch-allowance 5/1s", "--strap-allowance is needed (see --help)"),
+  )
+  with_feeds(() => {
+    expect run_command(command)
+      == CommandResult { exit_code: 2, stderr: "workout-sync: {message}\n" }
+  })
+}
+
+test "a sync takes none of a report's options" {
+  option = each("--csv", "--time-zone UTC", "--from 2027-01-01", "--to 2027-01-01")
+  with_feeds(() => {
+    expect run_command("{sync} {option}") == CommandResult {
+      exit_code: 2,
+      stderr: "workout-sync: --time-zone, --from, --to and --csv need --report (see --help)\n",
+    }
+  })
+}
+
+test "a folder that doesn't exist exits with 3, and isn't made" {
+  with_feeds(() => {
+    expect not io.exists("absent")
+    expect run_command("absent --report day") == CommandResult {
+      exit_code: 3,
+      stderr: "workout-sync: there's no log in absent, so sync it first\n",
+    }
+
+    expect not io.exists("absent")
+  })
+}

@@ -1,7 +1,9 @@
 // These tests run the real main to sync a folder, and then to report on it.
 import io
+import tasks
 import server/scenarios {
   Behavior, CommandResult, Peers, main_host, run_command, set_peer_behavior, start_command, wait,
+  write_file,
 }
 import ./feeds { Feeds, readings_every, steady, with_feeds, workout }
 
@@ -177,5 +179,69 @@ test "a folder that doesn't exist exits with 3, and isn't made" {
     }
 
     expect not io.exists("absent")
+  })
+}
+
+// ## Damage, faults and a sync at the same time
+
+test "a damaged log or workout exits with 3, and nothing else in the folder is needed" {
+  path = each("data/log.json", "data/watch/a.workout")
+  with_feeds(() => {
+    sync_four_workouts()
+    for unneeded in ["data/watch/position.json", "data/strap-requests.json"] {
+      write_file(unneeded, "?")
+    }
+
+    expect report("week") == weekly_table()
+
+    write_file(path, "?")
+    expect report("week") == CommandResult {
+      exit_code: 3,
+      stderr: "workout-sync: {path} is damaged, or is from a later version\n",
+    }
+  })
+}
+
+// The watch's `a` is a minute long, and the strap's `b` is two.
+fn sync_short_workouts() {
+  Peers.watch.pages = [[steady("a", "07:00:00", "07:01:00", "130")]]
+  Peers.strap.pages = [[steady("b", "08:00:00", "08:02:00", "150")]]
+  expect run_command(sync).exit_code == 0
+}
+
+test "a workout that can't be read is never left out in silence" {
+  with_feeds(() => {
+    sync_short_workouts()
+    path = each(
+      all_files().keys().filter(name => name.ends_with(".workout"))
+        + ["data/strap", "data/log.json"]
+    )
+    main_host().edit_disk(disk => disk.denied = [path])
+    run = report("day")
+    expect run.exit_code == 3 and run.stdout == "" and run.stderr.contains(path)
+  })
+}
+
+test "reports beside a sync have each workout in its logged version or a later one, and don't disturb it" {
+  set_time_limit(120s)
+  with_feeds(() => {
+    sync_short_workouts()
+    Peers.watch.pages.push([steady("a", "07:00:00", "07:04:00", "130")])
+    Peers.watch.pages.push([steady("c", "09:00:00", "09:08:00", "170")])
+    before = csv("day", ["2027-01-05,2,180,0,60,120,0,0,0"])
+    between = csv("day", ["2027-01-05,2,360,0,240,120,0,0,0"])
+    after = csv("day", ["2027-01-05,3,840,0,240,120,480,0,0"])
+
+    simulate(only: [], () => {
+      _ = tasks.map_index(3, task => {
+        if task == 0 {
+          expect run_command(sync).exit_code == 0
+        } else {
+          for _ in 0..4 { expect [before, between, after].has(report("day --csv")) }
+        }
+      })
+    })
+
+    expect report("day --csv") == after
   })
 }

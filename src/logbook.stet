@@ -1,5 +1,5 @@
 // Every workout that has been synced, grouped into sessions.
-import ./session { Session, merge }
+import ./session { Session, are_in_sequence, merge }
 import ./summary { Span, Summary, summarize }
 import ./version { SetAside, Version, is_too_long }
 import ./workout { Key, Workout }
@@ -101,7 +101,11 @@ pub fn Logbook.is_empty(self) -> Bool {
 
 pub fn Logbook.set_aside_count(self) -> Size { @set_aside.size }
 
+pub spec fn Logbook.sessions(self) -> List<Session> { @entries.map(entry => entry.session) }
+
 pub fn Logbook.into_sessions(take self) -> List<Session> {
+  claim result == (old self).sessions() and are_in_sequence(result)
+
   var sessions = List<Session>()
   for entry in take @entries { sessions.push(entry.session) }
   sessions

@@ -2,7 +2,7 @@
 import zone { Zone }
 import ./calendar { Day, Days, Period, Unit }
 import ./figures { Figures, Timeline }
-import ./session { Session }
+import ./session { Session, are_in_sequence }
 import ./zones { MaxBpm }
 
 // `from` and `to` are both included.
@@ -11,8 +11,9 @@ pub data Request { unit: Unit, time_zone: Zone, from: Day? = none, to: Day? = no
 pub data Row { period: Period, figures: Figures }
 pub data Report { unit: Unit, rows: List<Row>, total: Figures }
 
-// The sessions are in order, and don't overlap.
 pub fn Report.of(take sessions: List<Session>, max_bpm: MaxBpm, request: Request) -> Report {
+  proved require are_in_sequence(sessions)
+
   days = request.days(sessions)
     else return Report { unit: request.unit, rows: [], total: Figures {} }
 

@@ -27,6 +27,13 @@ pub type Session {
   claim every second in @start + 1..@end { is_spanned(@workouts, second) }
   claim is_in_order(@workouts)
 
+// They're in order, and no second is in two of them.
+pub spec fn are_in_sequence(sessions: [Session]) -> Bool {
+  every later in 0..sessions.size {
+    every earlier in 0..later { sessions[earlier].end <= sessions[later].start }
+  }
+}
+
 pub fn Session.of(take workout: Workout) -> Session {
   proved require workout.has_length()
   claim result.workouts == [old workout]

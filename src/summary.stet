@@ -50,12 +50,18 @@ spec fn names_its_source(span: Span, session: Session) -> Bool {
 
 // A second is in the zone of its source's reading that holds then, or in zone 1 if it has no
 // source.
-spec fn zone_of_second(session: Session, second: Int, max_bpm: MaxBpm) -> Int {
+pub spec fn zone_of_second(session: Session, second: Int, max_bpm: MaxBpm) -> Int {
   source = source_at(session, second) else return 0
   zone_at(source, second, max_bpm)
 }
 
-spec fn seconds_in_zone(session: Session, start: Int, end: Int, max_bpm: MaxBpm, zone: Int) -> Int {
+pub spec fn seconds_in_zone(
+  session: Session,
+  start: Int,
+  end: Int,
+  max_bpm: MaxBpm,
+  zone: Int,
+) -> Int {
   range_list(start, end).count(second => zone_of_second(session, second, max_bpm) == zone)
 }
 
@@ -93,11 +99,11 @@ spec fn Summary.reports_what_is_unmeasured(self, session: Session) -> Bool {
     }
 }
 
-spec fn is_measured(session: Session, second: Int) -> Bool {
+pub spec fn is_measured(session: Session, second: Int) -> Bool {
   any workout in session.workouts { workout.has_heart_rate_at(second) }
 }
 
-spec fn unmeasured_between(session: Session, start: Int, end: Int) -> Int {
+pub spec fn unmeasured_between(session: Session, start: Int, end: Int) -> Int {
   range_list(start, end).count(second => not is_measured(session, second))
 }
 

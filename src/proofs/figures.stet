@@ -1,0 +1,91 @@
+// Lemmas about splitting a session's time, and adding the parts up again.
+part of figures
+
+spec fn Figures.have_time_of(
+  self,
+  session: Session,
+  start: Int,
+  end: Int,
+  max_bpm: MaxBpm,
+) -> Bool {
+  @seconds == end - start
+    and @unmeasured_seconds == unmeasured_between(session, start, end)
+    and every zone in 0..5 {
+      @zone_seconds[zone] == seconds_in_zone(session, start, end, max_bpm, zone)
+    }
+}
+
+proof fn time_joins(session: Session, start: Int, middle: Int, end: Int, max_bpm: MaxBpm) {
+  require start <= middle <= end
+  claim unmeasured_between(session, start, end)
+    == unmeasured_between(session, start, middle) + unmeasured_between(session, middle, end)
+  claim every zone in 0..5 {
+    seconds_in_zone(session, start, end, max_bpm, zone)
+      == seconds_in_zone(session, start, middle, max_bpm, zone)
+        + seconds_in_zone(session, middle, end, max_bpm, zone)
+  }
+
+  range_list_join(start, middle, end)
+}
+
+// Any part of a stretch goes by the whole stretch's source.
+proof fn part_of_stretch(
+  session: Session,
+  stretch: Stretch,
+  from: Int,
+  since: Int,
+  until: Int,
+  max_bpm: MaxBpm,
+) {
+  require is_sound(session, stretch)
+    and from <= since
+    and stretch.start <= since < until <= stretch.end
+  claim unmeasured_between(session, from, until)
+    == unmeasured_between(session, from, since)
+      + if stretch.source is none { until - since } else { 0 }
+  claim every zone in 0..5 {
+    seconds_in_zone(session, from, until, max_bpm, zone)
+      == seconds_in_zone(session, from, since, max_bpm, zone)
+        + if stretch.source is some(source) {
+          time_in_zone(session.workouts[source], since, until, max_bpm, zone)
+        } else if zone == 0 {
+          until - since
+        } else {
+          0
+        }
+  }
+
+  time_joins(session, from, since, until, max_bpm)
+  prove every second in since..until {
+    summary.is_measured(session, second) == (stretch.source is not none)
+  }
+
+  if stretch.source is some(source) {
+    prove every second in since..until {
+      summary.zone_of_second(session, second, max_bpm)
+        == zones.zone_at(session.workouts[source], second, max_bpm)
+    }
+  } else {
+    prove every second in since..until { summary.zone_of_second(session, second, max_bpm) == 0 }
+  }
+}
+
+proof fn outside_adds_nothing(
+  figures: Figures,
+  sessions: [Session],
+  first: Int,
+  past_last: Int,
+  start: Int,
+  end: Int,
+  max_bpm: MaxBpm,
+) {
+  require 0 <= first <= past_last <= sessions.size
+    and figures.describe(sessions[..first], start, end, max_bpm)
+  require every i in first..past_last { sessions[i].end <= start or end <= sessions[i].start }
+  claim figures.describe(sessions[..past_last], start, end, max_bpm)
+  decreases past_last - first
+
+  if first < past_last {
+    outside_adds_nothing(figures, sessions, first, past_last - 1, start, end, max_bpm)
+  }
+}

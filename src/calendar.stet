@@ -48,15 +48,38 @@ pub fn start_of(day: Day, time_zone: Zone) -> Int {
 
 // This isn't always the date that the second shows, since clocks can go back over midnight.
 pub fn day_of(second: Second, time_zone: Zone) -> Day {
+  claim start_of(result, time_zone) <= second < start_of(result + 1, time_zone)
+
   var day = second.floor_div(seconds_in_day)
   while second < start_of(day, time_zone) { day -= 1 }
   while start_of(day + 1, time_zone) <= second { day += 1 }
   day
 }
 
+// They follow one another from `start` to `end`.
+pub spec fn are_a_split(parts: [Period], start: Int, end: Int) -> Bool {
+  if parts.is_empty() { return end <= start }
+  parts[0].start == start
+    and parts[parts.size - 1].end == end
+    and every i in 1..parts.size { parts[i - 1].end == parts[i].start }
+}
+
 pub fn periods(days: Days, unit: Unit, time_zone: Zone) -> List<Period> {
+  claim result.is_empty() == (days.last < days.first)
+  claim are_a_split(result, start_of(days.first, time_zone), start_of(days.last + 1, time_zone))
+
+  // The library doesn't promise this for every year. Period's `where` checks it of other ranges.
+  if days.last < days.first
+      and start_of(days.first, time_zone) < start_of(days.last + 1, time_zone) {
+    panic("days start in order")
+  }
+
   var found = List<Period>(), day = days.first
   while day <= days.last {
+    invariant days.first <= day and found.is_empty() == (day == days.first)
+    invariant found.is_empty() or day <= days.last + 1
+    invariant are_a_split(found, start_of(days.first, time_zone), start_of(day, time_zone))
+
     next = min(unit.next_after(day), days.last + 1)
     found.push(Period { day, start: start_of(day, time_zone), end: start_of(next, time_zone) })
     day = next
@@ -67,6 +90,8 @@ pub fn periods(days: Days, unit: Unit, time_zone: Zone) -> List<Period> {
 
 // Returns the first day of the period after the one that `day` is in.
 fn Unit.next_after(self, day: Day) -> Day {
+  claim result > day
+
   match self {
     :day => day + 1
     :week => monday_of(day) + 7

@@ -31,6 +31,19 @@ pub spec fn Figures.describe(
     }
 }
 
+// They count all of each session.
+pub spec fn Figures.cover(self, sessions: [Session], max_bpm: MaxBpm) -> Bool {
+  @sessions == sessions.size
+    and @seconds == sessions.sum(session => session.end - session.start)
+    and @unmeasured_seconds
+      == sessions.sum(session => unmeasured_between(session, session.start, session.end))
+    and every zone in 0..5 {
+      @zone_seconds[zone] == sessions.sum(
+        session => seconds_in_zone(session, session.start, session.end, max_bpm, zone)
+      )
+    }
+}
+
 spec fn time_within(session: Session, start: Int, end: Int) -> Int {
   max(min(session.end, end) - max(session.start, start), 0)
 }

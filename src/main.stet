@@ -149,6 +149,10 @@ fn run_sync(options: Options) -> u8 {
 }
 
 fn run_report(options: Options, unit: Unit) -> u8 {
+  // A report calls no service and changes no file. It takes no lock, so it can't hold up a sync.
+  claim never uses network
+  claim never uses files except [files.read]
+
   time_zone = time_zones.find(options.time_zone) catch e {
     return io.report(bad_setting, "workout-sync: unknown time zone {e.setting}")
   }
@@ -173,8 +177,7 @@ fn run_report(options: Options, unit: Unit) -> u8 {
     to: options.to?.day_number(),
   }
 
-  max_bpm = logbook.max_bpm
-  report = Report.of(logbook.into_sessions(), max_bpm, request)
+  report = Report.of(logbook, request)
   if options.csv {
     report_format.write_csv(report, line => Console.print(line))
   } else {

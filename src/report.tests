@@ -1,15 +1,22 @@
-import time
 import tzdata
-import ./logbook { Logbook }
 import ./samples { steady }
 import ./workout { Tracker }
 
 const day = 86_400
 
 // Day 4 was a Monday.
-fn outline(spans: [(Int, Int)], unit: Unit, from: Day? = none, to: Day? = none) -> List<Text> {
-  sessions = spans.map(((start, end)) => Session.of(steady(:watch, "w", start, end, step: day)))
-  Report.of(sessions, 200, Request { unit, time_zone: Zone.new_utc(), from, to }).rows
+fn outline(
+  spans: [(Int, Int)],
+  unit: Unit,
+  from: DayNumber? = none,
+  to: DayNumber? = none,
+) -> List<Text> {
+  var logbook = Logbook(200)
+  for (start, end) in spans {
+    logbook.put(:readable(steady(:watch, "{start}", start, end, step: day)))
+  }
+
+  Report.of(logbook, Request { unit, time_zone: Zone.new_utc(), from, to }).rows
     .map(row => "{unit.label(row.period.day)}: {row.figures.sessions}, {row.figures.seconds}")
 }
 
@@ -63,7 +70,7 @@ test "over all dates, the totals are the log's, by any period and in any time zo
 
   logged = logbook.log().sessions
   request = Request { unit, time_zone: try tzdata.load(scene.time_zone) }
-  total = Report.of(logbook.into_sessions(), 200, request).total
+  total = Report.of(logbook, request).total
   expect total.sessions == logged.size
   expect total.seconds == logged.sum(session => session.end - session.start)
   expect total.unmeasured_seconds == logged.sum(session => session.unmeasured_seconds)

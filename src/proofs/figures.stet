@@ -89,3 +89,75 @@ proof fn outside_adds_nothing(
     outside_adds_nothing(figures, sessions, first, past_last - 1, start, end, max_bpm)
   }
 }
+
+pub proof fn no_time_has_no_figures(
+  figures: Figures,
+  sessions: [Session],
+  at: Int,
+  max_bpm: MaxBpm,
+) {
+  require figures == Figures {}
+  claim figures.describe(sessions, at, at, max_bpm)
+  decreases sessions.size
+
+  if sessions.size > 0 {
+    no_time_has_no_figures(figures, sessions[..sessions.size - 1], at, max_bpm)
+  }
+}
+
+pub proof fn parts_add_up(
+  whole: Figures,
+  first: Figures,
+  second: Figures,
+  sessions: [Session],
+  start: Int,
+  middle: Int,
+  end: Int,
+  max_bpm: MaxBpm,
+) {
+  require start <= middle <= end and whole.is_sum_of(first, second)
+  require first.describe(sessions, start, middle, max_bpm)
+    and second.describe(sessions, middle, end, max_bpm)
+  claim whole.describe(sessions, start, end, max_bpm)
+
+  sums_join(sessions, start, middle, end, max_bpm)
+}
+
+proof fn sums_join(sessions: [Session], start: Int, middle: Int, end: Int, max_bpm: MaxBpm) {
+  require start <= middle <= end
+  claim sessions.count(session => start <= session.start < end)
+    == sessions.count(session => start <= session.start < middle)
+      + sessions.count(session => middle <= session.start < end)
+  claim sessions.sum(session => time_within(session, start, end))
+    == sessions.sum(session => time_within(session, start, middle))
+      + sessions.sum(session => time_within(session, middle, end))
+  claim sessions.sum(session => unmeasured_within(session, start, end))
+    == sessions.sum(session => unmeasured_within(session, start, middle))
+      + sessions.sum(session => unmeasured_within(session, middle, end))
+  claim every zone in 0..5 {
+    sessions.sum(session => zone_within(session, start, end, max_bpm, zone))
+      == sessions.sum(session => zone_within(session, start, middle, max_bpm, zone))
+        + sessions.sum(session => zone_within(session, middle, end, max_bpm, zone))
+  }
+
+  decreases sessions.size
+
+  if sessions.last() is some(last) {
+    sums_join(sessions[..sessions.size - 1], start, middle, end, max_bpm)
+    if last.start <= middle <= last.end {
+      time_joins(last, max(last.start, start), middle, min(last.end, end), max_bpm)
+    }
+  }
+}
+
+pub proof fn whole_range_covers(
+  figures: Figures,
+  sessions: [Session],
+  start: Int,
+  end: Int,
+  max_bpm: MaxBpm,
+) {
+  require every session in sessions { start <= session.start and session.end <= end }
+  require figures.describe(sessions, start, end, max_bpm)
+  claim figures.cover(sessions, max_bpm)
+}

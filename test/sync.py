@@ -1,6 +1,7 @@
 #!/usr/bin/env python3
 # Runs the built program over real sockets, on DAYS days of hour-long workouts that both services
-# recorded. It's killed partway and run again.
+# recorded. It's killed partway and run again, with reports during that run and after it.
+import csv
 import functools
 import gzip
 import http.server
@@ -78,14 +79,38 @@ for name in SERVICES:
 command = [os.environ["PROGRAM"], "data", "--max-heart-rate", "200"]
 command += ["--watch-allowance", f"{ALLOWANCE}/1s", "--strap-allowance", f"{ALLOWANCE}/1s"]
 
+
+def report_command(options):
+    return [os.environ["PROGRAM"], "data", "--report", *options.split()]
+
+
+def report_totals(options):
+    run = subprocess.run(report_command(f"{options} --csv"), check=True, timeout=300, capture_output=True, text=True)
+    assert run.stderr == "", run.stderr
+    _, *rows = csv.reader(run.stdout.splitlines())
+    return [sum(int(row[column]) for row in rows) for column in range(1, 9)]
+
+
+def logged_sessions():
+    with open("data/log.json") as file:
+        return json.load(file)["sessions"]
+
+
 with subprocess.Popen(command) as first_run:
     reached_halfway = halfway.wait(120)
     first_run.kill()
 assert reached_halfway
-subprocess.run(command, check=True, timeout=300)
+with subprocess.Popen(command) as second_run:
+    try:
+        for _ in range(5):
+            logged = logged_sessions()
+            count, seconds, *_ = report_totals("week")
+            assert count >= len(logged) and seconds >= sum(sum(session["zone_seconds"]) for session in logged)
+        assert second_run.wait(300) == 0
+    finally:
+        second_run.kill()
 
-with open("data/log.json") as file:
-    sessions = json.load(file)["sessions"]
+sessions = logged_sessions()
 assert len(sessions) == DAYS, len(sessions)
 for session in sessions:
     assert session["minutes"] == "61:35", session
@@ -99,3 +124,14 @@ assert requests["strap"][2][0] - requests["strap"][1][0] >= 2, "the wait wasn't 
 
 rerun = subprocess.run(command, check=True, timeout=300, capture_output=True, text=True)
 assert rerun.stdout == "watch: 0 workouts pulled\nstrap: 0 workouts pulled\n", rerun.stdout
+
+# In winter, midnight in Anchorage is at 09:00 in UTC, which splits each session.
+for options in ("day --time-zone America/Anchorage", "week --time-zone America/Anchorage", "month --time-zone UTC"):
+    assert report_totals(options) == [DAYS * each for each in (1, 3695, 0, 95, 0, 3600, 0, 0)], options
+
+# The longest report has a row for each day of 10,000 years.
+with subprocess.Popen(report_command("day --from 0000-01-01 --to 9999-12-31"), stdout=subprocess.PIPE) as longest:
+    for count, line in enumerate(longest.stdout, 1):
+        pass
+assert longest.returncode == 0 and count == 3_652_425 + 2, count
+assert line.split()[:2] == [b"total", str(DAYS).encode()], line

@@ -28,7 +28,7 @@ Rules 4 and 5 trust the machine's date between runs. README.md says when a later
 - A usable id is a string that isn't empty. The log orders ids by their bytes, so `w10` comes before `w9`.
 - A `bpm` that's neither a number nor null, even `"139"`, makes its workout unreadable.
 - A run's maximum heart rate applies to the whole log, including earlier sessions.
-- A page that isn't valid JSON stops its service wherever the error is, even inside a workout.
+- A page that isn't valid JSON can't be read, wherever the error is, even inside a workout.
 - A page that can't be read or has a workout with no usable id, or pages that go round in a circle, stop that service, and its position stays before them. If the last page has no cursor, the next run pulls that page again.
 - A page is tried five times after a 429, a 408, a 5xx, no answer or one that may have been cut short, and once after any other refusal. Each try has 60 seconds and up to 1 GiB. Redirects aren't followed.
 - Every try counts against the allowance, from when it ended. One that may still be on its way, as after an error, counts for 60 seconds longer. One that a killed run left open counts from 60 seconds after the next run starts, however much later that is.

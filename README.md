@@ -1,6 +1,6 @@
 # workout-sync
 
-Pulls new workouts from two tracker services, a watch's and a chest strap's, and merges those that overlap into one session. It writes each session's minutes in five heart-rate zones, and counts no minute twice. Stop it whenever you like: the next run picks up from there.
+Pulls new workouts from two tracker services, a watch's and a chest strap's, and merges those that overlap into one session. It writes each session's minutes in five heart-rate zones, and counts no minute twice. Stop it whenever you like: the next run picks up from there. It also reports those minutes by day, week or month.
 
 ## Running it
 
@@ -41,6 +41,26 @@ Each run makes the log afresh from data/watch/ and data/strap/, which hold each 
 
 The workouts' files aren't for editing by hand, and the program doesn't notice if they're changed. A workout whose file is removed drops out of the log, and isn't pulled again.
 
+## Reports
+
+    $ out/workout-sync data --report week --time-zone America/New_York
+    week        sessions  minutes  zone_1  zone_2  zone_3  zone_4  zone_5  unmeasured
+    2026-12-28         2   110:00    9:05   30:55   30:00   40:00    0:00        9:05
+    2027-01-04         1    30:00    0:00   30:00    0:00    0:00    0:00        0:00
+    total              3   140:00    9:05   60:55   30:00   40:00    0:00        9:05
+
+| Option | Meaning |
+|-|-|
+| `--report day`, `week` or `month` | A row for each, even if you rested. A week starts on Monday, and is named by that date |
+| `--time-zone NAME` | The IANA zone that dates are in. By default it's the machine's |
+| `--from DATE`, `--to DATE` | The first and last days to count, as YYYY-MM-DD. By default the report covers every session |
+| `--max-heart-rate BPM` | The maximum for this report alone. By default it's the log's |
+| `--csv` | CSV with whole seconds, and no `total` row |
+
+A session counts under `sessions` in the row where it starts, and its time is split among the rows that it crosses. `unmeasured` is part of zone 1. If any workouts are set aside, standard error says how many.
+
+A report goes by the saved workouts. It needs no URLs, tokens or allowances, and can run during a sync. It exits with 0, or with 2 for a bad option or an unknown time zone, and with 3 if the folder is missing, has no log yet, or what it needs there is damaged or can't be read.
+
 ## What a service has to offer
 
 `GET URL/workouts?cursor=…`, with the token as a bearer token and no cursor the first time, returns a page:
@@ -72,6 +92,14 @@ The last page's `next_cursor` is where the next run starts. A service asks for a
 
 These proofs start from workouts that have been read, and stop before the log is turned into JSON. A workout is proved to keep one of its readings for each of its seconds that has any. That it's the first is only tested. So are which workouts can be read, the reason that's given for setting one aside, and the order of that list.
 
+**Reports.**
+
+- Every second of every session is in exactly one row if it's in the range, and otherwise in none. A row has each such second in the zone that the whole session gives it, and counts the sessions that start in it and the time that's unmeasured. The total is the sum of the rows.
+- Without `--from` and `--to`, the totals are the sums of the log that the same workouts and maximum give, by any period and in any time zone.
+- A report uses no network, and only reads files. It takes no lock.
+
+These proofs start from workouts that have been read, and stop before the table or the CSV is written. That days start in order is checked on every report. When a day starts, which days a row has, its name and the default range's rows are only tested. So is reading the folder, including its maximum, and that a report during a sync misses no workout of the log.
+
 **The saved position.**
 
 - A page's position is saved only after its workouts, and then a log made from their latest versions and all the other workouts so far. That log has each of them once, in a session or in one of its lists. Nothing else saves a position.
@@ -90,4 +118,4 @@ These proofs trust the standard library's limiter to wait as long as it's told t
 
 ## What's only tested
 
-Besides those: reading the services' JSON and `Retry-After`, reporting a workout that's set aside, putting a cursor in a URL, retries, writing the log's JSON, and the command as a whole. The log is also compared with a model that goes second by second. Fake services check their allowances while runs are killed, lose power, fill the disk and lose replies. test/sync.py runs the built program on a year of daily workouts. With ten years (`DAYS=3650`), it took under a minute, 400 MB of memory and 160 MB of disk. test/framing.py runs it on pages that are cut short, over http and https, and needs openssl.
+Besides those: reading the services' JSON and `Retry-After`, reporting a workout that's set aside, putting a cursor in a URL, retries, writing the log's JSON, and the command as a whole. The log and a report's figures are also compared with a model that goes second by second. Fake services check their allowances while runs are killed, lose power, fill the disk and lose replies. test/sync.py runs the built program on a year of daily workouts. With ten years (`DAYS=3650`), it took under a minute, 400 MB of memory and 160 MB of disk, and a report on them took about a second and 340 MB. The longest report, with a row for each day of 10,000 years, took 6 seconds and 730 MB. test/framing.py runs it on pages that are cut short, over http and https, and needs openssl.

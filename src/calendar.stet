@@ -77,7 +77,8 @@ pub fn periods(days: Days, unit: Unit, time_zone: Zone) -> List<Period> {
   var found = List<Period>(), day = days.first
   while day <= days.last {
     invariant days.first <= day and found.is_empty() == (day == days.first)
-    invariant found.is_empty() or day <= days.last + 1
+
+    // The periods so far reach to the start of `day`.
     invariant are_a_split(found, start_of(days.first, time_zone), start_of(day, time_zone))
 
     next = min(unit.next_after(day), days.last + 1)

@@ -24,8 +24,6 @@ proof fn time_joins(session: Session, start: Int, middle: Int, end: Int, max_bpm
       == seconds_in_zone(session, start, middle, max_bpm, zone)
         + seconds_in_zone(session, middle, end, max_bpm, zone)
   }
-
-  range_list_join(start, middle, end)
 }
 
 // Any part of a stretch goes by the whole stretch's source.

@@ -87,6 +87,16 @@ test "another maximum is for that report alone, which changes no file and calls 
   })
 }
 
+test "a sync's maximum still defaults to 190, and a report then goes by that" {
+  with_feeds(() => {
+    readings = readings_every(5s, "07:00:00", "07:01:00", "113")
+      + readings_every(5s, "07:01:00", "07:03:00", "114")
+    Peers.watch.pages = [[workout("w", "07:00:00", "07:03:00", readings)]]
+    expect run_command(sync.trim_suffix(" --max-heart-rate 200")).exit_code == 0
+    expect report("day --csv") == csv("day", ["2027-01-05,1,180,60,120,0,0,0,0"])
+  })
+}
+
 test "a split at midnight doesn't change which tracker is used" {
   with_feeds(() => {
     (start, midnight, end) = ("2027-01-04T23:50:00", "00:00:00", "00:10:00")

@@ -1,7 +1,7 @@
 # Notes
 
 ## Open questions
-1. **Should a report be refused after a service's folder is deleted?** The log names that service's workouts until the next sync, but they're no longer saved. For now a report goes by the saved workouts, as that sync would, so it leaves them out and exits with 0.
+None.
 
 ## Rules that must always hold
 1. No minute is counted twice or left out: a session's zone minutes add up to exactly the time that its workouts cover, and no two sessions overlap.
@@ -14,8 +14,10 @@
 8. A workout that's set aside changes no session: the sessions are those that the other workouts alone would give.
 9. Every second of every session within a report's range is in exactly one row, in the zone that the whole session gives it. So over all dates, the totals are the same by day, week or month and in any time zone, and are the sums of the log that a sync would write from those workouts and that maximum.
 10. A report calls no service, changes nothing in the folder, and never makes a sync fail or wait.
+11. A dry run leaves the log, the saved workouts and both positions as they were, even if it fails or is killed.
+12. A dry run's figures are those that a sync would give from the same replies.
 
-Rules 4 and 5 trust the machine's date between runs. README.md says when a later run can call too early, and when a wait is missed.
+Rules 4 and 5 cover dry runs too, so a dry run saves the record of requests. They trust the machine's date between runs. README.md says when a later run can call too early, and when a wait is missed.
 
 ## Other rules
 - Times are rounded down to whole seconds. Workouts that only touch aren't merged. Two that overlap are, even from the same service.
@@ -33,10 +35,13 @@ Rules 4 and 5 trust the machine's date between runs. README.md says when a later
 - A page is tried five times after a 429, a 408, a 5xx, no answer or one that may have been cut short, and once after any other refusal. Each try has 60 seconds and up to 1 GiB. Redirects aren't followed.
 - Every try counts against the allowance, from when it ended. One that may still be on its way, as after an error, counts for 60 seconds longer. One that a killed run left open counts from 60 seconds after the next run starts, however much later that is.
 - A run sleeps through any wait, however long, and says so on standard error if it's 5 seconds or more. To drop a wait that a service asked for by mistake, delete its `-requests.json` file.
-- A second sync on the same folder is refused, and doesn't wait for the first.
+- A second sync or dry run on the same folder is refused, and doesn't wait for the first, whichever kind that is. Two at once could exceed an allowance.
+- A dry run makes the folder, and an empty one for each service, if they're missing.
+- A dry run goes by the workouts and positions that were saved when it began. It doesn't try to write those or the log, so it doesn't notice if they can't be written, or if a service's folder is deleted while it runs.
 - A report during a sync has every workout that was in the log when it began, or a later version, and may have newer ones.
 - A day starts at the first second that shows its date, and lasts until the next day starts, even if the clocks go back over midnight. A date that the clocks skip altogether is a day with no seconds, and still has a row.
 - A report's range defaults to the days of the first session's first second and the last session's last second. If that leaves no range, there's only the heading and any `total` row.
 - A local date just outside the years 0 to 9999 is reported too, as `-0001-12-31` or `10000-01-01`.
 - A report needs the log to exist, and the saved workouts. It doesn't read positions or the record of requests, and a damaged log doesn't stop it if `--max-heart-rate` is given.
+- After a service's folder is deleted, the log names its workouts until the next sync. A report goes by the saved workouts, so it leaves them out and exits with 0. A dry run's first figures leave them out too.
 - A time zone's name is case-sensitive. Its rules are the machine's, or the program's own copy if the machine has none for it. Without `--time-zone`, a `TZ` that's unknown exits with 2.

@@ -103,6 +103,16 @@ pub fn Logbook.set_aside_count(self) -> Size { @set_aside.size }
 
 pub spec fn Logbook.sessions(self) -> List<Session> { @entries.map(entry => entry.session) }
 
+// The number of sessions, and their whole length.
+pub data Totals { sessions: Int, seconds: Int }
+
+pub fn Logbook.totals(self) -> Totals {
+  Totals {
+    sessions: @entries.size,
+    seconds: @entries.sum(entry => entry.session.end - entry.session.start),
+  }
+}
+
 pub fn Logbook.into_sessions(take self) -> List<Session> {
   claim result == (old self).sessions() and are_in_sequence(result)
 

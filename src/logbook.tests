@@ -158,6 +158,19 @@ test "the log doesn't depend on the order in which workouts arrive" (drafts: Lis
   expect log_of(workouts) == log_of(latest_versions(workouts).reversed())
 }
 
+test "the totals agree with the model" (drafts: List<Draft>) {
+  workouts = drafts.map(draft => draft.workout())
+  expected =
+    model_sessions(latest_versions(workouts).filter(workout => workout.start < workout.end))
+
+  var logbook = Logbook(200)
+  for workout in workouts { logbook.put(:readable(workout)) }
+  expect logbook.totals() == Totals {
+    sessions: expected.size,
+    seconds: expected.sum(session => session.zone_seconds.sum()),
+  }
+}
+
 type Boundary = Int where -1 <= it <= 241
 
 test "the figures of any span of time agree with the model" (

@@ -19,7 +19,7 @@ pub type Item =
   | ledger(Tracker, Ledger)
 
 pub port Store {
-  // Replaces the item whole. Once it's `saved`, it survives a power cut.
+  // Replaces the item whole. Once it's `saved`, it survives a power cut, unless a dry run drops it.
   save(item: Item) keeps within forever -> saved | failed(Text)
 }
 
@@ -74,6 +74,21 @@ fn Folder.workout_path(self, key: Key) -> Path {
 pub Folder is Store {
   fn save(self, item: Item) -> Store.save {
     @write(item) catch e { return :failed(e.text()) }
+    :saved
+  }
+}
+
+// A store for a dry run, which drops workouts, logs and positions. It does save the ledgers, since
+// its requests and waits are as real to a service as a sync's.
+pub data DryFolder { folder: Folder }
+
+pub DryFolder is Store {
+  fn save(self, item: Item) -> Store.save {
+    match item {
+      :ledger(_, _) => @folder.write(item) catch e { return :failed(e.text()) }
+      :workout(_) | :log(_) | :position(_, _, _) => {}
+    }
+
     :saved
   }
 }

@@ -81,6 +81,28 @@ test "a full disk is reported" {
   }
 }
 
+// ## A dry run
+
+test "a dry run's store saves a ledger, and nothing else" {
+  folder = Folder.create("data")
+  var logbook = Logbook(200), ledger = Ledger()
+  ledger.open_request()
+  with Store = DryFolder { folder } {
+    save(:workout(:readable(steady(:watch, "1", 0, 60))))
+    save(:log(logbook.log()))
+    save(:position(:watch, none, "p2"))
+    save(:ledger(:watch, ledger))
+  }
+
+  expect Fs.files.keys() == ["data/watch-requests.json"] and folder.ledger(:watch) == ledger
+}
+
+test "a dry run's store reports a ledger that can't be saved" {
+  folder = Folder.create("data")
+  Fs.free_bytes = 0
+  with Store = DryFolder { folder } { expect save(:ledger(:watch, Ledger())) fails NotSaved { .. } }
+}
+
 // ## Reading for a report
 
 // Saves a workout of each kind, and their log.

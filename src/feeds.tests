@@ -7,6 +7,7 @@ import ./main
 // A page is a list of workouts, and a cursor is the number of pages before it.
 pub data Feed {
   pages: List<List<Text>> = [],
+  refused_page: Int? = none,  // A request with this cursor gets a 401.
   heard: List<MonotonicTime> = [],
   cursors: List<Text> = [],
 }
@@ -21,6 +22,7 @@ pub Feeds is Peers {
     feed.cursors.push(cursor)
 
     first = cursor.to_int() else panic("the cursor isn't one of this service's")
+    if feed.refused_page == first { return FakeResponse { status: 401 } }
     next = min(first + 1, feed.pages.size)
     body = json.object()
       .raw_list("workouts", feed.pages[first..next].flat_map(page => page))

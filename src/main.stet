@@ -1,4 +1,5 @@
 // workout-sync FOLDER --watch-allowance N/TIME --strap-allowance N/TIME [--max-heart-rate BPM]
+//   [--dry-run]
 // workout-sync FOLDER --report day|week|month [--time-zone NAME] [--from DATE] [--to DATE]
 //   [--max-heart-rate BPM] [--csv]
 import cli
@@ -10,12 +11,13 @@ import time { Date }
 import web
 import ./allowance { Allowance }
 import ./calendar { Unit }
-import ./logbook { Logbook }
+import ./log_format { minutes }
+import ./logbook { Logbook, Totals }
 import ./reply
 import ./report { Report, Request }
 import ./report_format
 import ./service { Service }
-import ./store { Damaged, Folder, NoLog, NotSaved, Store }
+import ./store { Damaged, DryFolder, Folder, NoLog, NotSaved, Store }
 import ./sync { Outcome, Source }
 import ./time_zones
 import ./workout { Tracker }
@@ -39,6 +41,7 @@ data Options {
   strap_allowance: Allowance?,  // the same for the strap service
   // zones 2 to 5 start at 60, 70, 80 and 90% of this: by default 190, or in a report the log's
   max_heart_rate: MaxBpm?,
+  dry_run: Bool,     // show what the sync would do, and keep none of the workouts
   report: Unit?,     // print a report, with a row for each of these
   time_zone: Text?,  // the report's time zone, such as America/New_York: by default the machine's
   from: Date?,       // its first day, as YYYY-MM-DD: by default that of the first session
@@ -47,6 +50,7 @@ data Options {
 }
   where report is none or (watch_allowance is none and strap_allowance is none),
     "--report takes no allowance",
+    report is none or not dry_run, "--report takes no --dry-run",
     report is not none or (time_zone is none and from is none and to is none and not csv),
     "--time-zone, --from, --to and --csv need --report",
     not (from is some(first) and to is some(last) and first > last), "--from is after --to"
@@ -56,6 +60,7 @@ Options is cli.Cli {
   watch_allowance as "--watch-allowance N/TIME",
   strap_allowance as "--strap-allowance N/TIME",
   max_heart_rate as "--max-heart-rate BPM",
+  dry_run as "--dry-run",
   report as "--report PERIOD",
   time_zone as "--time-zone NAME",
   from as "--from DATE",
@@ -70,6 +75,8 @@ const folder_failed: u8 = 3
 
 data FolderInUse {}
 
+data Synced { outcomes: List<Outcome>, at_start: Totals, at_end: Totals }
+
 fn services_from(watch_allowance: Allowance, strap_allowance: Allowance) -> List<Service> {
   watch = web.from_env(url: "WATCH_URL", bearer: "WATCH_TOKEN")
   strap = web.from_env(url: "STRAP_URL", bearer: "STRAP_TOKEN")
@@ -79,7 +86,9 @@ fn services_from(watch_allowance: Allowance, strap_allowance: Allowance) -> List
   ]
 }
 
-fn sync_folder(path: Path, services: [Service], max_bpm: MaxBpm) -> List<Outcome> {
+// A dry run is the same sync with another store. It takes the lock too, since two runs at once
+// wouldn't count each other's requests.
+fn sync_folder(path: Path, services: [Service], max_bpm: MaxBpm, is_dry_run: Bool) -> Synced {
   // Syncing starts from a logbook that has every workout which was read from either service's
   // folder.
   claim before sync.sync(_, loaded) {
@@ -103,7 +112,16 @@ fn sync_folder(path: Path, services: [Service], max_bpm: MaxBpm) -> List<Outcome
     ledger: folder.ledger(service.tracker),
   })
 
-  with Store = folder, Http = client.new_pool(quiet: true) { sync.sync(sources, edit logbook) }
+  at_start = logbook.totals()
+  outcomes = with Http = client.new_pool(quiet: true) {
+    if is_dry_run {
+      with Store = DryFolder { folder } { sync.sync(sources, edit logbook) }
+    } else {
+      with Store = folder { sync.sync(sources, edit logbook) }
+    }
+  }
+
+  Synced { outcomes, at_start, at_end: logbook.totals() }
 }
 
 fn report_error(exit_code: u8, message: Str) -> u8 {
@@ -125,7 +143,7 @@ fn run_sync(options: Options) -> u8 {
   }
 
   max_bpm = options.max_heart_rate else default_max_bpm
-  outcomes = sync_folder(options.folder.path(), services, max_bpm) catch e {
+  synced = sync_folder(options.folder.path(), services, max_bpm, options.dry_run) catch e {
     return report_error(folder_failed, match e {
       FolderInUse(_) => "another run is using the folder"
       Damaged(damaged) => damaged.message()
@@ -135,14 +153,19 @@ fn run_sync(options: Options) -> u8 {
     })
   }
 
+  pulled = if options.dry_run { "to pull" } else { "pulled" }
   var exit_code: u8 = 0
-  for outcome in outcomes {
-    Console.print(
-      "{outcome.tracker.name}: {outcome.workouts.with_noun("workout", "workouts")} pulled"
-    )
+  for outcome in synced.outcomes {
+    count = outcome.workouts.with_noun("workout", "workouts")
+    Console.print("{outcome.tracker.name}: {count} {pulled}")
     if outcome.failure is some(reason) {
       exit_code = report_error(service_failed, "{outcome.tracker.name} isn't up to date: {reason}")
     }
+  }
+
+  if options.dry_run {
+    Console.print("sessions: {synced.at_start.sessions} -> {synced.at_end.sessions}")
+    Console.print("minutes: {minutes(synced.at_start.seconds)} -> {minutes(synced.at_end.seconds)}")
   }
 
   exit_code

@@ -1,0 +1,154 @@
+// These tests run the real main with --dry-run.
+import server/scenarios { CommandResult, Peers, main_host, read_file, run_command }
+import ./feeds { Feeds, log_text, sessions, set_aside, steady, with_feeds, workout }
+
+with scenarios, Peers = Feeds {}
+
+const sync = "data --watch-allowance 100/1s --strap-allowance 100/1s"
+
+// Every file but the records of requests.
+fn kept_files() -> Map<Text, List<u8>> {
+  var files = main_host().edit_disk(disk => copy disk.files)
+  files.retain((name, _) => not name.contains("-requests.json"))
+  files
+}
+
+// Checks that the run leaves those as they were.
+fn dry_run(options: Str = "") -> CommandResult {
+  before = kept_files()
+  run = run_command("{sync} --dry-run {options}")
+  expect kept_files() == before
+  run
+}
+
+fn printed(watch: Str, strap: Str, session_counts: Str, minutes: Str) -> CommandResult {
+  lines = [
+    "watch: {watch} to pull",
+    "strap: {strap} to pull",
+    "sessions: {session_counts}",
+    "minutes: {minutes}",
+  ]
+  CommandResult { stdout: lines.join("\n") + "\n" }
+}
+
+fn sync_for_real() {
+  expect run_command("{sync} --max-heart-rate 200").exit_code == 0
+}
+
+// Returns the number of sessions and their minutes, from a report's total.
+fn reported_total() -> (Text, Text) {
+  table = run_command("data --report day").stdout
+  [.., total] = table.lines() else panic("there's no report")
+  cells = total.words().list()
+  (cells[1], cells[2])
+}
+
+fn sync_morning_workout() {
+  Peers.watch.pages = [[steady("a", "07:00:00", "08:00:00", "150")]]
+  sync_for_real()
+}
+
+fn offer_two_workouts() {
+  Peers.watch.pages.push([steady("b", "18:00:00", "18:30:00", "150")])
+  Peers.strap.pages.push([steady("s", "07:30:00", "08:10:00", "150")])
+}
+
+fn two_workouts_printed() -> CommandResult {
+  printed("1 workout", "1 workout", "1 -> 2", "60:00 -> 100:00")
+}
+
+test "a dry run shows what's new, as often as it's run, and a sync then pulls that" {
+  with_feeds(() => {
+    sync_morning_workout()
+    offer_two_workouts()
+    for _ in 0..2 { expect dry_run() == two_workouts_printed() }
+
+    expect run_command("{sync} --max-heart-rate 200")
+      == CommandResult { stdout: "watch: 1 workout pulled\nstrap: 1 workout pulled\n" }
+    expect sessions() == [
+      "watch a, strap s: 0:00 0:00 70:00 0:00 0:00, 0:00 unmeasured",
+      "watch b: 0:00 0:00 30:00 0:00 0:00, 0:00 unmeasured",
+    ]
+  })
+}
+
+test "another maximum heart rate changes nothing" {
+  with_feeds(() => {
+    sync_morning_workout()
+    expect dry_run("--max-heart-rate 180")
+      == printed("0 workouts", "0 workouts", "1 -> 1", "60:00 -> 60:00")
+    expect log_text().contains(`"max_heart_rate": 200`)
+  })
+}
+
+test "a shorter version of a workout is counted, and the old one is kept" {
+  with_feeds(() => {
+    sync_morning_workout()
+    Peers.watch.pages.push([steady("a", "07:00:00", "07:45:30", "150")])
+    expect dry_run() == printed("1 workout", "0 workouts", "1 -> 1", "60:00 -> 45:30")
+    expect reported_total() == ("1", "60:00")
+  })
+}
+
+test "a workout that joins two sessions leaves one" {
+  with_feeds(() => {
+    sync_morning_workout()
+    Peers.watch.pages.push([steady("c", "08:10:00", "08:40:00", "150")])
+    sync_for_real()
+    Peers.strap.pages = [[steady("t", "07:50:00", "08:20:00", "150")]]
+    expect dry_run() == printed("0 workouts", "1 workout", "2 -> 1", "90:00 -> 100:00")
+  })
+}
+
+test "before the first sync, a dry run fetches every page and writes no log" {
+  with_feeds(() => {
+    for day in 5..=9 {
+      Peers.watch.pages.push([
+        steady("w{day}", "2027-01-0{day}T07:00:00", "2027-01-0{day}T07:10:00", "150"),
+      ])
+    }
+
+    expect dry_run() == printed("5 workouts", "0 workouts", "0 -> 5", "0:00 -> 50:00")
+    expect read_file("data/log.json") is none and run_command("data --report day").exit_code == 3
+  })
+}
+
+test "a workout that would be set aside is counted and reported, but isn't listed" {
+  with_feeds(() => {
+    sync_morning_workout()
+    Peers.strap.pages = [[steady("long", "07:00:00", "2027-01-13T07:00:00", "150")]]
+    expect dry_run() == CommandResult {
+      ..printed("0 workouts", "1 workout", "1 -> 1", "60:00 -> 60:00"),
+      stderr: "strap: workout long is set aside as too_long: it lasts more than 7 days\n",
+    }
+
+    expect set_aside().is_empty()
+  })
+}
+
+test "if a service fails, the lines count what came before that" {
+  with_feeds(() => {
+    sync_morning_workout()
+    offer_two_workouts()
+    Peers.watch.pages.push([workout("unseen", "20:00:00", "21:00:00")])
+    Peers.watch.refused_page = 2
+    expect dry_run() == CommandResult {
+      ..two_workouts_printed(),
+      exit_code: 1,
+      stderr: "workout-sync: watch isn't up to date: the peer refused it: 401\n",
+    }
+  })
+}
+
+test "a mistake in a dry run's options exits with 2" {
+  (command, message) = each(
+    ("data --report day --dry-run", "--report takes no --dry-run"),
+    ("{sync} --dry-run --report day", "--report takes no allowance"),
+    ("{sync} --dry-run --csv", "--time-zone, --from, --to and --csv need --report"),
+    ("data --dry-run", "--watch-allowance is needed"),
+  )
+  with_feeds(() => {
+    expect run_command(command)
+      == CommandResult { exit_code: 2, stderr: "workout-sync: {message} (see --help)\n" }
+  })
+}

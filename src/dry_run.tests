@@ -1,5 +1,9 @@
 // These tests run the real main with --dry-run.
-import server/scenarios { CommandResult, Peers, main_host, read_file, run_command }
+import tasks
+import server/scenarios {
+  Behavior, CommandResult, Peers, main_host, read_file, run_command, set_peer, set_peer_behavior,
+  start_command, wait,
+}
 import ./feeds { Feeds, log_text, sessions, set_aside, steady, with_feeds, workout }
 
 with scenarios, Peers = Feeds {}
@@ -150,5 +154,71 @@ test "a mistake in a dry run's options exits with 2" {
   with_feeds(() => {
     expect run_command(command)
       == CommandResult { exit_code: 2, stderr: "workout-sync: {message} (see --help)\n" }
+  })
+}
+
+// ## Allowances, waits and other runs
+
+// What each kind of run adds to the command.
+const either_kind: [Str] = ["", "--dry-run"]
+
+test "syncs and dry runs count each other's requests" {
+  (first, second) = (each(either_kind), each(either_kind))
+  with_feeds(() => {
+    for kind in [first, second] {
+      expect run_command("data --watch-allowance 1/10m --strap-allowance 100/1s {kind}").exit_code
+        == 0
+    }
+
+    [earlier, later] = Peers.watch.heard else panic("each run makes one request")
+    expect 10m <= later - earlier < 10m + 1s
+  })
+}
+
+test "syncs and dry runs obey a wait that was asked of each other, even after a kill" {
+  (first, second) = (each(either_kind), each(either_kind))
+  with_feeds(() => {
+    began = Clock.monotonic()
+    set_peer_behavior("watch", Behavior {
+      response: :status(429),
+      headers: [("retry-after", "7200")],
+    })
+
+    process = start_command("{sync} {first}")
+    wait(1m)
+    process.signal(:kill)
+
+    set_peer_behavior("watch", Behavior {})
+    run = run_command("{sync} {second}")
+    expect run.exit_code == 0 and run.stderr.starts_with("watch: waiting until ")
+    expect Peers.watch.heard.size == 1 and Peers.watch.heard[0] >= began + 2h
+  })
+}
+
+test "of a dry run and another run at once, one is refused and calls no service" {
+  kinds = ["--dry-run", each(either_kind)]
+  with_feeds(() => {
+    set_peer("watch", :slow(10s))
+    runs = simulate(only: [], () => tasks.map(kinds, kind => run_command("{sync} {kind}")))
+    expect runs.count(run => run.exit_code == 0) == 1
+    expect runs.has(CommandResult {
+      exit_code: 3,
+      stderr: "workout-sync: another run is using the folder\n",
+    })
+
+    expect Peers.watch.heard.size == 1 and Peers.strap.heard.size == 1
+  })
+}
+
+test "a report during a dry run has none of what that has fetched" {
+  with_feeds(() => {
+    sync_morning_workout()
+    offer_two_workouts()
+    set_peer("strap", :slow(50s))
+    process = start_command("{sync} --dry-run")
+    wait(10s)
+    expect Peers.watch.cursors == ["0", "1"]
+    expect reported_total() == ("1", "60:00") and process.exit_code() is none
+    expect process.wait_for_exit(1m) == 0
   })
 }

@@ -1,10 +1,12 @@
 // These tests run the real main with --dry-run.
+import io
 import tasks
 import server/scenarios {
   Behavior, CommandResult, Peers, main_host, read_file, run_command, set_peer, set_peer_behavior,
-  start_command, wait,
+  start_command, wait, write_file,
 }
 import ./feeds { Feeds, log_text, sessions, set_aside, steady, with_feeds, workout }
+import ./workout as workouts { Tracker }
 
 with scenarios, Peers = Feeds {}
 
@@ -220,5 +222,113 @@ test "a report during a dry run has none of what that has fetched" {
     expect Peers.watch.cursors == ["0", "1"]
     expect reported_total() == ("1", "60:00") and process.exit_code() is none
     expect process.wait_for_exit(1m) == 0
+  })
+}
+
+// ## Damage and faults
+
+test "after a service's folder is deleted, a report and a dry run go by the saved workouts" {
+  with_feeds(() => {
+    sync_morning_workout()
+    offer_two_workouts()
+    sync_for_real()
+    io.remove_tree("data/strap")
+
+    expect run_command("data --report day").exit_code == 0 and reported_total() == ("2", "90:00")
+    expect dry_run() == printed("0 workouts", "1 workout", "2 -> 2", "90:00 -> 100:00")
+  })
+}
+
+test "a dry run doesn't need the log, and doesn't mend it" {
+  is_missing = each(true, false)
+  with_feeds(() => {
+    sync_morning_workout()
+    offer_two_workouts()
+    if is_missing { io.remove("data/log.json") } else { write_file("data/log.json", "?") }
+    expect dry_run() == two_workouts_printed()
+  })
+}
+
+test "a damaged file stops a dry run as it does a sync" {
+  path = each("data/watch/a.workout", "data/watch/position.json", "data/strap-requests.json")
+  with_feeds(() => {
+    sync_morning_workout()
+    write_file(path, "?")
+    run = dry_run()
+    expect run.exit_code == 3 and run == run_command(sync)
+  })
+}
+
+test "whatever fails, a dry run keeps nothing, and a sync still pulls it all" {
+  set_time_limit(120s)
+  with_feeds(() => {
+    Peers.watch.pages = [[workout("a", "07:00:00", "08:00:00")]]
+    sync_for_real()
+    Peers.watch.pages.push([workout("b", "18:00:00", "18:30:00")])
+    Peers.strap.pages.push([workout("s", "07:30:00", "08:10:00")])
+
+    before = kept_files()
+    run = simulate(() => run_command("{sync} --dry-run"))
+    expect kept_files() == before
+    if run.exit_code == 0 { expect run.stdout == two_workouts_printed().stdout }
+
+    expect run_command(sync).stdout == "watch: 1 workout pulled\nstrap: 1 workout pulled\n"
+    expect reported_total() == ("2", "100:00")
+  })
+}
+
+// ## Compared with a sync
+
+// Ids are few and times are in whole hours, so that workouts often overlap, touch and come again.
+type Id = a | b | c
+type Hour = Int where 0 <= it <= 9
+type Sent = timed(Id, start: Hour, end: Hour) | too_long(Id) | unreadable(Id) | nameless
+
+fn Sent.json(self) -> Text {
+  match self {
+    :timed(id, start, end) => workout(id.name, "0{start}:00:00", "0{end}:00:00")
+    :too_long(id) => workout(id.name, "1970-01-01T00:00:00", "07:00:00")
+    :unreadable(id) => "\{\"id\": \"{id.name}\"\}"
+    :nameless => "\{\}"
+  }
+}
+
+data Offer { tracker: Tracker, sent: Sent, starts_page: Bool }
+
+fn offer(offers: [Offer]) {
+  for tracker in Tracker.all {
+    var pages: List<List<Text>> = [[]]
+    for offered in offers.filter(offered => offered.tracker == tracker) {
+      if offered.starts_page { pages.push([]) }
+      pages[pages.size - 1].push(offered.sent.json())
+    }
+
+    if tracker is :watch { Peers.watch.pages += pages } else { Peers.strap.pages += pages }
+  }
+}
+
+test "a dry run's figures, messages and exit code are those of the sync that follows it" (
+  earlier: List<Offer>,
+  later: List<Offer>,
+) {
+  with_feeds(() => {
+    // An earlier page that can't be read would hold its service back from all the later ones.
+    offer(earlier.filter(offered => offered.sent is not :nameless))
+    sync_for_real()
+    (sessions_before, minutes_before) = reported_total()
+
+    offer(later)
+    foreseen = dry_run()
+    real = run_command(sync)
+    (sessions_after, minutes_after) = reported_total()
+
+    expect foreseen.stdout
+      == real.stdout.replace("pulled", "to pull")
+        + "sessions: {sessions_before} -> {sessions_after}\n"
+        + "minutes: {minutes_before} -> {minutes_after}\n"
+    expect foreseen.exit_code == real.exit_code
+
+    // The services are pulled side by side, so either one's messages may come first.
+    expect foreseen.stderr.lines().sorted() == real.stderr.lines().sorted()
   })
 }

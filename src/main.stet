@@ -98,6 +98,24 @@ fn sync_folder(path: Path, services: [Service], max_bpm: MaxBpm, is_dry_run: Boo
       }
   }
 
+  // In either kind of run, the totals are those of that logbook, before and after the one sync.
+  claim sync.sync.calls.size <= 1
+  claim before sync.sync(_, loaded) {
+    last Logbook.totals(counted) returned _ and counted == loaded
+  }
+
+  claim if succeeds {
+    after Logbook.totals returned totals {
+      if sync.sync called { result.at_start == totals }
+    }
+  }
+
+  claim if succeeds {
+    any sync.sync(_, left) returned outcomes {
+      result.outcomes == outcomes and result.at_end == left.totals()
+    }
+  }
+
   folder = Folder.create(path)
   _lock = folder.lock() catch io.Error { reason: :busy, .. } { fail FolderInUse {} }
 
@@ -134,6 +152,13 @@ fn main() -> u8 {
 }
 
 fn run_sync(options: Options) -> u8 {
+  // A dry run makes its folders and takes the lock, and saves nothing but the records of requests.
+  claim before Folder.write(_, item) {
+    if options.dry_run { item is :ledger(_, _) }
+  }
+
+  claim never uses files except [files.read, Folder.create, Folder.lock, Folder.write]
+
   watch_allowance = options.watch_allowance
     else return cli.report(cli.invalid("workout-sync", "--watch-allowance is needed"))
   strap_allowance = options.strap_allowance

@@ -48,6 +48,8 @@ Position is Json { is_saved = true }
 const workout_suffix = ".workout"
 
 pub fn Folder.create(path: Path) -> Folder {
+  claim never uses files except [io.make_folders]
+
   folder = Folder { path }
   for tracker in Tracker.all { io.make_folders(folder.tracker_path(tracker)) }
   folder
@@ -94,6 +96,13 @@ pub DryFolder is Store {
 }
 
 fn Folder.write(self, item: Item) {
+  // A ledger goes in a file of its own, so saving one can't touch anything else.
+  claim before io.save(path, _) {
+    if item is :ledger(tracker, _) { path == @ledger_path(tracker) }
+  }
+
+  claim never uses files except [files.read, io.save]
+
   match item {
     :workout(latest) => io.save(@workout_path(latest.key()), bytes.encode(WorkoutFile { latest }))
     :log(log) => io.save(@log_path(), log_format.encode(log))

@@ -1,5 +1,6 @@
 // The proofs that the log doesn't depend on the order in which workouts arrive, nor its sessions on
-// workouts that are set aside. The program doesn't call these functions.
+// workouts that are set aside, and that the totals agree with it. The program doesn't call these
+// functions.
 part of logbook
 
 // However the workouts are ordered or repeated, the log depends only on the last version of each.
@@ -70,6 +71,25 @@ spec fn have_same_workouts(first: Logbook, second: Logbook) -> Bool {
 
 spec fn use_same_workouts(first: Logbook, second: Logbook) -> Bool {
   every workout: Workout { first.uses(workout) == second.uses(workout) }
+}
+
+// A dry run's totals are the sums of the log that a sync writes from the same workouts, whatever
+// maximum heart rate either is given.
+pub fn totals_are_the_logs(dry: Logbook, take synced: Logbook) -> ProofOnly<Bool> {
+  proved require have_same_workouts(dry, synced)
+  claim result
+
+  prove every workout: Workout { dry.uses(workout) == synced.uses(workout) } by {
+    prove dry.has(:readable(workout)) == synced.has(:readable(workout))
+  }
+
+  proof same_sessions(dry, synced)
+  totals = dry.totals()
+  logged = synced.log().sessions
+  proof_only(
+    totals.sessions == logged.size
+      and totals.seconds == logged.sum(session => session.end - session.start)
+  )
 }
 
 // ## Sessions

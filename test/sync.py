@@ -1,12 +1,15 @@
 #!/usr/bin/env python3
 # Runs the built program over real sockets, on DAYS days of hour-long workouts that both services
-# recorded. It's killed partway and run again, with reports during that run and after it.
+# recorded. It's killed partway and run again, with a dry run before that, and reports during it and
+# after it.
 import csv
 import functools
 import gzip
+import hashlib
 import http.server
 import json
 import os
+import pathlib
 import subprocess
 import threading
 import time
@@ -96,10 +99,32 @@ def logged_sessions():
         return json.load(file)["sessions"]
 
 
+def kept_files(folder):
+    paths = (path for path in pathlib.Path(folder).rglob("*") if path.is_file() and "-requests.json" not in path.name)
+    return {path: hashlib.sha256(path.read_bytes()).digest() for path in paths}
+
+
+def check_dry_run(folder, to_pull, sessions, seconds):
+    before = kept_files(folder)
+    dry_command = [os.environ["PROGRAM"], folder, *command[2:], "--dry-run"]
+    run = subprocess.run(dry_command, check=True, timeout=300, stdout=subprocess.PIPE, text=True)
+    minutes = [f"{length // 60}:{length % 60:02}" for length in (seconds, DAYS * 3695)]
+    assert run.stdout.splitlines() == [
+        *(f"{name}: {count:,} workout{'' if count == 1 else 's'} to pull" for name, count in zip(SERVICES, to_pull)),
+        f"sessions: {sessions} -> {DAYS}",
+        f"minutes: {minutes[0]} -> {minutes[1]}",
+    ], run.stdout
+    assert kept_files(folder) == before
+
+
 with subprocess.Popen(command) as first_run:
     reached_halfway = halfway.wait(120)
     first_run.kill()
 assert reached_halfway
+
+positions = [int(json.loads(pathlib.Path(f"data/{name}/position.json").read_text())["cursor"]) for name in SERVICES]
+check_dry_run("data", [DAYS - position for position in positions], *report_totals("week")[:2])
+
 with subprocess.Popen(command) as second_run:
     try:
         for _ in range(5):
@@ -124,6 +149,9 @@ assert requests["strap"][2][0] - requests["strap"][1][0] >= 2, "the wait wasn't 
 
 rerun = subprocess.run(command, check=True, timeout=300, capture_output=True, text=True)
 assert rerun.stdout == "watch: 0 workouts pulled\nstrap: 0 workouts pulled\n", rerun.stdout
+
+# The longest dry run is the one before the first sync.
+check_dry_run("unsynced", [DAYS, DAYS], 0, 0)
 
 # In winter, midnight in Anchorage is at 09:00 in UTC, which splits each session.
 for options in ("day --time-zone America/Anchorage", "week --time-zone America/Anchorage", "month --time-zone UTC"):

@@ -86,6 +86,8 @@ pub data DryFolder { folder: Folder }
 
 pub DryFolder is Store {
   fn save(self, item: Item) -> Store.save {
+    claim if item is :ledger(_, _) and result is :saved { Folder.write(@folder, item) returned _ }
+
     match item {
       :ledger(_, _) => @folder.write(item) catch e { return :failed(e.text()) }
       :workout(_) | :log(_) | :position(_, _, _) => {}

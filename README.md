@@ -1,6 +1,6 @@
 # workout-sync
 
-Pulls new workouts from two tracker services, a watch's and a chest strap's, and merges those that overlap into one session. It writes each session's minutes in five heart-rate zones, and counts no minute twice. Stop it whenever you like: the next run picks up from there. It also reports those minutes by day, week or month.
+Pulls new workouts from two tracker services, a watch's and a chest strap's, and merges those that overlap into one session. It writes each session's minutes in five heart-rate zones, and counts no minute twice. Stop it whenever you like: the next run picks up from there. It can also show what a sync would do before doing it, and report those minutes by day, week or month.
 
 ## Running it
 
@@ -23,6 +23,20 @@ Allowances and waits carry over from one run to the next by the machine's date, 
 
 It exits with 0 if both services are up to date, 1 if one failed (the other is still synced), 2 for a bad option or setting, and 3 if the folder is in use, damaged or can't be written.
 
+## Dry runs
+
+Add `--dry-run` to your usual command to see what it would do, and then run it again without.
+
+    $ out/workout-sync data --watch-allowance 100/15m --strap-allowance 5/1s --dry-run
+    watch: 1 workout to pull
+    strap: 1 workout to pull
+    sessions: 1 -> 2
+    minutes: 60:00 -> 100:00
+
+The counts include new versions, and workouts that would be set aside. The last two lines give the number of sessions and their whole length, from the saved workouts and then as they'd be after the sync. Messages and exit codes are a sync's. If a service fails, the lines count what came before that.
+
+A dry run fetches every new page, but leaves the log, the saved workouts and the positions alone, and works before the first sync too. Its requests are real, so they count against the allowances, and the sync that follows may have to wait for them, or for a wait that a service asked for. It can't share the folder with a sync or another dry run. `--max-heart-rate` changes nothing in it, and `--report` is refused.
+
 ## The log
 
 data/log.json lists the `sessions` in order. Minutes are written as minutes:seconds, so that they add up exactly.
@@ -37,7 +51,7 @@ data/log.json lists the `sessions` in order. Minutes are written as minutes:seco
 
 A workout is set aside as `too_long` if it lasts more than 7 days, and as `unreadable` if it has an id but anything else in it can't be read. It's then in no session, and the sync goes on past it. The run that pulls it counts it, says what's wrong on standard error, and doesn't exit with 1 for it. `workouts_set_aside` lists each one's `service`, `id` and `reason` until a usable version replaces it, with the watch's first and then by id.
 
-Each run makes the log afresh from data/watch/ and data/strap/, which hold each service's workouts and position. So it corrects earlier sessions without pulling them again, even if neither service answers. To pull everything from a service again, delete its folder. A run that's still pulling from it then stops with 3, and the next starts over.
+Each sync makes the log afresh from data/watch/ and data/strap/, which hold each service's workouts and position. So it corrects earlier sessions without pulling them again, even if neither service answers. To pull everything from a service again, delete its folder. A sync that's still pulling from it then stops with 3, and the next starts over.
 
 The workouts' files aren't for editing by hand, and the program doesn't notice if they're changed. A workout whose file is removed drops out of the log, and isn't pulled again.
 
@@ -100,6 +114,14 @@ These proofs start from workouts that have been read, and stop before the log is
 
 These proofs start from workouts that have been read, and stop before the table or the CSV is written. That days start in order is checked on every report. When a day starts, which days a row has, its name and the default range's rows are only tested. So is reading the folder, including its maximum, and that a report during a sync misses no workout of the log.
 
+**Dry runs.**
+
+- A dry run makes any folders that are missing, takes the lock and saves the records of requests. It changes no other file, however it ends. That those records' names differ from the other files' is only tested.
+- Its totals are taken before and after the same code that a sync runs. They're the number and whole length of the sessions in the log that the same workouts would give, whatever the maximum heart rate.
+- What's proved below of allowances and waits holds of a dry run too.
+
+That a sync then gets the same workouts from the same replies is only tested, and so are the counts of workouts and the printing of the four lines.
+
 **The saved position.**
 
 - A page's position is saved only after its workouts, and then a log made from their latest versions and all the other workouts so far. That log has each of them once, in a session or in one of its lists. Nothing else saves a position.
@@ -118,4 +140,4 @@ These proofs trust the standard library's limiter to wait as long as it's told t
 
 ## What's only tested
 
-Besides those: reading the services' JSON and `Retry-After`, reporting a workout that's set aside, putting a cursor in a URL, retries, writing the log's JSON, and the command as a whole. The log and a report's figures are also compared with a model that goes second by second. Fake services check their allowances while runs are killed, lose power, fill the disk and lose replies. test/sync.py runs the built program on a year of daily workouts. With ten years (`DAYS=3650`), it took under a minute, 400 MB of memory and 160 MB of disk, and a report on them took about a second and 340 MB. The longest report, with a row for each day of 10,000 years, took 6 seconds and 730 MB. test/framing.py runs it on pages that are cut short, over http and https, and needs openssl.
+Besides those: reading the services' JSON and `Retry-After`, reporting a workout that's set aside, putting a cursor in a URL, retries, writing the log's JSON, and the command as a whole. The log and a report's figures are also compared with a model that goes second by second. A dry run is compared with the sync that follows it, on generated pages. Fake services check their allowances while runs are killed, lose power, fill the disk and lose replies. test/sync.py runs the built program on a year of daily workouts. With ten years (`DAYS=3650`), it took under a minute, 400 MB of memory and 160 MB of disk, and a report on them took about a second and 340 MB. A dry run of all ten years took 40 seconds and 380 MB. The longest report, with a row for each day of 10,000 years, took 6 seconds and 730 MB. test/framing.py runs it on pages that are cut short, over http and https, and needs openssl.

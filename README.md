@@ -94,17 +94,19 @@ The last page's `next_cursor` is where the next run starts. A service asks for a
 
 ## What's proved
 
-**The log.** These hold of every session, including one whose summary was kept from an earlier page.
+Two things that these rules rely on are only tested: that your options reach the proved code as you gave them, and that a lock keeps a second sync or dry run out of the folder. The lock doesn't hold if the whole folder is deleted during a run, so stop the run first.
+
+**The log.**
 
 - A session's seconds in the five zones add up to exactly the time that its workouts cover. No two sessions overlap, workouts that only touch aren't merged, and no workout is in the log twice.
-- Each measured second is credited to one workout: of those that have a heart rate for it, the one with the most readings in its stretch. The cuts between stretches and the ties are as NOTES.md says.
-- Each measured second is in the zone of that workout's reading that holds then, by the run's maximum heart rate. No second is above zone 1 unless a reading within 60 seconds of it is in that zone.
+- Each measured second is credited to one workout: of those that have a heart rate for it, the one with the most readings in that stretch of the session. NOTES.md says how a session is cut into stretches, and who wins a tie.
+- Each measured second goes by the reading that holds then in that workout, and is in that reading's zone for the run's maximum heart rate. No second is above zone 1 unless a reading within 60 seconds of it is in that zone.
 - No second is counted as measured unless the workout named for it has a reading within 60 seconds of it. The unmeasured time is exactly the seconds for which no workout has a heart rate, and is in zone 1.
 - No session has a workout of over 7 days or a heart rate above 300, and no workout that was read and lasts 7 days or less is set aside. The sessions are those that the workouts which aren't set aside would give alone.
 - Merging two sessions gives the same session in either order. The whole log depends only on the latest version of each workout and the maximum heart rate, whatever order the workouts arrive in.
 - No workout can make the adding up of a session crash or run forever, short of using up memory.
 
-These proofs start from workouts that have been read, and stop before the log is turned into JSON. A workout is proved to keep one of its readings for each of its seconds that has any. That it's the first is only tested. So are which workouts can be read, the reason that's given for setting one aside, and the order of that list.
+These proofs start from workouts that have been read, and stop before the log is turned into JSON. If a workout has several readings in one second, it's proved to keep just one. That it keeps the first is only tested. So are which workouts can be read, the reason that's given for setting one aside, and the order of `workouts_set_aside`.
 
 **Reports.**
 
@@ -112,31 +114,30 @@ These proofs start from workouts that have been read, and stop before the log is
 - Without `--from` and `--to`, the totals are the sums of the log that the same workouts and maximum give, by any period and in any time zone.
 - A report uses no network, and only reads files. It takes no lock.
 
-These proofs start from workouts that have been read, and stop before the table or the CSV is written. That days start in order is checked on every report. When a day starts, which days a row has, its name and the default range's rows are only tested. So is reading the folder, including its maximum, and that a report during a sync misses no workout of the log.
+These proofs start from workouts that have been read, and stop before the table or the CSV is written. That no row ends before it starts is checked on every report. The calendar is only tested: when each day starts, which days a row has, its name, and which rows there are by default. So is reading the folder, including the log's maximum heart rate, and that a report during a sync misses no workout of the log.
 
 **Dry runs.**
 
-- A dry run makes any folders that are missing, takes the lock and saves the records of requests. It changes no other file, however it ends. That those records' names differ from the other files' is only tested.
-- Its totals are taken before and after the same code that a sync runs. They're the number and whole length of the sessions in the log that the same workouts would give, whatever the maximum heart rate.
+- However it ends, a dry run saves no workout, log or position. The most it does to the folder is to make missing folders, take the lock and save the two -requests.json files. That those two names can't clash with another file's is only tested.
+- It runs the same code as a sync. Its `sessions` and `minutes`, before and after, are those of the log that the same workouts would give, whatever the maximum heart rate.
 - What's proved below of allowances and waits holds of a dry run too.
 
 That a sync then gets the same workouts from the same replies is only tested, and so are the counts of workouts and the printing of the four lines.
 
 **The saved position.**
 
-- A page's position is saved only after its workouts, and then a log made from their latest versions and all the other workouts so far. That log has each of them once, in a session or in one of its lists. Nothing else saves a position.
+- The position moves past a page only after the page's workouts are saved, and then the log. That log has the latest version of every workout so far, once each, in a session or in one of its lists.
 - A position is saved only if the folder still has the one that the page started from. It's read just before, so a change in that instant isn't noticed.
-- Each page is asked for from where the one before it ended. A proof can't follow a page from the task that pulls it to the one that records it, so that none is passed over on the way is checked on every page. The run would stop before saving a page that's out of its place. That a page keeps all its workouts on the way is only tested.
-- A saved workout's bytes read back as the same workout, and a run starts with a version of every workout that it read. That the folder gives back what was saved, even after a kill or a power cut, is only tested, and so is reading an earlier release's files.
+- Each page is asked for from where the one before it ended. That no page is skipped between being pulled and being saved isn't proved, but is checked on every page: the run would stop before saving one that's out of order. That a page keeps all its workouts on the way is only tested.
+- A saved workout's bytes read back as the same workout, and a run starts with a version of every workout that it read. Writing the files is only tested, as is getting them back after a kill or a power cut, and reading an earlier release's files.
 
 **Allowances and waits.**
 
 - The record of requests keeps each one for 24 hours, or for the run's window if that's longer, including one that a killed run left open, and keeps the wait that was last asked for.
-- Before each request, the rate limiter is paused until a time that, by that record, has room in the allowance and is after any wait, and then has to give a turn. The record is saved before the request is sent, and again with its outcome and any wait. Each try goes by the record that the last one left, and nothing else uses the network.
-- If the record has room at once and no wait is running, the time that's chosen is no later. That a run otherwise waits no longer than it has to is only tested.
-- In a model of any sequence of tries that use the record in that way, however they're delayed, lost or killed, no request exceeds the allowance that it's sent under, counting all those of the last 24 hours, and none comes during a wait that was noted. If the allowance stays the same, no window has more requests than that, even one of over 24 hours. The model takes it that the date doesn't jump, and that a request arrives within 60 seconds or never.
+- No request is sent, not even a retry, until that record shows that the allowance has room and any wait is over. The record is saved before each request, and again after it with any new wait.
+- That's enough, however requests are delayed or lost and runs are killed. No request exceeds the allowance that it's sent under, counting all those of the last 24 hours, and none comes during a wait that was recorded. If the allowance stays the same, this holds for a window of over 24 hours too. This rule is proved of a model, in which one run goes at a time, the date doesn't jump, and a request arrives within 60 seconds or never.
 
-These proofs trust the standard library's limiter to wait as long as it's told to, and its HTTP client to send a request once. It's only tested that the next run reads the record back, and that a run keeps to its own requests' allowance and waits if the date jumps.
+These proofs trust the standard library's limiter to wait as long as it's told to, and its HTTP client to send a request once. It's only tested that a run waits no longer than it has to, that the next run reads the record back, and that a jump in the date doesn't make a run forget its own requests or waits.
 
 ## What's only tested
 

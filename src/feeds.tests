@@ -12,11 +12,15 @@ pub data Feed {
   cursors: List<Text> = [],
 }
 
-pub shared data Feeds { watch: Feed = Feed {}, strap: Feed = Feed {} }
+// A command that starts with this gets `wrong_watch` from the watch's service.
+pub const wrong_account = "WATCH_TOKEN=placeholder-wrong"
+
+pub shared data Feeds { watch: Feed = Feed {}, strap: Feed = Feed {}, wrong_watch: Feed = Feed {} }
 
 pub Feeds is Peers {
   fn respond(edit self, request: PeerRequest) -> FakeResponse {
-    edit feed = if request.peer == "watch" { @watch } else { @strap }
+    is_wrong = request.header("authorization") == "Bearer placeholder-wrong"
+    edit feed = if is_wrong { @wrong_watch } else if request.peer == "watch" { @watch } else { @strap }
     cursor = request.query.get("cursor") else "0"
     feed.heard.push(Clock.monotonic())
     feed.cursors.push(cursor)

@@ -1,0 +1,106 @@
+#!/usr/bin/env python3
+# Suspends the built program halfway through saving a page, and deletes its folder from a real disk.
+import http.server
+import json
+import os
+import pathlib
+import shutil
+import signal
+import subprocess
+import threading
+import time
+
+TRIES = int(os.environ.get("TRIES", 10))
+WORKOUTS = 200
+FIRST_START = 1_799_132_400
+
+
+def timestamp(second):
+    return time.strftime("%Y-%m-%dT%H:%M:%SZ", time.gmtime(second))
+
+
+def workout(day):
+    start = FIRST_START + day * 86_400
+    readings = [{"time": timestamp(at), "bpm": 150} for at in range(start, start + 3600, 5)]
+    return {"id": f"w{day}", "start": timestamp(start), "end": timestamp(start + 3600), "heart_rate": readings}
+
+
+def page(count):
+    return json.dumps({"workouts": [workout(day) for day in range(count)], "next_cursor": "1", "has_more": False}).encode()
+
+
+FULL_PAGE, EMPTY_PAGE = page(WORKOUTS), page(0)
+
+
+class Services(http.server.BaseHTTPRequestHandler):
+    def do_GET(self):
+        body = FULL_PAGE if self.path == "/watch/workouts" else EMPTY_PAGE
+        self.send_response(200)
+        self.send_header("Content-Length", str(len(body)))
+        self.end_headers()
+        self.wfile.write(body)
+
+    def log_message(self, *_):
+        pass
+
+
+server = http.server.ThreadingHTTPServer(("127.0.0.1", int(os.environ["PORT"])), Services)
+threading.Thread(target=server.serve_forever, daemon=True).start()
+for name in "watch", "strap":
+    os.environ[f"{name.upper()}_URL"] = f"http://127.0.0.1:{server.server_port}/{name}"
+    os.environ[f"{name.upper()}_TOKEN"] = "placeholder"
+
+command = [os.environ["PROGRAM"], "data", "--watch-allowance", "1000/1s", "--strap-allowance", "1000/1s"]
+
+
+def sync():
+    return subprocess.run(command, timeout=120, capture_output=True, text=True)
+
+
+def sync_everything():
+    run = sync()
+    assert (run.returncode, run.stdout) == (0, "watch: 200 workouts pulled\nstrap: 0 workouts pulled\n"), run
+    assert len(json.loads(pathlib.Path("data/log.json").read_text())["sessions"]) == WORKOUTS
+
+
+def saved_count():
+    return len(list(pathlib.Path("data/watch").glob("[!.]*.workout")))
+
+
+# Returns a first sync that's suspended with about half of its workouts saved. On a busy machine it
+# may get to the end before it's caught, and is then run again.
+def suspended_halfway():
+    for _ in range(20):
+        shutil.rmtree("data", ignore_errors=True)
+        first = subprocess.Popen(command, stdout=subprocess.DEVNULL, stderr=subprocess.PIPE, text=True)
+        while first.poll() is None and saved_count() < WORKOUTS // 2:
+            pass
+        first.send_signal(signal.SIGSTOP)
+        if first.returncode is None:
+            os.waitid(os.P_PID, first.pid, os.WSTOPPED | os.WEXITED | os.WNOWAIT)
+        if 0 < saved_count() < WORKOUTS:
+            return first
+        first.kill()
+        first.communicate()
+    raise AssertionError("the sync was never caught halfway")
+
+
+def resume(first):
+    first.send_signal(signal.SIGCONT)
+    _, stderr = first.communicate(timeout=120)
+    assert first.returncode == 3, (first.returncode, stderr)
+
+
+def delete_service_folder(first):
+    shutil.rmtree("data/watch")
+    assert sync().returncode == 3
+    resume(first)
+    sync_everything()
+
+
+for _ in range(TRIES):
+    first = suspended_halfway()
+    try:
+        delete_service_folder(first)
+    finally:
+        first.kill()

@@ -1,7 +1,11 @@
 // These tests delete a folder while the real main is using it.
 import io
-import server/scenarios { CommandResult, HostProcess, Peers, run_command, start_command, wait }
-import ./feeds { Feeds, sessions, steady, with_feeds, wrong_account }
+import sim
+import server/scenarios {
+  Behavior, CommandResult, HostProcess, Peers, main_host, run_command, set_peer_behavior,
+  start_command, wait,
+}
+import ./feeds { Feeds, sessions, steady, with_feeds, workout, wrong_account }
 
 with scenarios, Peers = Feeds {}
 
@@ -53,5 +57,78 @@ test "a waiting sync saves nothing in a service's folder that's made again by ha
     io.make_folders("data/watch")
     expect first.wait_for_exit(1m) == 3
     sync_right_account()
+  })
+}
+
+// ## At any moment of a run
+
+// The name of each folder, and each file's name and bytes.
+fn disk_contents() -> (Set<Text>, Map<Text, List<u8>>) {
+  main_host().edit_disk(disk => (Set.of(disk.folders.keys()), copy disk.files))
+}
+
+fn one_page(letter: Str) -> List<List<Text>> {
+  [[workout("{letter}1", "07:00:00", "08:00:00"), workout("{letter}2", "09:00:00", "10:00:00")]]
+}
+
+const most_operations = 150
+
+// Runs `meanwhile` while a run for the wrong account is suspended before its nth file operation.
+// Returns what each gave, or none if the run doesn't get that far.
+fn interrupt<R>(n: Int, options: Str, meanwhile: concurrent fn() -> R) -> (CommandResult, R)? {
+  (Peers.watch.pages, Peers.wrong_watch.pages) = (one_page("w"), one_page("x"))
+  (run, result) = sim.pause_at_file_operation(
+    n,
+    1m,
+    () => run_command("{wrong_account} {sync} {options}"),
+    _ => meanwhile(),
+  )
+  if n == most_operations { expect result is none }  // So no operation is left out.
+  (run, try result)
+}
+
+// A file manager deletes a folder by moving it to the trash.
+type Deletion = removed | moved
+
+fn delete(folder: Path, deletion: Deletion) {
+  if deletion is :removed { io.remove_tree(folder) } else { io.rename(folder, "trash") }
+}
+
+test "whenever a service's folder is deleted, the sync stops and the next one starts afresh" {
+  set_time_limit(120s)
+  operation = each(1..=most_operations)
+  deletion = each(Deletion.all)
+  with_feeds(() => {
+    (first, some(was_pulling)) = interrupt(operation, "", () => {
+      if Peers.wrong_watch.heard.is_empty() { return none }
+      is_pulling = not io.exists("data/watch/position.json")
+      delete("data/watch", deletion)
+      before = disk_contents()
+      expect run_command(sync) == CommandResult { exit_code: 3, stderr: refused }
+      expect disk_contents() == before
+
+      io.make_folders("data/watch")
+      some(is_pulling)
+    }) else return
+
+    expect first.exit_code == 3 or (first.exit_code == 0 and not was_pulling)
+    expect io.list_names("data/watch").is_empty()
+    expect run_command(sync).exit_code == 0 and logged_names() == ["watch w1", "watch w2"]
+  })
+}
+
+test "a sync that's pulling from a deleted folder stops with 3, whatever the service answers" {
+  answer = each(
+    Behavior { response: :status(401) },
+    Behavior { response: :status(503) },
+    Behavior { response: :status(429), headers: [("retry-after", "7200")] },
+    Behavior { response: :status(200), body: `{"workouts": [], "has_more": false}` },
+  )
+  with_feeds(() => {
+    set_peer_behavior("watch", Behavior { ..answer, delay: 10s })
+    first = start_command(sync)
+    wait(5s)
+    io.remove_tree("data/watch")
+    expect first.wait_for_exit(6s) == 3 and not io.exists("data/watch")
   })
 }

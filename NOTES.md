@@ -16,6 +16,7 @@ None.
 10. A report calls no service, changes nothing in the folder, and never makes a sync fail or wait.
 11. A dry run leaves the log, the saved workouts and both positions as they were, even if it fails or is killed.
 12. A dry run's figures are those that a sync would give from the same replies.
+13. Deleting a folder to start over never loses a workout or keeps one from before, whatever other runs are waiting or refused.
 
 Rules 4 and 5 cover dry runs too, so a dry run saves the record of requests. They trust the machine's date between runs. README.md says when a later run can call too early, and when a wait is missed.
 
@@ -35,7 +36,8 @@ Rules 4 and 5 cover dry runs too, so a dry run saves the record of requests. The
 - A page is tried five times after a 429, a 408, a 5xx, no answer or one that may have been cut short, and once after any other refusal. Each try has 60 seconds and up to 1 GiB. Redirects aren't followed.
 - Every try counts against the allowance, from when it ended. One that may still be on its way, as after an error, counts for 60 seconds longer. One that a killed run left open counts from 60 seconds after the next run starts, however much later that is.
 - A run sleeps through any wait, however long, and says so on standard error if it's 5 seconds or more. To drop a wait that a service asked for by mistake, delete its `-requests.json` file.
-- A second sync or dry run on the same folder is refused, and doesn't wait for the first, whichever kind that is. Two at once could exceed an allowance.
+- A second sync or dry run on the same folder is refused, and doesn't wait for the first, whichever kind that is. Two at once could exceed an allowance. The one that's refused changes nothing on disk.
+- A folder that's moved away, as to the trash, counts as deleted. A run that's waiting notices when it wakes, before it sends another request. A sync that has finished with a service doesn't stop if that service's folder is deleted.
 - A dry run makes the folder, and an empty one for each service, if they're missing.
 - A dry run goes by the workouts and positions that were saved when it began. It doesn't try to write those or the log, so it doesn't notice if they can't be written, or if a service's folder is deleted while it runs.
 - A report during a sync has every workout that was in the log when it began, or a later version, and may have newer ones.

@@ -20,7 +20,14 @@ pub shared data Feeds { watch: Feed = Feed {}, strap: Feed = Feed {}, wrong_watc
 pub Feeds is Peers {
   fn respond(edit self, request: PeerRequest) -> FakeResponse {
     is_wrong = request.header("authorization") == "Bearer placeholder-wrong"
-    edit feed = if is_wrong { @wrong_watch } else if request.peer == "watch" { @watch } else { @strap }
+    edit feed = if is_wrong {
+      @wrong_watch
+    } else if request.peer == "watch" {
+      @watch
+    } else {
+      @strap
+    }
+
     cursor = request.query.get("cursor") else "0"
     feed.heard.push(Clock.monotonic())
     feed.cursors.push(cursor)

@@ -28,7 +28,7 @@ import ./zones { MaxBpm }
 claim never uses network except [reply.get]
 claim never uses reply.get except [Service.send_in_turn]
 claim never uses Service.send_in_turn except [Service.pull]
-claim never uses Store except [store.save]
+claim never uses Store.save except [store.save]
 claim never uses store.save except [Service.send_in_turn, sync.rewrite_log, sync.record]
 claim never uses sync.record except [sync.record_all]
 
@@ -116,8 +116,7 @@ fn sync_folder(path: Path, services: [Service], max_bpm: MaxBpm, is_dry_run: Boo
     }
   }
 
-  folder = Folder.create(path)
-  _lock = folder.lock() catch io.Error { reason: :busy, .. } { fail FolderInUse {} }
+  folder = Folder.open(path) catch io.Error { reason: :busy, .. } { fail FolderInUse {} }
 
   var logbook = Logbook(max_bpm)
   for tracker in Tracker.all {
@@ -157,7 +156,7 @@ fn run_sync(options: Options) -> u8 {
     if options.dry_run { item is :ledger(_, _) }
   }
 
-  claim never uses files except [files.read, Folder.create, Folder.lock, Folder.write]
+  claim never uses files except [files.read, Folder.open, Folder.write]
 
   watch_allowance = options.watch_allowance
     else return cli.report(cli.invalid("workout-sync", "--watch-allowance is needed"))

@@ -505,7 +505,7 @@ test "a service's folder that's deleted while a run waits is pulled again in ful
     io.remove_tree("data/strap")
     expect run_command(command).exit_code == 3
     expect process.wait_for_exit(5m) == 3
-    expect process.stderr().ends_with("position.json\": it has changed since it was read\n")
+    expect process.stderr().ends_with("data/strap was deleted or moved during the run\n")
 
     expect run_command(command).exit_code == 0
     expect logged_zones() == all_zones

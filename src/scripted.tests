@@ -11,6 +11,8 @@ pub shared data NoDisk {}
 
 pub NoDisk is Store {
   fn save(self, _item: Item) -> Store.save { :saved }
+
+  fn check(self, _tracker: Tracker) -> Store.check { :in_place }
 }
 
 pub fn service_for(tracker: Tracker, allowance: Allowance) -> Service {

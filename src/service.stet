@@ -136,6 +136,7 @@ fn Service.send_in_turn(self, path: Url, edit ledger: Ledger) -> Reply {
   }
 
   @wait_for_turn(edit ledger)
+  store.check(@tracker)
   ledger.open_request()
   store.save(:ledger(@tracker, ledger))
 
@@ -143,6 +144,7 @@ fn Service.send_in_turn(self, path: Url, edit ledger: Ledger) -> Reply {
 
   note_outcome(edit ledger, sent)
   store.save(:ledger(@tracker, ledger))
+  store.check(@tracker)  // Not before the save, since the next run has to obey any wait.
   sent
 }
 

@@ -45,7 +45,7 @@ test "a run that's refused doesn't bring back a service's folder for the one tha
     io.remove_tree("data/watch")
     expect run_command("{sync} {options}") == CommandResult { exit_code: 3, stderr: refused }
     expect not io.exists("data/watch")
-    expect first.wait_for_exit(1m) == 3
+    expect first.wait_for_exit(1m) == 3 and Peers.wrong_watch.cursors == ["0", "1"]
     sync_right_account()
   })
 }
@@ -57,6 +57,34 @@ test "a waiting sync saves nothing in a service's folder that's made again by ha
     io.make_folders("data/watch")
     expect first.wait_for_exit(1m) == 3
     sync_right_account()
+  })
+}
+
+test "a wait that comes after a service's folder is deleted is still obeyed by the next run" {
+  with_feeds(() => {
+    set_peer_behavior("watch", Behavior {
+      response: :status(429),
+      headers: [("retry-after", "7200")],
+      delay: 10s,
+    })
+
+    began = Clock.monotonic()
+    first = start_command(sync)
+    wait(5s)
+    io.remove_tree("data/watch")
+    expect first.wait_for_exit(6s) == 3
+
+    set_peer_behavior("watch", Behavior {})
+    expect run_command(sync).exit_code == 0 and Peers.watch.heard[0] >= began + 2h
+  })
+}
+
+test "a dry run goes on if a service's folder is deleted, as does a sync that's done with it" {
+  (options, folder) = each(("--dry-run", "watch"), ("", "strap"))
+  with_feeds(() => {
+    first = start_waiting(options)
+    io.remove_tree("data/{folder}")
+    expect first.wait_for_exit(1m) == 0 and not io.exists("data/{folder}")
   })
 }
 

@@ -21,6 +21,9 @@ pub type Item =
 pub port Store {
   // Replaces the item whole. Once it's `saved`, it survives a power cut, unless a dry run drops it.
   save(item: Item) keeps within forever -> saved | failed(Text)
+
+  // Whether the service's workouts can still be kept with those that the run began with.
+  check(tracker: Tracker) readonly within forever -> in_place | failed(Text)
 }
 
 pub data NotSaved { reason: Text }
@@ -35,8 +38,43 @@ pub fn save(item: Item) {
   }
 }
 
-// Hold its lock while you use it.
-pub type Folder { path: Path }
+pub fn check(tracker: Tracker) {
+  match Store.check(tracker) {
+    :in_place => {}
+    :failed(reason) => fail NotSaved { reason }
+    :timed_out | :canceled | :malformed => fail NotSaved { reason: "a check was interrupted" }
+  }
+}
+
+// A folder that's kept open, so that it can't be taken for a new one of the same name.
+type Opened { path: Path, handle: io.Folder }
+
+data Deleted { path: Path }
+
+Deleted is Shown {
+  fn text(self) -> Text { "{@path} was deleted or moved during the run" }
+}
+
+fn Opened.check(self) {
+  if io.stat(@path) is some(named) and @handle.stat() is some(own) and named.is_same_file(own) {
+    return
+  }
+
+  fail Deleted { path: @path }
+}
+
+// Through the handle, a save can't reach a new folder, however long the run is suspended.
+fn Opened.save(self, name: Str, contents: [u8]) {
+  @handle.save(name, contents) catch e {
+    @check()  // A deletion is the better reason to give.
+    fail e
+  }
+
+  @check()
+}
+
+// The folder that a run saves in. No other run can have it until this is dropped.
+pub type Folder { path: Path, _lock: io.Lock, services: Map<Tracker, Opened> }
 
 pub data Damaged { path: Path }
 
@@ -45,56 +83,66 @@ pub fn Damaged.message(self) -> Text { "{@path} is damaged, or is from a later v
 data Position { cursor: Text }
 Position is Json { is_saved = true }
 
+const position_name = "position.json"
 const workout_suffix = ".workout"
 
-pub fn Folder.create(path: Path) -> Folder {
-  claim never uses files except [io.make_folders]
-
-  folder = Folder { path }
-  for tracker in Tracker.all { io.make_folders(folder.tracker_path(tracker)) }
-  folder
-}
-
-// Fails with `busy` if another run has the folder.
-pub fn Folder.lock(self) -> io.Lock { io.lock("{@path}/", 0s) }
-
-fn Folder.log_path(self) -> Path { "{@path}/log.json" }
-
-// A service's position is kept with its workouts, so that whoever deletes those deletes it too.
-fn Folder.tracker_path(self, tracker: Tracker) -> Path { "{@path}/{tracker.name}" }
-
-fn Folder.position_path(self, tracker: Tracker) -> Path { "{@tracker_path(tracker)}/position.json" }
+fn log_path(folder: Path) -> Path { "{folder}/log.json" }
 
 fn Folder.ledger_path(self, tracker: Tracker) -> Path { "{@path}/{tracker.name}-requests.json" }
 
 // An id can be any text, so it's hashed to make a name that's safe and distinct on every disk.
-fn Folder.workout_path(self, key: Key) -> Path {
-  name = codec.hex(sha256.sha256(key.id)) + workout_suffix
-  "{@tracker_path(key.tracker)}/{name}"
+fn workout_name(key: Key) -> Text { codec.hex(sha256.sha256(key.id)) + workout_suffix }
+
+// A service's position is kept with its workouts, so that whoever deletes those deletes it too.
+fn tracker_path(folder: Path, tracker: Tracker) -> Path { "{folder}/{tracker.name}" }
+
+// Makes whichever folders are missing. Fails with `busy` if another run has the folder, and then
+// leaves it as it was.
+pub fn Folder.open(path: Path) -> Folder {
+  claim never uses files except [files.read, io.make_folders, io.lock, io.Folder.open_to_edit]
+
+  io.make_folders(path)
+  lock = io.lock("{path}/", 0s)
+
+  var services = Map<Tracker, Opened>()
+  for tracker in Tracker.all {
+    inner = tracker_path(path, tracker)
+    io.make_folders(inner)
+    services[tracker] = Opened { path: inner, handle: io.Folder.open_to_edit(inner) }
+  }
+
+  Folder { path, _lock: lock, services }
 }
 
 pub Folder is Store {
   fn save(self, item: Item) -> Store.save {
-    @write(item) catch e { return :failed(e.text()) }
+    @write(item) catch e { return :failed("{e}") }
     :saved
+  }
+
+  fn check(self, tracker: Tracker) -> Store.check {
+    @services[tracker].check() catch e { return :failed("{e}") }
+    :in_place
   }
 }
 
 // A store for a dry run, which drops workouts, logs and positions. It does save the ledgers, since
 // its requests and waits are as real to a service as a sync's.
-pub data DryFolder { folder: Folder }
+pub data DryFolder { folder: read Folder }
 
 pub DryFolder is Store {
   fn save(self, item: Item) -> Store.save {
     claim if item is :ledger(_, _) and result is :saved { Folder.write(@folder, item) returned _ }
 
     match item {
-      :ledger(_, _) => @folder.write(item) catch e { return :failed(e.text()) }
+      :ledger(_, _) => @folder.write(item) catch e { return :failed("{e}") }
       :workout(_) | :log(_) | :position(_, _, _) => {}
     }
 
     :saved
   }
+
+  fn check(self, _tracker: Tracker) -> Store.check { :in_place }
 }
 
 fn Folder.write(self, item: Item) {
@@ -103,31 +151,39 @@ fn Folder.write(self, item: Item) {
     if item is :ledger(tracker, _) { path == @ledger_path(tracker) }
   }
 
-  claim never uses files except [files.read, io.save]
+  claim never uses files except [files.read, io.save, io.Folder.save]
 
   match item {
-    :workout(latest) => io.save(@workout_path(latest.key()), bytes.encode(WorkoutFile { latest }))
-    :log(log) => io.save(@log_path(), log_format.encode(log))
+    :workout(latest) => {
+      key = latest.key()
+      @services[key.tracker].save(workout_name(key), bytes.encode(WorkoutFile { latest }))
+    }
+    :log(log) => io.save(log_path(@path), log_format.encode(log))
     :position(tracker, from, to) => @move_position(tracker, from, to)
     :ledger(tracker, ledger) => io.save(@ledger_path(tracker), json.encode(ledger))
   }
 }
 
-// The lock doesn't stop the user from deleting or restoring a service's folder during a run. Its
+// The lock doesn't stop the user from emptying or restoring a service's folder during a run. Its
 // position then isn't where the run left it, and the workouts before that may be gone.
 fn Folder.move_position(self, tracker: Tracker, from: Text?, to: Str) {
-  claim before io.save(_, _) {
+  claim before Opened.save(_, _, _) {
     last Folder.cursor(_, whose) returned found and whose == tracker and found == from
   }
 
-  path = @position_path(tracker)
-  found = @cursor(tracker) catch Damaged(_) { fail io.error(path, :changed) }
-  if found != from { fail io.error(path, :changed) }
-  io.save(path, json.encode(Position { cursor: to }))
+  service = @services[tracker]
+  service.check()
+  changed = service.handle.error(position_name, :changed)
+  found = @cursor(tracker) catch Damaged(_) { fail changed }
+  if found != from { fail changed }
+  service.save(position_name, json.encode(Position { cursor: to }))
 }
 
 pub fn Folder.workouts(self, tracker: Tracker) -> List<Version> {
-  folder = @tracker_path(tracker)
+  workouts_in(tracker_path(@path, tracker))
+}
+
+fn workouts_in(folder: Path) -> List<Version> {
   io.list_names(folder)
     .filter(name => name.ends_with(workout_suffix) and not name.starts_with("."))
     .map(name => read_workout("{folder}/{name}"))
@@ -138,7 +194,7 @@ fn read_workout(path: Path) -> Version {
 }
 
 pub fn Folder.cursor(self, tracker: Tracker) -> Text? {
-  read_json<Position>(@position_path(tracker))?.cursor
+  read_json<Position>("{tracker_path(@path, tracker)}/{position_name}")?.cursor
 }
 
 pub fn Folder.ledger(self, tracker: Tracker) -> Ledger {
@@ -155,18 +211,17 @@ pub data NoLog { folder: Path }
 // Reads the saved workouts without the lock, so a sync may be running. That replaces each file
 // whole, and saves a workout before any log that has it. The maximum defaults to the log's.
 pub fn read_logbook(path: Path, max_bpm: MaxBpm?) -> Logbook {
-  folder = Folder { path }
-  log = io.read(folder.log_path()) catch io.Error { reason: :missing, .. } {
+  log = io.read(log_path(path)) catch io.Error { reason: :missing, .. } {
     fail NoLog { folder: path }
   }
 
   outline: Outline? = json.decode<Outline>(log) catch _ { none }
-  chosen_max = max_bpm else outline?.max_heart_rate else fail Damaged { path: folder.log_path() }
+  chosen_max = max_bpm else outline?.max_heart_rate else fail Damaged { path: log_path(path) }
   var logbook = Logbook(chosen_max), unlisted = Set.of(outline?.keys() else [])
   for tracker in Tracker.all {
     // To a sync too, a service's folder that has been deleted has no workouts.
-    if not io.exists(folder.tracker_path(tracker)) { continue }
-    for workout in take folder.workouts(tracker) {
+    if not io.exists(tracker_path(path, tracker)) { continue }
+    for workout in take workouts_in(tracker_path(path, tracker)) {
       _ = unlisted.swap_remove(workout.key())
       logbook.put(workout)
     }
@@ -174,7 +229,7 @@ pub fn read_logbook(path: Path, max_bpm: MaxBpm?) -> Logbook {
 
   // On some disks, a listing can miss a file that's replaced while it's being made.
   for key in unlisted {
-    file = folder.workout_path(key)
+    file: Path = "{tracker_path(path, key.tracker)}/{workout_name(key)}"
     if io.exists(file) { logbook.put(read_workout(file)) }
   }
 

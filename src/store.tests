@@ -1,3 +1,4 @@
+import file_details
 import system { FakeDisk }
 import ./first_release
 import ./samples { steady }
@@ -6,13 +7,13 @@ import ./workout { Reading, Workout }
 with Fs, Disk, FileInfo, FileControl = FakeDisk.new()
 
 test "a new folder has nothing in it" {
-  folder = Folder.create("data")
+  folder = Folder.open("data")
   expect folder.workouts(:watch).is_empty() and folder.cursor(:watch) is none
   expect folder.ledger(:watch) == Ledger()
 }
 
 test "each service's items read back, apart from the other's" {
-  folder = Folder.create("data")
+  folder = Folder.open("data")
   run = Version.readable(steady(:watch, "1", 0, 60))
   var ledger = Ledger()
   ledger.open_request()
@@ -29,7 +30,7 @@ test "each service's items read back, apart from the other's" {
 
 test "a workout with any id is saved once, in its latest version" {
   id = each("", "..", "../log.json", "a/b", "x".repeat(1000))
-  folder = Folder.create("data")
+  folder = Folder.open("data")
   with Store = folder {
     save(:workout(:readable(steady(:strap, id, 0, 60))))
     save(:workout(:unreadable(Key { tracker: :strap, id }, "end is null")))
@@ -40,7 +41,7 @@ test "a workout with any id is saved once, in its latest version" {
 }
 
 test "a workout that was saved before files had versions is read, and replaced" {
-  folder = Folder.create("data")
+  folder = Folder.open("data")
   key = Key { tracker: :watch, id: "c" }
   Fs.files[first_release.path(key)] = first_release.sample()
   expect folder.workouts(:watch) == [:readable(Workout(key, 1_799_139_600, 1_799_139_660, []))]
@@ -52,7 +53,7 @@ test "a workout that was saved before files had versions is read, and replaced" 
 type Pulse = Int where 1 <= it <= 600
 
 test "such a workout loses its readings above 300, and no others" (pulses: List<Pulse>) {
-  folder = Folder.create("data")
+  folder = Folder.open("data")
   key = Key { tracker: :strap, id: "s" }
   saved = List.filled_by(pulses.size, second => (second, Int(pulses[second])))
   Fs.files[first_release.path(key)] = first_release.file(key, 0, pulses.size, saved)
@@ -63,7 +64,7 @@ test "such a workout loses its readings above 300, and no others" (pulses: List<
 }
 
 test "a damaged file isn't taken for a missing one" {
-  folder = Folder.create("data")
+  folder = Folder.open("data")
   for path in ["data/watch/a.workout", "data/watch/position.json", "data/watch-requests.json"] {
     Fs.files[path] = copy "?".bytes
   }
@@ -74,17 +75,31 @@ test "a damaged file isn't taken for a missing one" {
 }
 
 test "a full disk is reported" {
-  folder = Folder.create("data")
+  folder = Folder.open("data")
   Fs.free_bytes = 0
   with Store = folder {
     expect save(:position(:watch, none, "p2")) fails NotSaved { .. }
   }
 }
 
+test "a service's folder or the log may be a link to elsewhere in the folder" {
+  io.make_folders("data/old/watch")
+  file_details.make_symlink("old/watch", "data/watch")
+  file_details.make_symlink("old/log.json", "data/log.json")
+  folder = Folder.open("data")
+  var logbook = Logbook(200)
+  with Store = folder {
+    save(:log(logbook.log()))
+    save(:position(:watch, none, "p2"))
+  }
+
+  expect Fs.files.keys().sorted() == ["data/old/log.json", "data/old/watch/position.json"]
+}
+
 // ## A dry run
 
 test "a dry run's store saves a ledger, and nothing else" {
-  folder = Folder.create("data")
+  folder = Folder.open("data")
   var logbook = Logbook(200), ledger = Ledger()
   ledger.open_request()
   with Store = DryFolder { folder } {
@@ -98,7 +113,7 @@ test "a dry run's store saves a ledger, and nothing else" {
 }
 
 test "a dry run's store reports a ledger that can't be saved" {
-  folder = Folder.create("data")
+  folder = Folder.open("data")
   Fs.free_bytes = 0
   with Store = DryFolder { folder } { expect save(:ledger(:watch, Ledger())) fails NotSaved { .. } }
 }
@@ -107,7 +122,7 @@ test "a dry run's store reports a ledger that can't be saved" {
 
 // Saves a workout of each kind, and their log.
 fn synced_log() -> Log {
-  folder = Folder.create("data")
+  folder = Folder.open("data")
   versions: List<Version> = [
     :readable(steady(:watch, "run", 0, 60)),
     :readable(steady(:watch, "tap", 90, 90)),
@@ -132,7 +147,7 @@ fn log_read_with(max_bpm: MaxBpm?) -> Log {
 
 test "the saved workouts are read with the log's maximum, unless another is given" {
   log = synced_log()
-  _lock = Folder.create("data").lock()
+  _lock = Folder.open("data")
   expect log_read_with(none) == log and log_read_with(200).max_bpm == 200
 }
 

@@ -70,6 +70,8 @@ BadDisk is Store {
     is_bad = if @fails_on_log { item is :log(_) } else { item is :workout(_) }
     if is_bad { :failed("the disk is full") } else { :saved }
   }
+
+  fn check(self, _tracker: Tracker) -> Store.check { :in_place }
 }
 
 test "no position is saved if the log or a workout can't be"

@@ -85,16 +85,17 @@ def suspended_halfway():
     raise AssertionError("the sync was never caught halfway")
 
 
-def resume(first):
+def resume(first, deleted):
     first.send_signal(signal.SIGCONT)
     _, stderr = first.communicate(timeout=120)
     assert first.returncode == 3, (first.returncode, stderr)
+    assert stderr.endswith(f"workout-sync: can't save: {deleted} was deleted or moved during the run\n"), stderr
 
 
 def delete_service_folder(first):
     shutil.rmtree("data/watch")
     assert sync().returncode == 3
-    resume(first)
+    resume(first, "data/watch")
     sync_everything()
 
 

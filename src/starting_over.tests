@@ -14,6 +14,11 @@ const refused = "workout-sync: another run is using the folder\n"
 
 fn logged_names() -> List<Text> { sessions().map(session => copy session.cut(':').0) }
 
+// The name of each folder, and each file's name and bytes.
+fn disk_contents() -> (Set<Text>, Map<Text, List<u8>>) {
+  main_host().edit_disk(disk => (Set.of(disk.folders.keys()), copy disk.files))
+}
+
 // ## While a run waits
 
 fn five_pages(letter: Str) -> List<List<Text>> {
@@ -88,12 +93,19 @@ test "a dry run goes on if a service's folder is deleted, as does a sync that's 
   })
 }
 
-// ## At any moment of a run
-
-// The name of each folder, and each file's name and bytes.
-fn disk_contents() -> (Set<Text>, Map<Text, List<u8>>) {
-  main_host().edit_disk(disk => (Set.of(disk.folders.keys()), copy disk.files))
+test "a waiting run whose whole folder is deleted and synced again leaves the new one alone" {
+  options = each("", "--dry-run")
+  with_feeds(() => {
+    first = start_waiting(options)
+    io.remove_tree("data")
+    sync_right_account()
+    before = disk_contents()
+    expect first.wait_for_exit(1m) == 3
+    expect disk_contents() == before and Peers.wrong_watch.cursors == ["0", "1"]
+  })
 }
+
+// ## At any moment of a run
 
 fn one_page(letter: Str) -> List<List<Text>> {
   [[workout("{letter}1", "07:00:00", "08:00:00"), workout("{letter}2", "09:00:00", "10:00:00")]]

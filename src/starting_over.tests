@@ -14,9 +14,13 @@ const refused = "workout-sync: another run is using the folder\n"
 
 fn logged_names() -> List<Text> { sessions().map(session => copy session.cut(':').0) }
 
-// The name of each folder, and each file's name and bytes.
+// The name of each folder, and each file's name and bytes, outside the trash.
 fn disk_contents() -> (Set<Text>, Map<Text, List<u8>>) {
-  main_host().edit_disk(disk => (Set.of(disk.folders.keys()), copy disk.files))
+  var (folders, files) =
+    main_host().edit_disk(disk => (Set.of(disk.folders.keys()), copy disk.files))
+  folders.retain(name => not name.starts_with("trash"))
+  files.retain((name, _) => not name.starts_with("trash"))
+  (folders, files)
 }
 
 // ## While a run waits
@@ -154,6 +158,28 @@ test "whenever a service's folder is deleted, the sync stops and the next one st
     expect first.exit_code == 3 or (first.exit_code == 0 and not was_pulling)
     expect io.list_names("data/watch").is_empty()
     expect run_command(sync).exit_code == 0 and logged_names() == ["watch w1", "watch w2"]
+  })
+}
+
+test "whenever the whole folder is deleted, the run stops and leaves the new one alone" {
+  set_time_limit(120s)
+  operation = each(1..=most_operations)
+  (options, deletion) = (each("", "--dry-run"), each(Deletion.all))
+  with_feeds(() => {
+    (first, (had_begun, before)) = interrupt(operation, options, () => {
+      has_begun = io.exists("data/watch")
+      io.make_folders("data")
+      delete("data", deletion)
+      expect run_command(sync).exit_code == 0 and logged_names() == ["watch w1", "watch w2"]
+      (has_begun, disk_contents())
+    }) else return
+
+    // A run that had no folder yet simply comes second, and starts from the new position.
+    if not had_begun and first.exit_code == 0 {
+      expect Peers.wrong_watch.cursors == ["1"] and logged_names() == ["watch w1", "watch w2"]
+    } else {
+      expect first.exit_code == 3 and disk_contents() == before
+    }
   })
 }
 

@@ -85,11 +85,11 @@ def suspended_halfway():
     raise AssertionError("the sync was never caught halfway")
 
 
-def resume(first, deleted):
+def resume(first, *deleted):
     first.send_signal(signal.SIGCONT)
     _, stderr = first.communicate(timeout=120)
     assert first.returncode == 3, (first.returncode, stderr)
-    assert stderr.endswith(f"workout-sync: can't save: {deleted} was deleted or moved during the run\n"), stderr
+    assert stderr.endswith(tuple(f"workout-sync: can't save: {name} was deleted or moved during the run\n" for name in deleted)), stderr
 
 
 def delete_service_folder(first):
@@ -99,9 +99,21 @@ def delete_service_folder(first):
     sync_everything()
 
 
-for _ in range(TRIES):
+def contents():
+    return {path: path.is_file() and path.read_bytes() for path in pathlib.Path("data").rglob("*")}
+
+
+def delete_whole_folder(first):
+    shutil.rmtree("data")
+    sync_everything()
+    before = contents()
+    resume(first, "data", "data/watch", "data/strap")
+    assert contents() == before
+
+
+for start_over in TRIES * [delete_service_folder, delete_whole_folder]:
     first = suspended_halfway()
     try:
-        delete_service_folder(first)
+        start_over(first)
     finally:
         first.kill()

@@ -39,7 +39,7 @@ Rules 4 and 5 cover dry runs too, so a dry run saves the record of requests. The
 - A second sync or dry run on the same folder is refused, and doesn't wait for the first, whichever kind that is. Two at once could exceed an allowance. The one that's refused changes nothing on disk.
 - A folder that's moved away, as to the trash, counts as deleted. A run that's waiting notices when it wakes, before it sends another request. A sync that has finished with a service doesn't stop if that service's folder is deleted.
 - A dry run makes the folder, and an empty one for each service, if they're missing.
-- A dry run goes by the workouts and positions that were saved when it began. It doesn't try to write those or the log, so it doesn't notice if they can't be written, or if a service's folder is deleted while it runs.
+- A dry run goes by the workouts and positions that were saved when it began. It doesn't try to write those or the log, so it doesn't notice if they can't be written, or if only a service's folder is deleted while it runs.
 - A report during a sync has every workout that was in the log when it began, or a later version, and may have newer ones.
 - A day starts at the first second that shows its date, and lasts until the next day starts, even if the clocks go back over midnight. A date that the clocks skip altogether is a day with no seconds, and still has a row.
 - A report's range defaults to the days of the first session's first second and the last session's last second. If that leaves no range, there's only the heading and any `total` row.

@@ -21,7 +21,7 @@ Allowances and waits carry over from one run to the next by the machine's date, 
 - it's given another folder, or those files were deleted
 - the earlier run was killed, or stopped with 3, while a reply that asked it to wait was arriving, which can take up to 60 seconds
 
-It exits with 0 if both services are up to date, 1 if one failed (the other is still synced), 2 for a bad option or setting, and 3 if the folder is in use, damaged or can't be written.
+It exits with 0 if both services are up to date, 1 if one failed (the other is still synced), 2 for a bad option or setting, and 3 if the folder is in use, damaged, deleted during the run or can't be written.
 
 ## Dry runs
 
@@ -51,7 +51,11 @@ data/log.json lists the `sessions` in order. Minutes are written as minutes:seco
 
 A workout is set aside as `too_long` if it lasts more than 7 days, and as `unreadable` if it has an id but anything else in it can't be read. It's then in no session, and the sync goes on past it. The run that pulls it counts it, says what's wrong on standard error, and doesn't exit with 1 for it. `workouts_set_aside` lists each one's `service`, `id` and `reason` until a usable version replaces it, with the watch's first and then by id.
 
-Each sync makes the log afresh from data/watch/ and data/strap/, which hold each service's workouts and position. So it corrects earlier sessions without pulling them again, even if neither service answers. To pull everything from a service again, delete its folder. A sync that's still pulling from it then stops with 3, once any wait is over, and saves nothing in a new folder of that name. The next starts over. Delete the folder itself, and not just its files, or a running sync may add to it.
+Each sync makes the log afresh from data/watch/ and data/strap/, which hold each service's workouts and position. So it corrects earlier sessions without pulling them again, even if neither service answers.
+
+To pull everything from a service again, delete its folder. A sync that's still pulling from it then stops with 3, once any wait is over, and saves nothing in a new folder of that name. The next starts over. The same goes for a sync or a dry run if you delete all of data. That holds even for a deletion in the instant before a save, unless you've made log.json a link: that one save of the log can then reach the new folder, until the next sync replaces it.
+
+Delete the folder itself, and not just its files, or a running sync may add to it. If that fails because a sync has just added a file, delete it again.
 
 The workouts' files aren't for editing by hand, and the program doesn't notice if they're changed. A workout whose file is removed drops out of the log, and isn't pulled again.
 
@@ -94,7 +98,7 @@ The last page's `next_cursor` is where the next run starts. A service asks for a
 
 ## What's proved
 
-Two things that these rules rely on are only tested: that your options reach the proved code as you gave them, and that a lock keeps a second sync or dry run out of the folder. The lock doesn't hold if the whole folder is deleted during a run, so stop the run first.
+Two things that these rules rely on are only tested: that your options reach the proved code as you gave them, and that a lock keeps a second sync or dry run out of the folder.
 
 **The log.**
 

@@ -14,12 +14,12 @@ const refused = "workout-sync: another run is using the folder\n"
 
 fn logged_names() -> List<Text> { sessions().map(session => copy session.cut(':').0) }
 
-// The name of each folder, and each file's name and bytes, outside the trash.
+// The name of each folder, and each file's name and bytes, from data down.
 fn disk_contents() -> (Set<Text>, Map<Text, List<u8>>) {
   var (folders, files) =
     main_host().edit_disk(disk => (Set.of(disk.folders.keys()), copy disk.files))
-  folders.retain(name => not name.starts_with("trash"))
-  files.retain((name, _) => not name.starts_with("trash"))
+  folders.retain(name => name.starts_with("data"))
+  files.retain((name, _) => name.starts_with("data"))
   (folders, files)
 }
 
@@ -115,7 +115,7 @@ fn one_page(letter: Str) -> List<List<Text>> {
   [[workout("{letter}1", "07:00:00", "08:00:00"), workout("{letter}2", "09:00:00", "10:00:00")]]
 }
 
-const most_operations = 150
+const most_operations = 200
 
 // Runs `meanwhile` while a run for the wrong account is suspended before its nth file operation.
 // Returns what each gave, or none if the run doesn't get that far.

@@ -56,7 +56,7 @@ Deleted is Shown {
 }
 
 fn Opened.check(self) {
-  if io.stat(@path) is some(named) and @handle.stat() is some(own) and named.is_same_file(own) {
+  if @handle.stat() is some(own) and io.stat(@path) is some(named) and named.is_same_file(own) {
     return
   }
 
@@ -74,7 +74,7 @@ fn Opened.save(self, name: Str, contents: [u8]) {
 }
 
 // The folder that a run saves in. No other run can have it until this is dropped.
-pub type Folder { path: Path, _lock: io.Lock, services: Map<Tracker, Opened> }
+pub type Folder { top: Opened, _lock: io.Lock, services: Map<Tracker, Opened> }
 
 pub data Damaged { path: Path }
 
@@ -88,7 +88,7 @@ const workout_suffix = ".workout"
 
 fn log_path(folder: Path) -> Path { "{folder}/log.json" }
 
-fn Folder.ledger_path(self, tracker: Tracker) -> Path { "{@path}/{tracker.name}-requests.json" }
+fn ledger_name(tracker: Tracker) -> Text { "{tracker.name}-requests.json" }
 
 // An id can be any text, so it's hashed to make a name that's safe and distinct on every disk.
 fn workout_name(key: Key) -> Text { codec.hex(sha256.sha256(key.id)) + workout_suffix }
@@ -99,19 +99,27 @@ fn tracker_path(folder: Path, tracker: Tracker) -> Path { "{folder}/{tracker.nam
 // Makes whichever folders are missing. Fails with `busy` if another run has the folder, and then
 // leaves it as it was.
 pub fn Folder.open(path: Path) -> Folder {
-  claim never uses files except [files.read, io.make_folders, io.lock, io.Folder.open_to_edit]
+  claim before io.Folder.make_folders { io.Folder.lock returned _ }
+  claim never uses files except [
+    files.read,
+    io.Folder.open_or_create,
+    io.Folder.open_to_edit,
+    io.Folder.lock,
+    io.Folder.make_folders,
+  ]
 
-  io.make_folders(path)
-  lock = io.lock("{path}/", 0s)
+  top = Opened { path, handle: io.Folder.open_or_create(path) }
+  lock = top.handle.lock(0s)
 
   var services = Map<Tracker, Opened>()
   for tracker in Tracker.all {
+    // The user may have made it a link, which only a path follows.
+    top.handle.make_folders(tracker.name) catch io.Error { reason: :link, .. } {}
     inner = tracker_path(path, tracker)
-    io.make_folders(inner)
     services[tracker] = Opened { path: inner, handle: io.Folder.open_to_edit(inner) }
   }
 
-  Folder { path, _lock: lock, services }
+  Folder { top, _lock: lock, services }
 }
 
 pub Folder is Store {
@@ -136,7 +144,9 @@ pub DryFolder is Store {
 
     match item {
       :ledger(_, _) => @folder.write(item) catch e { return :failed("{e}") }
-      :workout(_) | :log(_) | :position(_, _, _) => {}
+      :workout(_) | :log(_) | :position(_, _, _) => {
+        @folder.top.check() catch e { return :failed("{e}") }
+      }
     }
 
     :saved
@@ -147,20 +157,34 @@ pub DryFolder is Store {
 
 fn Folder.write(self, item: Item) {
   // A ledger goes in a file of its own, so saving one can't touch anything else.
-  claim before io.save(path, _) {
-    if item is :ledger(tracker, _) { path == @ledger_path(tracker) }
+  claim before io.Folder.save(folder, name, _, _, _) {
+    if item is :ledger(tracker, _) {
+      identical(folder, @top.handle) and name == ledger_name(tracker)
+    }
   }
 
+  claim if item is not :log(_) { io.save never called }
   claim never uses files except [files.read, io.save, io.Folder.save]
 
+  @top.check()
   match item {
     :workout(latest) => {
       key = latest.key()
       @services[key.tracker].save(workout_name(key), bytes.encode(WorkoutFile { latest }))
     }
-    :log(log) => io.save(log_path(@path), log_format.encode(log))
+    :log(log) => @write_log(log_format.encode(log))
     :position(tracker, from, to) => @move_position(tracker, from, to)
-    :ledger(tracker, ledger) => io.save(@ledger_path(tracker), json.encode(ledger))
+    :ledger(tracker, ledger) => @top.save(ledger_name(tracker), json.encode(ledger))
+  }
+}
+
+// The user may have made the log a link, which only a path follows.
+fn Folder.write_log(self, contents: [u8]) {
+  if @top.handle.stat("log.json")?.kind is some(:link) {
+    io.save(log_path(@top.path), contents)
+    @top.check()
+  } else {
+    @top.save("log.json", contents)
   }
 }
 
@@ -180,7 +204,7 @@ fn Folder.move_position(self, tracker: Tracker, from: Text?, to: Str) {
 }
 
 pub fn Folder.workouts(self, tracker: Tracker) -> List<Version> {
-  workouts_in(tracker_path(@path, tracker))
+  workouts_in(tracker_path(@top.path, tracker))
 }
 
 fn workouts_in(folder: Path) -> List<Version> {
@@ -194,11 +218,11 @@ fn read_workout(path: Path) -> Version {
 }
 
 pub fn Folder.cursor(self, tracker: Tracker) -> Text? {
-  read_json<Position>("{tracker_path(@path, tracker)}/{position_name}")?.cursor
+  read_json<Position>("{tracker_path(@top.path, tracker)}/{position_name}")?.cursor
 }
 
 pub fn Folder.ledger(self, tracker: Tracker) -> Ledger {
-  read_json<Ledger>(@ledger_path(tracker)) else Ledger()
+  read_json<Ledger>("{@top.path}/{ledger_name(tracker)}") else Ledger()
 }
 
 fn read_json<T: Json + Owned>(path: Path) -> T? {

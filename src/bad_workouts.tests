@@ -70,6 +70,51 @@ test "a workout with no id stops its service at that page" {
   })
 }
 
+// ## Half an emoji
+
+// `id` is JSON.
+fn named(id: Str, start: Str, end: Str) -> Text {
+  steady("?", start, end, "150").replace(`"?"`, id)
+}
+
+const hour_in_zone_3 = "0:00 0:00 60:00 0:00 0:00, 0:00 unmeasured"
+
+test "half an emoji in an id or a cursor stops its service before that page" {
+  (first_id, second_id, cursor, place) = each(
+    (`"run\ud83c"`, `"run\ud83d"`, `"2"`, "workouts[0].id"),
+    (`"b"`, `"c"`, `"c\ud83c"`, "next_cursor"),
+  )
+  with_feeds(() => {
+    second = [named(first_id, "09:00:00", "10:00:00"), named(second_id, "11:00:00", "11:30:00")]
+    Peers.watch.pages = [[steady("a", "07:00:00", "08:00:00", "150")], second]
+    Peers.watch.bodies[1] =
+      "\{\"workouts\": [{second.join(", ")}], \"next_cursor\": {cursor}, \"has_more\": false\}"
+
+    run = run_command(command)
+    expect run.exit_code == 1 and run.stdout.starts_with("watch: 1 workout pulled\n")
+    expect run.stderr
+      == "workout-sync: watch isn't up to date: {place}: the response isn't the expected JSON: has half of a surrogate pair\n"
+    expect sessions() == ["watch a: {hour_in_zone_3}"] and set_aside().is_empty()
+    expect run_command(command).exit_code == 1 and Peers.watch.cursors == ["0", "1", "1"]
+  })
+}
+
+test "an id may have a whole emoji or a real U+FFFD, and an unused field half an emoji" {
+  with_feeds(() => {
+    Peers.watch.pages = [
+      [
+        named(`"run\ud83c\udfc3", "title": "Morning \ud83c"`, "07:00:00", "08:00:00"),
+        named(`"run\ufffd"`, "09:00:00", "09:30:00"),
+      ],
+    ]
+    expect run_command(command).exit_code == 0
+    expect sessions() == [
+      "watch run\u{1f3c3}: {hour_in_zone_3}",
+      "watch run\u{fffd}: 0:00 0:00 30:00 0:00 0:00, 0:00 unmeasured",
+    ]
+  })
+}
+
 // ## Values that can't be true
 
 test "a heart rate that's below 1 or above 300 is ignored" {

@@ -8,6 +8,7 @@ import ./main
 pub data Feed {
   pages: List<List<Text>> = [],
   refused_page: Int? = none,  // A request with this cursor gets a 401.
+  bodies: Map<Int, Text> = Map(),  // A request with one of these cursors gets that in place of a page.
   heard: List<MonotonicTime> = [],
   cursors: List<Text> = [],
 }
@@ -34,6 +35,7 @@ pub Feeds is Peers {
 
     first = cursor.to_int() else panic("the cursor isn't one of this service's")
     if feed.refused_page == first { return FakeResponse { status: 401 } }
+    if feed.bodies.get(first) is some(sent) { return FakeResponse { body: sent } }
     next = min(first + 1, feed.pages.size)
     body = json.object()
       .raw_list("workouts", feed.pages[first..next].flat_map(page => page))

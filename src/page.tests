@@ -104,3 +104,60 @@ test "an ignored reading doesn't hide another in the same second" {
   next = `}, {"time": "2027-01-01T09:00:00Z", "bpm": 130`
   expect heart_rates(each("0", "null", "-1", "0.5", "301", "65535") + next) == [130]
 }
+
+// ## Ids and cursors
+
+// A piece of a JSON string, and the UTF-16 units that the service means by it.
+table Piece        | json: Str      | units: [Int] {
+  letters          | `ud83c`        | [0x75, 0x64, 0x38, 0x33, 0x63]
+  backslash        | `\\`           | [0x5c]
+  nul              | `\u0000`       | [0]
+  first_half       | `\ud83c`       | [0xd83c]
+  other_first_half | `\uD83D`       | [0xd83d]
+  second_half      | `\udfc3`       | [0xdfc3]
+  escaped_emoji    | `\ud83c\udfc3` | [0xd83c, 0xdfc3]
+  emoji            | "\u{1f3c3}"    | [0xd83c, 0xdfc3]
+  escaped_fffd     | `\ufffd`       | [0xfffd]
+  fffd             | "\u{fffd}"     | [0xfffd]
+}
+
+fn units_of(text: Str) -> List<Int> {
+  var units = List<Int>()
+  for char in text.chars {
+    beyond = Int(char) - 0x10000
+    units += if beyond < 0 { [Int(char)] } else { [0xd800 + beyond / 1024, 0xdc00 + beyond % 1024] }
+  }
+
+  units
+}
+
+// Each first half is followed by a second, and nothing else is.
+fn is_whole(units: [Int]) -> Bool {
+  List.filled_by(units.size + 1, i => i).all(i => {
+    (units.get(i - 1) is some(0xd800..=0xdbff)) == (units.get(i) is some(0xdc00..=0xdfff))
+  })
+}
+
+test "an id or a cursor is read as just what was sent, or else its page is refused" (
+  first: Piece,
+  rest: List<Piece>,
+  is_readable: Bool,
+) {
+  pieces = [first] + rest
+  sent = "\"" + pieces.map(piece => piece.json).join("") + "\""
+  units = pieces.flat_map(piece => copy piece.units)
+  end = if is_readable { `"2027-01-01T10:00:00Z"` } else { "null" }
+  with_id = page_of("\{\"start\": \"2027-01-01T09:00:00Z\", \"end\": {end}, \"id\": {sent}\}")
+  with_cursor = "\{\"workouts\": [], \"has_more\": false, \"next_cursor\": {sent}\}"
+  if is_whole(units) {
+    expect units_of(parse(with_id).workouts[0].key().id) == units
+    expect units_of(parse(with_cursor).next_cursor else "") == units
+  } else {
+    expect parse(with_id) fails json.Error { path: "workouts[0].id", .. }
+    expect parse(with_cursor) fails json.Error { path: "next_cursor", .. }
+  }
+
+  // In a field that isn't used, it makes no difference.
+  titled = with_id.replace(`"id":`, `"id": "7", "title":`)
+  expect parse(titled) == parse(with_id.replace(sent, `"7"`))
+}

@@ -17,6 +17,7 @@ None.
 11. A dry run leaves the log, the saved workouts and both positions as they were, even if it fails or is killed.
 12. A dry run's figures are those that a sync would give from the same replies.
 13. Deleting a folder to start over never loses a workout or keeps one from before, whatever other runs are waiting or refused.
+14. A workout is never replaced by one that was sent with a different id.
 
 Rules 4 and 5 cover dry runs too, so a dry run saves the record of requests. They trust the machine's date between runs. README.md says when a later run can call too early, and when a wait is missed.
 
@@ -28,7 +29,8 @@ Rules 4 and 5 cover dry runs too, so a dry run saves the record of requests. The
 - A workout that doesn't end after it starts is in no session. The log lists it under `workouts_without_length`.
 - The 7-day limit is on a workout's length in those whole seconds, and not on a session's. A workout that's both too long and unreadable is `unreadable`.
 - A workout that an earlier release saved is set aside without a message, since it isn't pulled. That release kept only the first reading of each second, so if that one is above 300, the second now has none.
-- A usable id is a string that isn't empty. The log orders ids by their bytes, so `w10` comes before `w9`.
+- A usable id is a string that isn't empty, and has no surrogate without its pair, as half an emoji is. A page whose `next_cursor` has one can't be read. An id or a position that an earlier release saved with U+FFFD in place of one stays so.
+- The log orders ids by their bytes, so `w10` comes before `w9`.
 - A `bpm` that's neither a number nor null, even `"139"`, makes its workout unreadable.
 - A run's maximum heart rate applies to the whole log, including earlier sessions.
 - A page that isn't valid JSON can't be read, wherever the error is, even inside a workout.

@@ -92,7 +92,7 @@ A report goes by the saved workouts. It needs no URLs, tokens or allowances, and
       "has_more": false
     }
 
-A page that isn't JSON, isn't like this outside its workouts, or has a workout with no usable id stops that service, since the log couldn't name what was lost.
+A page that isn't JSON, isn't like this outside its workouts, or has a workout with no usable id stops that service, since the log couldn't name what was lost. An id isn't usable if it's empty or has half an emoji, such as `"run\ud83c"`, and nor is a cursor that has such a half.
 
 The last page's `next_cursor` is where the next run starts. A service asks for a wait with `Retry-After`, in seconds or as an HTTP date. A date goes by the clock in the reply's `Date` header, or by the machine's if there's none. Of several waits, the longest is obeyed. A wait is missed if it's in any other form, if the reply's headers are malformed, or if it comes with a redirect whose body breaks off.
 

@@ -8,7 +8,8 @@ import ./main
 pub data Feed {
   pages: List<List<Text>> = [],
   refused_page: Int? = none,  // A request with this cursor gets a 401.
-  bodies: Map<Int, Text> = Map(),  // A request with one of these cursors gets that in place of a page.
+  // A request with one of these cursors gets that in place of a page.
+  bodies: Map<Int, Text> = Map(),
   heard: List<MonotonicTime> = [],
   cursors: List<Text> = [],
 }

@@ -15,16 +15,18 @@ pub data Page {
 }
 
 // Each workout is read by itself, so that a bad one doesn't spoil the page.
-pub data PageJson is Json { workouts: List<json.RawJson>, next_cursor: Text?, has_more: Bool }
-  where not has_more or (next_cursor is some(cursor) and not cursor.is_empty()),
-    "has more pages, but no next_cursor"
+pub data PageJson is Json {
+  workouts: List<json.RawJson>,
+  next_cursor: json.RawJson?,
+  has_more: Bool,
+}
 
 // An empty id is refused, since each workout that had it would replace the last.
 type Id = Text where not it.is_empty(), "can't be empty"
-data IdJson is Json { id: Id }
+data IdJson is Json { id: json.RawJson }
 
 data WorkoutJson is Json {
-  id: Id,
+  id: json.RawJson,
   start: Timestamp,
   end: Timestamp,
   heart_rate: List<ReadingJson> = [],
@@ -33,8 +35,19 @@ data WorkoutJson is Json {
 // A sensor that has lost contact reports 0 or null.
 data ReadingJson { time: Timestamp, bpm: json.Number? }
 
-// Fails if a workout has no usable id, since the log couldn't name what was lost.
+// Fails if the cursor isn't usable, or a workout's id, since the log couldn't name what was lost.
 pub fn PageJson.to_page(self, tracker: Tracker, take cursor: Text?) -> Page {
+  var next_cursor = if @next_cursor is some(sent) {
+    read_exactly<Text?>(sent, "next_cursor")
+  } else {
+    none
+  }
+
+  if next_cursor == "" { next_cursor = none }
+  if @has_more and next_cursor is none {
+    fail json.Error { path: "", reason: "has more pages, but no next_cursor" }
+  }
+
   var workouts = List<Version>()
   for position, sent in @workouts {
     workouts.push(read_version(sent, tracker) catch e {
@@ -42,31 +55,38 @@ pub fn PageJson.to_page(self, tracker: Tracker, take cursor: Text?) -> Page {
     })
   }
 
-  Page {
-    tracker,
-    cursor,
-    workouts,
-    next_cursor: if @next_cursor == "" { none } else { @next_cursor },
-    has_more: @has_more,
-  }
+  Page { tracker, cursor, workouts, next_cursor, has_more: @has_more }
 }
 
 fn read_version(sent: json.RawJson, tracker: Tracker) -> Version {
   workout = sent.decode<WorkoutJson>() catch e {
-    key = Key { tracker, id: sent.decode<IdJson>().id }
+    key = read_key(sent.decode<IdJson>().id, tracker)
     return :unreadable(key, "{e.path} {e.reason.unquoted()}")
   }
 
-  :readable(workout.to_workout(tracker))
+  :readable(workout.to_workout(read_key(workout.id, tracker)))
 }
 
-fn WorkoutJson.to_workout(self, tracker: Tracker) -> Workout {
+fn read_key(id: json.RawJson, tracker: Tracker) -> Key {
+  Key { tracker, id: read_exactly<Id>(id, "id") }
+}
+
+// `decode` alone takes half a surrogate pair for U+FFFD, so two strings could read alike.
+fn read_exactly<T: Json + Owned>(sent: json.RawJson, path: Str) -> T {
+  if json.has_lone_surrogate(sent.text()) {
+    fail json.Error { path, reason: "has half of a surrogate pair" }
+  }
+
+  sent.decode<T>() catch e { fail json.Error { ..e, path } }
+}
+
+fn WorkoutJson.to_workout(self, key: Key) -> Workout {
   readings = @heart_rate.filter_map(reading => Reading {
     at: second_of(reading.time),
     bpm: try bpm_of(try reading.bpm),
   })
 
-  Workout(Key { tracker, id: @id }, second_of(@start), second_of(@end), readings)
+  Workout(key, second_of(@start), second_of(@end), readings)
 }
 
 // Rounds down. The nearest float to 139.99… may be 140, so that's checked against the digits.

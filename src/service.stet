@@ -80,8 +80,9 @@ fn Service.fetch(self, cursor: Text?, edit ledger: Ledger) -> Page {
 
         return body.to_page(@tracker, cursor) catch e {
           if response.maybe_truncated and retries.wait() { continue }
+          place = if e.path.is_empty() { "" } else { "{e.path}: " }
           fail NoPage {
-            reason: "{e.path}: the response isn't the expected JSON: {e.reason.unquoted()}",
+            reason: "{place}the response isn't the expected JSON: {e.reason.unquoted()}",
           }
         }
       }

@@ -1,7 +1,9 @@
 // These tests run the real main on workouts that can't be read or can't be true.
 import json
 import server/scenarios { CommandResult, Peers, read_file, run_command, set_peer, write_file }
-import ./feeds { Feeds, at, log_text, reading, sessions, set_aside, steady, with_feeds, workout }
+import ./feeds {
+  Feeds, at, log_text, reading, readings_every, sessions, set_aside, steady, with_feeds, workout,
+}
 import ./first_release
 import ./workout as workouts { Key }
 
@@ -17,6 +19,28 @@ test "a heart rate with a fraction is rounded down, and a negative one is ignore
     Peers.watch.pages = [[workout("a", "07:00:00", "07:01:00", readings)]]
     expect run_command(command).exit_code == 0
     expect sessions() == ["watch a: 0:00 1:00 0:00 0:00 0:00, 0:00 unmeasured"]
+  })
+}
+
+test "a null in place of a reading is ignored, but a number there sets its workout aside" {
+  with_feeds(() => {
+    var readings = readings_every(5s, "07:00:00", "08:00:00", "150")
+    readings[100] = "null"
+    Peers.watch.pages = [
+      [
+        workout("a", "07:00:00", "08:00:00", readings),
+        workout("b", "09:00:00", "10:00:00", ["null"]),
+      ],
+    ]
+    run = run_command(command)
+    expect run.exit_code == 0 and run.stderr == ""
+    expect sessions() == [
+      "watch a: 0:00 0:00 60:00 0:00 0:00, 0:00 unmeasured",
+      "watch b: 60:00 0:00 0:00 0:00 0:00, 60:00 unmeasured",
+    ]
+
+    Peers.watch.pages.push([workout("c", "11:00:00", "12:00:00", ["150"])])
+    expect run_command(command).exit_code == 0 and set_aside() == ["watch c: unreadable"]
   })
 }
 

@@ -105,6 +105,50 @@ test "an ignored reading doesn't hide another in the same second" {
   expect heart_rates(each("0", "null", "-1", "0.5", "301", "65535") + next) == [130]
 }
 
+// What a service may put in a list of readings.
+type Entry = pulse(Bpm) | null | null_bpm | no_bpm | junk(Junk)
+
+table Junk  | json: Str {
+  number    | "150"
+  word      | `"null"`
+  falsehood | "false"
+  list      | "[null]"
+  empty     | "\{\}"
+  null_time | `{"time": null, "bpm": null}`
+}
+
+fn Entry.json(self, second: Int) -> Text {
+  time = "\"time\": \"{Moment.from_seconds(second)}\""
+  match self {
+    :pulse(bpm) => "\{{time}, \"bpm\": {bpm}\}"
+    :null => "null"
+    :null_bpm => "\{{time}, \"bpm\": null\}"
+    :no_bpm => "\{{time}\}"
+    :junk(junk) => junk.json
+  }
+}
+
+test "a missing reading, however it's written, costs no other, and only junk costs the workout" (
+  entries: List<Entry>,
+) {
+  var sent = List<Text>(), kept = List<Reading>()
+  for at, entry in entries {
+    sent.push(entry.json(at))
+    if entry is :pulse(bpm) { kept.push(Reading { at, bpm }) }
+  }
+
+  page = page_of(
+    `{"id": "7", "start": "1970-01-01T00:00:00Z", "end": "1970-01-02T00:00:00Z", "heart_rate": [`
+      + sent.join(", ")
+      + "]\}"
+  )
+  if entries.any(entry => entry is :junk(_)) {
+    expect parse(page).workouts is [:unreadable(_, _)]
+  } else {
+    expect only_workout(page).readings == kept
+  }
+}
+
 // ## Ids and cursors
 
 // A piece of a JSON string, and the UTF-16 units that the service means by it.

@@ -24,7 +24,7 @@ Rules 4 and 5 cover dry runs too, so a dry run saves the record of requests. The
 ## Other rules
 - Times are rounded down to whole seconds. Workouts that only touch aren't merged. Two that overlap are, even from the same service.
 - A session is cut into stretches where a workout starts or ends, at both ends of a gap of over a minute in a workout's readings, and where a reading runs out. Only workouts that have a heart rate in a stretch compete for it, and the one with more readings in the whole stretch wins, however long that is. The strap wins a tie, and then the earlier workout.
-- A reading that's null, outside its workout, or in the same second as one that's listed before it is ignored.
+- A reading that's null, has a null `bpm`, is outside its workout, or is in the same second as one that's listed before it is ignored.
 - A workout whose id comes again from the same service replaces the old version, whichever of them is set aside.
 - A workout that doesn't end after it starts is in no session. The log lists it under `workouts_without_length`.
 - The 7-day limit is on a workout's length in those whole seconds, and not on a session's. A workout that's both too long and unreadable is `unreadable`.

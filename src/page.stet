@@ -29,10 +29,10 @@ data WorkoutJson is Json {
   id: json.RawJson,
   start: Timestamp,
   end: Timestamp,
-  heart_rate: List<ReadingJson> = [],
+  heart_rate: List<ReadingJson?> = [],
 }
 
-// A sensor that has lost contact reports 0 or null.
+// A sensor that has lost contact reports a bpm of 0 or null, or null in place of the reading.
 data ReadingJson { time: Timestamp, bpm: json.Number? }
 
 // Fails if the cursor isn't usable, or a workout's id, since the log couldn't name what was lost.
@@ -82,8 +82,8 @@ fn read_exactly<T: Json + Owned>(sent: json.RawJson, path: Str) -> T {
 
 fn WorkoutJson.to_workout(self, key: Key) -> Workout {
   readings = @heart_rate.filter_map(reading => Reading {
-    at: second_of(reading.time),
-    bpm: try bpm_of(try reading.bpm),
+    at: second_of(try reading?.time),
+    bpm: try bpm_of(try reading?.bpm),
   })
 
   Workout(key, second_of(@start), second_of(@end), readings)

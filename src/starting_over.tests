@@ -5,7 +5,7 @@ import server/scenarios {
   Behavior, CommandResult, HostProcess, Peers, main_host, run_command, set_peer_behavior,
   start_command, wait,
 }
-import ./feeds { Feeds, sessions, steady, with_feeds, workout, wrong_account }
+import ./feeds { Feeds, log_text, sessions, steady, with_feeds, workout, wrong_account }
 
 with scenarios, Peers = Feeds {}
 
@@ -196,5 +196,26 @@ test "a sync that's pulling from a deleted folder stops with 3, whatever the ser
     wait(5s)
     io.remove_tree("data/watch")
     expect first.wait_for_exit(6s) == 3 and not io.exists("data/watch")
+  })
+}
+
+// ## The log afterward
+
+fn refuse_all() {
+  (Peers.watch.refused_page, Peers.strap.refused_page) = (0, 0)
+}
+
+test "the log loses a deleted folder's only workout, even if both services refuse" {
+  with_feeds(() => {
+    Peers.watch.pages = [[steady("a", "07:00:00", "08:00:00", "150")]]
+    expect run_command(sync).exit_code == 0
+    io.remove_tree("data/watch")
+
+    refuse_all()
+    expect run_command(sync.replace("200", "180")).exit_code == 1
+    expect sessions().is_empty() and log_text().contains(`"max_heart_rate": 180`)
+
+    expect run_command(sync.replace("data", "new").replace("200", "180")).exit_code == 1
+    expect not io.exists("new/log.json") and run_command("new --report day").exit_code == 3
   })
 }

@@ -2,8 +2,8 @@
 import io
 import sim
 import server/scenarios {
-  Behavior, CommandResult, HostProcess, Peers, main_host, run_command, set_peer_behavior,
-  start_command, wait,
+  Behavior, CommandResult, HostProcess, PeerResponse, Peers, main_host, run_command, set_peer,
+  set_peer_behavior, start_command, wait,
 }
 import ./feeds { Feeds, log_text, sessions, steady, with_feeds, workout, wrong_account }
 
@@ -201,21 +201,46 @@ test "a sync that's pulling from a deleted folder stops with 3, whatever the ser
 
 // ## The log afterward
 
-fn refuse_all() {
-  (Peers.watch.refused_page, Peers.strap.refused_page) = (0, 0)
-}
-
 test "the log loses a deleted folder's only workout, even if both services refuse" {
   with_feeds(() => {
     Peers.watch.pages = [[steady("a", "07:00:00", "08:00:00", "150")]]
     expect run_command(sync).exit_code == 0
     io.remove_tree("data/watch")
 
-    refuse_all()
+    for name in ["watch", "strap"] { set_peer(name, :status(401)) }
     expect run_command(sync.replace("200", "180")).exit_code == 1
     expect sessions().is_empty() and log_text().contains(`"max_heart_rate": 180`)
 
     expect run_command(sync.replace("data", "new").replace("200", "180")).exit_code == 1
     expect not io.exists("new/log.json") and run_command("new --report day").exit_code == 3
+  })
+}
+
+type LogFile = kept | damaged | removed
+
+test "whatever is deleted, a sync that gets no page leaves the log true to what's left" {
+  kept: List<Str> = each([], ["watch"], ["strap"], ["watch", "strap"])
+  log = each(LogFile.all)
+  response = each(PeerResponse.status(401), :status(503), :down, :stall)
+  with_feeds(() => {
+    Peers.watch.pages = [[workout("a", "07:00:00", "08:00:00")]]
+    Peers.strap.pages = [[workout("a", "09:00:00", "10:00:00")]]
+    expect run_command(sync).exit_code == 0
+
+    for name in ["watch", "strap"] {
+      if not kept.has(name) { io.remove_tree("data/{name}") }
+      set_peer(name, response)
+    }
+
+    if log is :damaged { io.save("data/log.json", "?") }
+    if log is :removed { io.remove("data/log.json") }
+    expect run_command(sync.replace("200", "180")).exit_code == 1
+
+    if log is :removed and kept.is_empty() {
+      expect not io.exists("data/log.json")
+    } else {
+      expect logged_names() == kept.map(name => "{name} a")
+      expect log_text().contains(`"max_heart_rate": 180`)
+    }
   })
 }

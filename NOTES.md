@@ -47,5 +47,6 @@ Rules 4 and 5 cover dry runs too, so a dry run saves the record of requests. The
 - A report's range defaults to the days of the first session's first second and the last session's last second. If that leaves no range, there's only the heading and any `total` row.
 - A local date just outside the years 0 to 9999 is reported too, as `-0001-12-31` or `10000-01-01`.
 - A report needs the log to exist, and the saved workouts. It doesn't read positions or the record of requests, and a damaged log doesn't stop it if `--max-heart-rate` is given.
+- If there's no log yet and no workout is saved, a sync writes none until it gets a page.
 - After a service's folder is deleted, the log names its workouts until the next sync. A report goes by the saved workouts, so it leaves them out and exits with 0. A dry run's first figures leave them out too.
 - A time zone's name is case-sensitive. Its rules are the machine's, or the program's own copy if the machine has none for it. Without `--time-zone`, a `TZ` that's unknown exits with 2.

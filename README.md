@@ -51,7 +51,7 @@ data/log.json lists the `sessions` in order. Minutes are written as minutes:seco
 
 A workout is set aside as `too_long` if it lasts more than 7 days, and as `unreadable` if it has an id but anything else in it can't be read. It's then in no session, and the sync goes on past it. The run that pulls it counts it, says what's wrong on standard error, and doesn't exit with 1 for it. `workouts_set_aside` lists each one's `service`, `id` and `reason` until a usable version replaces it, with the watch's first and then by id.
 
-Each sync makes the log afresh from data/watch/ and data/strap/, which hold each service's workouts and position. So it corrects earlier sessions without pulling them again, even if neither service answers.
+Each sync makes the log afresh from data/watch/ and data/strap/, which hold each service's workouts and position. So it corrects earlier sessions without pulling them again, even if neither service answers or no workouts are left.
 
 To pull everything from a service again, delete its folder. A sync that's still pulling from it then stops with 3, once any wait is over, and saves nothing in a new folder of that name. The next starts over. The same goes for a sync or a dry run if you delete all of data. That holds even for a deletion in the instant before a save, unless you've made log.json a link: that one save of the log can then reach the new folder, until the next sync replaces it.
 

@@ -91,7 +91,7 @@ fn services_from(watch_allowance: Allowance, strap_allowance: Allowance) -> List
 fn sync_folder(path: Path, services: [Service], max_bpm: MaxBpm, is_dry_run: Bool) -> Synced {
   // Syncing starts from a logbook that has every workout which was read from either service's
   // folder.
-  claim before sync.sync(_, loaded) {
+  claim before sync.sync(_, loaded, _) {
     (every tracker in Tracker.all { Folder.workouts(tracker: tracker) returned _ })
       and every Folder.workouts(_, _) returned saved {
         every workout in saved { loaded.copies_of(workout.key()) == 1 }
@@ -100,7 +100,7 @@ fn sync_folder(path: Path, services: [Service], max_bpm: MaxBpm, is_dry_run: Boo
 
   // In either kind of run, the totals are those of that logbook, before and after the one sync.
   claim sync.sync.calls.size <= 1
-  claim before sync.sync(_, loaded) {
+  claim before sync.sync(_, loaded, _) {
     last Logbook.totals(counted) returned _ and counted == loaded
   }
 
@@ -111,7 +111,7 @@ fn sync_folder(path: Path, services: [Service], max_bpm: MaxBpm, is_dry_run: Boo
   }
 
   claim if succeeds {
-    any sync.sync(_, left) returned outcomes {
+    any sync.sync(_, left, _) returned outcomes {
       result.outcomes == outcomes and result.at_end == left.totals()
     }
   }
@@ -129,12 +129,13 @@ fn sync_folder(path: Path, services: [Service], max_bpm: MaxBpm, is_dry_run: Boo
     ledger: folder.ledger(service.tracker),
   })
 
+  has_log = folder.has_log()
   at_start = logbook.totals()
   outcomes = with Http = client.new_pool(quiet: true) {
     if is_dry_run {
-      with Store = DryFolder { folder } { sync.sync(sources, edit logbook) }
+      with Store = DryFolder { folder } { sync.sync(sources, edit logbook, has_log) }
     } else {
-      with Store = folder { sync.sync(sources, edit logbook) }
+      with Store = folder { sync.sync(sources, edit logbook, has_log) }
     }
   }
 

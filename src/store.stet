@@ -217,6 +217,8 @@ fn read_workout(path: Path) -> Version {
   bytes.try_decode<WorkoutFile>(io.read(path))?.latest else fail Damaged { path }
 }
 
+pub fn Folder.has_log(self) -> Bool { io.exists(log_path(@top.path)) }
+
 pub fn Folder.cursor(self, tracker: Tracker) -> Text? {
   read_json<Position>("{tracker_path(@top.path, tracker)}/{position_name}")?.cursor
 }

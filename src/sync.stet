@@ -17,11 +17,11 @@ pub data Source { service: Service, cursor: Text?, ledger: Ledger }
 pub data Outcome { tracker: Tracker, workouts: Int = 0, failure: Text? = none }
 
 // One service's failure doesn't stop the other, but a failure to save stops both.
-pub fn sync(sources: [Source], edit logbook: Logbook) -> List<Outcome> {
-  claim before rewrite_log(given) { given == old logbook }
+pub fn sync(sources: [Source], edit logbook: Logbook, has_log: Bool) -> List<Outcome> {
+  claim before rewrite_log(given, _) { given == old logbook }
   claim before record_all(_, _, given) { given.is_after(old logbook, []) }
 
-  rewrite_log(edit logbook)
+  rewrite_log(edit logbook, has_log)
 
   (_, outcomes) = queue.Queue<Page>.new(1).with_handle(
     pages => tasks.all(
@@ -38,8 +38,9 @@ pub fn sync(sources: [Source], edit logbook: Logbook) -> List<Outcome> {
   outcomes
 }
 
-// The last run's log may go by other rules, and a page may be a long time coming, or never come.
-fn rewrite_log(edit logbook: Logbook) {
+// The last run's log may go by other rules or name deleted workouts, and a page may be a long time
+// coming, or never come.
+fn rewrite_log(edit logbook: Logbook, has_log: Bool) {
   claim before store.save(item) {
     item is :log(log)
       and any Logbook.log(current) returned made {
@@ -49,7 +50,7 @@ fn rewrite_log(edit logbook: Logbook) {
 
   claim logbook.is_after(old logbook, [])
 
-  if not logbook.is_empty() { store.save(:log(logbook.log())) }
+  if has_log or not logbook.is_empty() { store.save(:log(logbook.log())) }
 }
 
 fn pull(

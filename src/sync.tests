@@ -22,7 +22,7 @@ fn sync_with(
   )
   with_script(watch, strap, () => {
     var logbook = Logbook(200)
-    some(sync(sources, edit logbook)) catch _ { none }
+    some(sync(sources, edit logbook, has_log: false)) catch _ { none }
   })
 }
 

@@ -191,6 +191,23 @@ test "a service that's down doesn't keep the other's workouts out" {
   })
 }
 
+test "a redirect and a page with null for its workouts are reported as what the services did" {
+  with_services(() => {
+    set_peer_behavior("watch", Behavior { response: :status(302), headers: [("location", "/new")] })
+    set_peer_behavior("strap", Behavior {
+      response: :status(200),
+      body: `{"workouts": null, "has_more": false}`,
+    })
+
+    run = run_command(command)
+    expect run.exit_code == 1
+      and run.stderr.lines() == [
+        "workout-sync: watch isn't up to date: it answered with a redirect (302), which isn't followed",
+        "workout-sync: strap isn't up to date: the response isn't the expected JSON: workouts is null",
+      ]
+  })
+}
+
 test "the whole log is written again, with the maximum heart rate of the latest run" {
   with_services(() => {
     expect run_command(command).exit_code == 0

@@ -201,3 +201,35 @@ test "pages that go round in a circle are given up on" {
   expect pull_from([page(["a"], "1"), page([], "2"), page([], "1")]).result
     == ["a", "its pages go round in a circle"]
 }
+
+// ## What the user is told
+
+// The failure names nothing of the code's, and doesn't say what to do about it.
+fn expect_plain_failure(replies: [List<Step>]) {
+  [told] = pull_from(replies).result else panic("there's one failure")
+  words = told.replace("has_more", "").replace("next_cursor", "")
+  expect not ["_", ".", "`", "default", "send ", "give "].any(mark => words.contains(mark))
+}
+
+test "a status that's no page is reported with no advice for a programmer" {
+  status = each(300..=599)
+  is_retried = status is 408 | 429 | 499 | 500..=599
+  refusal = raw_reply(status, ["location: /new", "content-length: 0"])
+  expect_plain_failure(List.filled(if is_retried { 5 } else { 1 }, refusal))
+}
+
+test "a page with any value in any field is reported with no advice for a programmer" {
+  value = each("null", "7", `"7"`, "[null]", "\{\}", "NaN", "-Infinity", "/**/ 7", "'7'", "[7,]")
+  body = each(
+    value,
+    "\{\"workouts\": {value}, \"has_more\": false\}",
+    "\{\"workouts\": [], \"has_more\": {value}\}",
+    "\{\"workouts\": [], \"has_more\": true, \"next_cursor\": [{value}]\}",
+  )
+  expect_plain_failure([reply(200, body)])
+}
+
+test "a reply that's too large is reported with no advice for a programmer" {
+  head: List<Text> = each(["content-length: {2 << 30}"], List.filled(100_000, "x-padding: 0"))
+  expect_plain_failure([raw_reply(200, head)])
+}

@@ -35,7 +35,7 @@ Rules 4 and 5 cover dry runs too, so a dry run saves the record of requests. The
 - A run's maximum heart rate applies to the whole log, including earlier sessions.
 - A page that isn't valid JSON can't be read, wherever the error is, even inside a workout.
 - A page that can't be read or has a workout with no usable id, or pages that go round in a circle, stop that service, and its position stays before them. If the last page has no cursor, the next run pulls that page again.
-- A page is tried five times after a 429, a 408, a 5xx, no answer or one that may have been cut short, and once after any other refusal. Each try has 60 seconds and up to 1 GiB. Redirects aren't followed.
+- A page is tried five times after a 408, a 425, a 429, a 499, a 5xx, no answer or one that may have been cut short, and once after any other refusal. Each try has 60 seconds and up to 1 GiB. Redirects aren't followed.
 - Every try counts against the allowance, from when it ended. One that may still be on its way, as after an error, counts for 60 seconds longer. One that a killed run left open counts from 60 seconds after the next run starts, however much later that is.
 - A run sleeps through any wait, however long, and says so on standard error if it's 5 seconds or more. To drop a wait that a service asked for by mistake, delete its `-requests.json` file.
 - A second sync or dry run on the same folder is refused, and doesn't wait for the first, whichever kind that is. Two at once could exceed an allowance. The one that's refused changes nothing on disk.

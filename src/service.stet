@@ -17,6 +17,7 @@ pub data NoPage { reason: Text }
 
 const max_attempts = 5
 const shortest_announced_wait = 5s
+const unexpected_json = "the response isn't the expected JSON"
 
 // The ledger goes by the date, so that it can outlast a run. The limiter does the waiting, and
 // with the pacer it still holds to the allowance if the date jumps during a run.
@@ -71,26 +72,35 @@ fn Service.fetch(self, cursor: Text?, edit ledger: Ledger) -> Page {
   path: Url = if cursor is some(after) { "/workouts?cursor={after}" } else { "/workouts" }
   var retries = Backoff.new(max_attempts, first_delay: 1s)
   loop {
-    match @send_in_turn(path, edit ledger).verdict() {
+    sent = @send_in_turn(path, edit ledger)
+    match sent.verdict() {
       :done(response) => {
         body = response.parse_json<PageJson>() catch e {
           if response.maybe_truncated and retries.wait() { continue }
-          fail NoPage { reason: e.operator_message() }
+
+          fail NoPage { reason: without_advice(e.operator_message()) }
         }
 
         return body.to_page(@tracker, cursor) catch e {
           if response.maybe_truncated and retries.wait() { continue }
           place = if e.path.is_empty() { "" } else { "{e.path}: " }
-          fail NoPage {
-            reason: "{place}the response isn't the expected JSON: {e.reason.unquoted()}",
-          }
+          fail NoPage { reason: "{place}{unexpected_json}: {e.reason.unquoted()}" }
         }
       }
-      :give_up(e, _) => fail NoPage { reason: e.operator_message() }
+      :give_up(e, _) => fail NoPage { reason: sent.describe(e) }
       :retry(e) | :busy(e) | :outcome_unknown(e) => {
-        if not retries.wait() { fail NoPage { reason: e.operator_message() } }
+        if not retries.wait() { fail NoPage { reason: sent.describe(e) } }
       }
     }
+  }
+}
+
+// The JSON reader has advice for a programmer on a list that's null, and on NaN.
+fn without_advice(message: Str) -> Text {
+  if message.starts_with("workouts: {unexpected_json}: is null") {
+    "{unexpected_json}: workouts is null"
+  } else {
+    message.replace(" (send null or a string)", "")
   }
 }
 

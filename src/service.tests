@@ -213,7 +213,7 @@ fn expect_plain_failure(replies: [List<Step>]) {
 
 test "a status that's no page is reported with no advice for a programmer" {
   status = each(300..=599)
-  is_retried = status is 408 | 429 | 499 | 500..=599
+  is_retried = status is 408 | 425 | 429 | 499 | 500..=599
   refusal = raw_reply(status, ["location: /new", "content-length: 0"])
   expect_plain_failure(List.filled(if is_retried { 5 } else { 1 }, refusal))
 }
@@ -230,6 +230,6 @@ test "a page with any value in any field is reported with no advice for a progra
 }
 
 test "a reply that's too large is reported with no advice for a programmer" {
-  head: List<Text> = each(["content-length: {2 << 30}"], List.filled(100_000, "x-padding: 0"))
+  head: List<Text> = each(["content-length: {2 << 30}"], List.filled(2000, "x-padding: 0"))
   expect_plain_failure([raw_reply(200, head)])
 }

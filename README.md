@@ -21,7 +21,7 @@ Allowances and waits carry over from one run to the next by the machine's date, 
 - it's given another folder, or those files were deleted
 - the earlier run was killed, or stopped with 3, while a reply that asked it to wait was arriving, which can take up to 60 seconds
 
-It exits with 0 if both services are up to date, 1 if one failed (the other is still synced), 2 for a bad option or setting, and 3 if the folder is in use, damaged, deleted during the run or can't be written.
+It exits with 0 if both services are up to date, 1 if one failed (the other is still synced), 2 for a bad option or setting, and 3 if the folder is in use, damaged, deleted during the run or can't be written. If all that failed is writing its output, as on a full disk, it exits with 101, or with 141 if that's a pipe whose reader has gone. The sync itself is saved. Reports and dry runs have those two codes as well.
 
 ## Dry runs
 

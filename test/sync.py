@@ -163,3 +163,9 @@ with subprocess.Popen(report_command("day --from 0000-01-01 --to 9999-12-31"), s
         pass
 assert longest.returncode == 0 and count == 3_652_425 + 2, count
 assert line.split()[:2] == [b"total", str(DAYS).encode()], line
+
+# Output that can't be written has an exit code of its own.
+if os.path.exists("/dev/full"):
+    with open("/dev/full", "w") as full:
+        for words in command, [*command, "--dry-run"], report_command("month"):
+            assert subprocess.run(words, timeout=300, stdout=full, stderr=subprocess.DEVNULL).returncode == 101, words

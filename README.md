@@ -131,7 +131,7 @@ That a sync then gets the same workouts from the same replies is only tested, an
 **The saved position.**
 
 - The position moves past a page only after the page's workouts are saved, and then the log. That log has the latest version of every workout so far, once each, in a session or in one of its lists.
-- A position is saved only if the folder still has the one that the page started from. It's read just before, so a change in that instant isn't noticed.
+- A position is saved only if the folder still has the one that the page started from. It's read just before, so a backup that's put back in that instant isn't noticed.
 - Each page is asked for from where the one before it ended. That no page is skipped between being pulled and being saved isn't proved, but is checked on every page: the run would stop before saving one that's out of order. That a page keeps all its workouts on the way is only tested.
 - A saved workout's bytes read back as the same workout, and a run starts with a version of every workout that it read. Writing the files is only tested, as is getting them back after a kill or a power cut, and reading an earlier release's files.
 
@@ -145,4 +145,4 @@ These proofs trust the standard library's limiter to wait as long as it's told t
 
 ## What's only tested
 
-Besides those: reading the services' JSON and `Retry-After`, reporting a workout that's set aside, putting a cursor in a URL, retries, writing the log's JSON, and the command as a whole. The log and a report's figures are also compared with a model that goes second by second. A dry run is compared with the sync that follows it, on generated pages. Fake services check their allowances while runs are killed, lose power, fill the disk and lose replies. test/sync.py runs the built program on a year of daily workouts. With ten years (`DAYS=3650`), it took under a minute, 400 MB of memory and 160 MB of disk, and a report on them took about a second and 340 MB. A dry run of all ten years took 40 seconds and 380 MB. The longest report, with a row for each day of 10,000 years, took 6 seconds and 730 MB. test/framing.py runs it on pages that are cut short, over http and https, and needs openssl.
+Besides those: reading the services' JSON and `Retry-After`, that no two ids read alike, stopping when a folder is deleted, that a refused run changes nothing, that each sync makes the log afresh, reporting a workout that's set aside, putting a cursor in a URL, retries, writing the log's JSON, and the command as a whole. The log and a report's figures are also compared with a model that goes second by second. A dry run is compared with the sync that follows it, on generated pages. Folders are deleted before each file operation of a run, and test/starting_over.py does that to the built program halfway through a page. Fake services check their allowances while runs are killed, lose power, fill the disk and lose replies. test/sync.py runs the built program on a year of daily workouts. With ten years (`DAYS=3650`), it took under a minute, 400 MB of memory and 160 MB of disk, and a report on them took about a second and 340 MB. A dry run of all ten years took 40 seconds and 380 MB. The longest report, with a row for each day of 10,000 years, took 6 seconds and 730 MB. test/framing.py runs it on pages that are cut short, over http and https, and needs openssl.

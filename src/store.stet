@@ -191,7 +191,7 @@ fn Folder.write_log(self, contents: [u8]) {
 // The lock doesn't stop the user from emptying or restoring a service's folder during a run. Its
 // position then isn't where the run left it, and the workouts before that may be gone.
 fn Folder.move_position(self, tracker: Tracker, from: Text?, to: Str) {
-  claim before Opened.save(_, _, _) {
+  claim before io.Folder.save(_, _, _, _, _) {
     last Folder.cursor(_, whose) returned found and whose == tracker and found == from
   }
 

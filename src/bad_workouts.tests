@@ -2,14 +2,13 @@
 import json
 import server/scenarios { CommandResult, Peers, read_file, run_command, set_peer, write_file }
 import ./feeds {
-  Feeds, at, log_text, reading, readings_every, sessions, set_aside, steady, with_feeds, workout,
+  Feeds, at, log_text, reading, readings_every, sessions, set_aside, steady, sync_command,
+  with_feeds, workout,
 }
 import ./first_release
 import ./workout as workouts { Key }
 
 with scenarios, Peers = Feeds {}
-
-const command = "data --watch-allowance 100/1s --strap-allowance 100/1s --max-heart-rate 200"
 
 // ## Workouts that can't be read
 
@@ -17,7 +16,7 @@ test "a heart rate with a fraction is rounded down, and a negative one is ignore
   with_feeds(() => {
     readings = [reading(at("07:00:00"), "139.5"), reading(at("07:00:30"), "-1")]
     Peers.watch.pages = [[workout("a", "07:00:00", "07:01:00", readings)]]
-    expect run_command(command).exit_code == 0
+    expect run_command(sync_command()).exit_code == 0
     expect sessions() == ["watch a: 0:00 1:00 0:00 0:00 0:00, 0:00 unmeasured"]
   })
 }
@@ -32,7 +31,7 @@ test "a null in place of a reading is ignored, but a number there sets its worko
         workout("b", "09:00:00", "10:00:00", ["null"]),
       ],
     ]
-    run = run_command(command)
+    run = run_command(sync_command())
     expect run.exit_code == 0 and run.stderr == ""
     expect sessions() == [
       "watch a: 0:00 0:00 60:00 0:00 0:00, 0:00 unmeasured",
@@ -40,7 +39,7 @@ test "a null in place of a reading is ignored, but a number there sets its worko
     ]
 
     Peers.watch.pages.push([workout("c", "11:00:00", "12:00:00", ["150"])])
-    expect run_command(command).exit_code == 0 and set_aside() == ["watch c: unreadable"]
+    expect run_command(sync_command()).exit_code == 0 and set_aside() == ["watch c: unreadable"]
   })
 }
 
@@ -49,7 +48,7 @@ const endless = `{"id": "x", "start": "2027-01-05T07:00:00Z", "end": null}`
 test "a workout with no end is set aside and reported once, and the rest of its page is used" {
   with_feeds(() => {
     Peers.watch.pages = [[endless, steady("b", "09:00:00", "09:30:00", "130")]]
-    run = run_command(command)
+    run = run_command(sync_command())
     expect run.exit_code == 0
       and run.stdout == "watch: 2 workouts pulled\nstrap: 0 workouts pulled\n"
     expect run.stderr == "watch: workout x is set aside as unreadable: end is null\n"
@@ -58,7 +57,7 @@ test "a workout with no end is set aside and reported once, and the rest of its 
     expect json.parse(log).at("workouts_set_aside").json()
       == `[{"service":"watch","id":"x","reason":"unreadable"}]`
 
-    rerun = run_command(command)
+    rerun = run_command(sync_command())
     expect rerun.exit_code == 0 and rerun.stderr == "" and log_text() == log
     expect Peers.watch.cursors == ["0", "1"]
   })
@@ -67,14 +66,14 @@ test "a workout with no end is set aside and reported once, and the rest of its 
 test "a workout's latest version replaces the old one, whichever of them is unreadable" {
   with_feeds(() => {
     Peers.watch.pages = [[endless, steady("b", "09:00:00", "09:30:00", "130")]]
-    expect run_command(command).exit_code == 0
+    expect run_command(sync_command()).exit_code == 0
 
     Peers.watch.pages.push([
       steady("x", "07:00:00", "07:10:00", "150"),
       steady("b", "09:00:00", "09:30:00", `"high"`),
     ])
     for _ in 0..2 {
-      expect run_command(command).exit_code == 0
+      expect run_command(sync_command()).exit_code == 0
       expect sessions() == ["watch x: 0:00 0:00 10:00 0:00 0:00, 0:00 unmeasured"]
       expect set_aside() == ["watch b: unreadable"]
     }
@@ -86,7 +85,7 @@ test "a workout with no id stops its service at that page" {
     nameless = `{"start": "2027-01-05T07:00:00Z", "end": "2027-01-05T07:30:00Z"}`
     Peers.watch.pages = [[workout("a", "09:00:00", "09:30:00"), nameless]]
     for _ in 0..2 {
-      run = run_command(command)
+      run = run_command(sync_command())
       expect run.exit_code == 1 and run.stderr.contains("workouts[1].id: ")
     }
 
@@ -114,12 +113,12 @@ test "half an emoji in an id or a cursor stops its service before that page" {
     Peers.watch.bodies[1] =
       "\{\"workouts\": [{second.join(", ")}], \"next_cursor\": {cursor}, \"has_more\": false\}"
 
-    run = run_command(command)
+    run = run_command(sync_command())
     expect run.exit_code == 1 and run.stdout.starts_with("watch: 1 workout pulled\n")
     expect run.stderr
       == "workout-sync: watch isn't up to date: {place}: the response isn't the expected JSON: has half of a surrogate pair\n"
     expect sessions() == ["watch a: {hour_in_zone_3}"] and set_aside().is_empty()
-    expect run_command(command).exit_code == 1 and Peers.watch.cursors == ["0", "1", "1"]
+    expect run_command(sync_command()).exit_code == 1 and Peers.watch.cursors == ["0", "1", "1"]
   })
 }
 
@@ -131,7 +130,7 @@ test "an id may have a whole emoji or a real U+FFFD, and an unused field half an
         named(`"run\ufffd"`, "09:00:00", "09:30:00"),
       ],
     ]
-    expect run_command(command).exit_code == 0
+    expect run_command(sync_command()).exit_code == 0
     expect sessions() == [
       "watch run\u{1f3c3}: {hour_in_zone_3}",
       "watch run\u{fffd}: 0:00 0:00 30:00 0:00 0:00, 0:00 unmeasured",
@@ -151,7 +150,7 @@ test "a heart rate that's below 1 or above 300 is ignored" {
       reading(at("07:01:45"), "301"),
     ]
     Peers.watch.pages = [[workout("a", "07:00:00", "07:02:00", readings)]]
-    run = run_command(command)
+    run = run_command(sync_command())
     expect run.exit_code == 0 and run.stderr == ""
     expect sessions() == ["watch a: 0:30 1:00 0:00 0:00 0:30, 0:30 unmeasured"]
     expect set_aside().is_empty()
@@ -172,7 +171,7 @@ test "a workout that starts in 1970 is set aside, and leaves earlier sessions as
       ],
     ]
     Peers.strap.pages = [[workout("s", "1970-01-01T00:00:00", "07:10:00")]]
-    run = run_command(command)
+    run = run_command(sync_command())
     expect sessions() == earlier_sessions and set_aside() == ["strap s: too_long"]
     expect run == CommandResult {
       stdout: "watch: 2 workouts pulled\nstrap: 1 workout pulled\n",
@@ -185,7 +184,7 @@ test "a workout may last 7 days, but not a second longer" {
   with_feeds(() => {
     Peers.watch.pages = [[workout("w", "07:00:00", "2027-01-12T07:00:00")]]
     Peers.strap.pages = [[workout("s", "07:00:00", "2027-01-12T07:00:01")]]
-    expect run_command(command).exit_code == 0
+    expect run_command(sync_command()).exit_code == 0
     expect sessions() == ["watch w: 10080:00 0:00 0:00 0:00 0:00, 10080:00 unmeasured"]
     expect set_aside() == ["strap s: too_long"]
   })
@@ -215,7 +214,7 @@ test "both limits apply to workouts that were saved without them, even if no ser
       for name in ["watch", "strap"] { set_peer(name, :status(401)) }
     }
 
-    run = run_command(command)
+    run = run_command(sync_command())
     expect run.exit_code == Int(is_down) and not run.stderr.contains("set aside")
     expect sessions() == earlier_sessions + ["watch c: 1:00 0:00 0:00 0:00 0:00, 1:00 unmeasured"]
     expect set_aside() == ["strap s: too_long"]
@@ -294,7 +293,7 @@ fn check_history(runs: [List<Draft>]) {
     var latest = Map<Text, Draft>()
     for drafts in runs {
       add_pages(drafts)
-      run = run_command(command)
+      run = run_command(sync_command())
       bad = drafts.filter(draft => draft.reason() is not none)
       expect run.exit_code == 0 and run.stderr.count("\n") == bad.size
       for draft in bad {
@@ -312,7 +311,7 @@ fn check_history(runs: [List<Draft>]) {
     if runs.is_empty() { return }
     (Peers.watch.pages, Peers.strap.pages) = ([], [])
     add_pages(latest.values().filter(draft => draft.reason() is none))
-    expect run_command(command.replace("data", "others")).exit_code == 0
+    expect run_command(sync_command("others")).exit_code == 0
     expect sessions_in("data") == sessions_in("others")
   })
 }
@@ -340,18 +339,18 @@ test "whatever fails, a position passes a bad workout only once it's listed and 
   set_time_limit(120s)
   with_feeds(() => {
     Peers.watch.pages = [[workout("x", "07:00:00", "07:10:00")]]
-    expect run_command(command).exit_code == 0
+    expect run_command(sync_command()).exit_code == 0
 
     Peers.watch.pages.push([endless, workout("y", "1970-01-01T00:00:00", "07:10:00")])
     listed: List<Text> = ["watch x: unreadable", "watch y: too_long"]
-    run = simulate(() => run_command(command))
+    run = simulate(() => run_command(sync_command()))
     if read_file("data/watch/position.json") != `{"cursor":"1"}` {
       expect set_aside() == listed and sessions().is_empty()
       expect run.stderr.contains("workout x is set aside")
         and run.stderr.contains("workout y is set aside")
     }
 
-    expect run_command(command).exit_code == 0
+    expect run_command(sync_command()).exit_code == 0
     expect set_aside() == listed and sessions().is_empty()
   })
 }

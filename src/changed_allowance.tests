@@ -1,18 +1,19 @@
 // These tests run the real main several times on one folder, with different allowances.
 import server/scenarios { Peers, run_command, start_command, wait }
-import ./feeds { Feeds, with_feeds }
+import ./feeds { Feeds, Quota, sync_command, with_feeds }
 
 with scenarios, Peers = Feeds {}
 
-fn sync_at(allowance: Str) {
-  expect run_command("data --watch-allowance {allowance} --strap-allowance 100/1s").exit_code == 0
+fn sync_at(requests: Int, window: Duration) {
+  Peers.watch.allowance = Quota { requests, window }
+  expect run_command(sync_command()).exit_code == 0
 }
 
 test "a run with a longer window counts the requests that were sent under a shorter one" {
   with_feeds(() => {
     Peers.watch.pages = [[], [], []]
-    sync_at("1/1s")
-    sync_at("3/8s")
+    sync_at(1, 1s)
+    sync_at(3, 8s)
     heard = Peers.watch.heard
     expect heard.size == 4 and 8s <= heard[3] - heard[0] < 9s
   })
@@ -42,9 +43,8 @@ test "however the allowance changes, each request goes just when its own has roo
         due = max(due, blocking + rerun.window.length)
       }
 
-      process = start_command(
-        "data --watch-allowance {rerun.requests}/{rerun.window.length} --strap-allowance 100/1s"
-      )
+      Peers.watch.allowance = Quota { requests: rerun.requests, window: rerun.window.length }
+      process = start_command(sync_command())
       expect process.wait_for_exit(25h) == 0
       expect Peers.watch.heard.size == earlier.size + 1
       expect due <= Peers.watch.heard[earlier.size] < due + 1s

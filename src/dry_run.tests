@@ -5,12 +5,12 @@ import server/scenarios {
   Behavior, CommandResult, Peers, main_host, read_file, run_command, set_peer, set_peer_behavior,
   start_command, wait, write_file,
 }
-import ./feeds { Feeds, log_text, sessions, set_aside, steady, with_feeds, workout }
+import ./feeds {
+  Feeds, Quota, log_text, sessions, set_aside, steady, sync_command, with_feeds, workout,
+}
 import ./workout as workouts { Tracker }
 
 with scenarios, Peers = Feeds {}
-
-const sync = "data --watch-allowance 100/1s --strap-allowance 100/1s"
 
 // Every file but the records of requests.
 fn kept_files() -> Map<Text, List<u8>> {
@@ -22,7 +22,7 @@ fn kept_files() -> Map<Text, List<u8>> {
 // Checks that the run leaves those as they were.
 fn dry_run(options: Str = "") -> CommandResult {
   before = kept_files()
-  run = run_command("{sync} --dry-run {options}")
+  run = run_command("{sync_command(max_bpm: none)} --dry-run {options}")
   expect kept_files() == before
   run
 }
@@ -37,9 +37,7 @@ fn printed(watch: Str, strap: Str, session_counts: Str, minutes: Str) -> Command
   CommandResult { stdout: lines.join("\n") + "\n" }
 }
 
-fn sync_for_real() {
-  expect run_command("{sync} --max-heart-rate 200").exit_code == 0
-}
+fn sync_for_real() { expect run_command(sync_command()).exit_code == 0 }
 
 // Returns the number of sessions and their minutes, from a report's total.
 fn reported_total() -> (Text, Text) {
@@ -69,7 +67,7 @@ test "a dry run shows what's new, as often as it's run, and a sync then pulls th
     offer_two_workouts()
     for _ in 0..2 { expect dry_run() == two_workouts_printed() }
 
-    expect run_command("{sync} --max-heart-rate 200")
+    expect run_command(sync_command())
       == CommandResult { stdout: "watch: 1 workout pulled\nstrap: 1 workout pulled\n" }
     expect sessions() == [
       "watch a, strap s: 0:00 0:00 70:00 0:00 0:00, 0:00 unmeasured",
@@ -149,8 +147,8 @@ test "if a service fails, the lines count what came before that" {
 test "a mistake in a dry run's options exits with 2" {
   (command, message) = each(
     ("data --report day --dry-run", "--report takes no --dry-run"),
-    ("{sync} --dry-run --report day", "--report takes no allowance"),
-    ("{sync} --dry-run --csv", "--time-zone, --from, --to and --csv need --report"),
+    ("{sync_command()} --dry-run --report day", "--report takes no allowance"),
+    ("{sync_command()} --dry-run --csv", "--time-zone, --from, --to and --csv need --report"),
     ("data --dry-run", "--watch-allowance is needed"),
   )
   with_feeds(() => {
@@ -167,10 +165,8 @@ const either_kind: [Str] = ["", "--dry-run"]
 test "syncs and dry runs count each other's requests" {
   (first, second) = (each(either_kind), each(either_kind))
   with_feeds(() => {
-    for kind in [first, second] {
-      expect run_command("data --watch-allowance 1/10m --strap-allowance 100/1s {kind}").exit_code
-        == 0
-    }
+    Peers.watch.allowance = Quota { requests: 1, window: 10m }
+    for kind in [first, second] { expect run_command("{sync_command()} {kind}").exit_code == 0 }
 
     [earlier, later] = Peers.watch.heard else panic("each run makes one request")
     expect 10m <= later - earlier < 10m + 1s
@@ -186,12 +182,12 @@ test "syncs and dry runs obey a wait that was asked of each other, even after a 
       headers: [("retry-after", "7200")],
     })
 
-    process = start_command("{sync} {first}")
+    process = start_command("{sync_command()} {first}")
     wait(1m)
     process.signal(:kill)
 
     set_peer_behavior("watch", Behavior {})
-    run = run_command("{sync} {second}")
+    run = run_command("{sync_command()} {second}")
     expect run.exit_code == 0 and run.stderr.starts_with("watch: waiting until ")
     expect Peers.watch.heard.size == 1 and Peers.watch.heard[0] >= began + 2h
   })
@@ -201,7 +197,8 @@ test "of a dry run and another run at once, one is refused and calls no service"
   kinds = ["--dry-run", each(either_kind)]
   with_feeds(() => {
     set_peer("watch", :slow(10s))
-    runs = simulate(only: [], () => tasks.map(kinds, kind => run_command("{sync} {kind}")))
+    runs =
+      simulate(only: [], () => tasks.map(kinds, kind => run_command("{sync_command()} {kind}")))
     expect runs.count(run => run.exit_code == 0) == 1
     expect runs.has(CommandResult {
       exit_code: 3,
@@ -217,7 +214,7 @@ test "a report during a dry run has none of what that has fetched" {
     sync_morning_workout()
     offer_two_workouts()
     set_peer("strap", :slow(50s))
-    process = start_command("{sync} --dry-run")
+    process = start_command("{sync_command()} --dry-run")
     wait(10s)
     expect Peers.watch.cursors == ["0", "1"]
     expect reported_total() == ("1", "60:00") and process.exit_code() is none
@@ -255,7 +252,7 @@ test "a damaged file stops a dry run as it does a sync" {
     sync_morning_workout()
     write_file(path, "?")
     run = dry_run()
-    expect run.exit_code == 3 and run == run_command(sync)
+    expect run.exit_code == 3 and run == run_command(sync_command())
   })
 }
 
@@ -268,11 +265,12 @@ test "whatever fails, a dry run keeps nothing, and a sync still pulls it all" {
     Peers.strap.pages.push([workout("s", "07:30:00", "08:10:00")])
 
     before = kept_files()
-    run = simulate(() => run_command("{sync} --dry-run"))
+    run = simulate(() => run_command("{sync_command()} --dry-run"))
     expect kept_files() == before
     if run.exit_code == 0 { expect run.stdout == two_workouts_printed().stdout }
 
-    expect run_command(sync).stdout == "watch: 1 workout pulled\nstrap: 1 workout pulled\n"
+    expect run_command(sync_command()).stdout
+      == "watch: 1 workout pulled\nstrap: 1 workout pulled\n"
     expect reported_total() == ("2", "100:00")
   })
 }
@@ -319,7 +317,7 @@ test "a dry run's figures, messages and exit code are those of the sync that fol
 
     offer(later)
     foreseen = dry_run()
-    real = run_command(sync)
+    real = run_command(sync_command())
     (sessions_after, minutes_after) = reported_total()
 
     expect foreseen.stdout

@@ -1,12 +1,19 @@
-// Tracker services that send whatever JSON a test gives them, for the real main to sync.
+// Tracker services that send whatever JSON a test gives them, for the real main to sync. They
+// check each request's route, token and allowance.
 import json
 import time
 import server/scenarios { FakeResponse, PeerRequest, Peers, peer_address, read_file }
 import ./main
 
+with scenarios, Peers = Feeds {}
+
+// The services have their own type for this, so that they share no code with what they judge.
+pub data Quota { requests: Int, window: Duration }
+
 // A page is a list of workouts, and a cursor is the number of pages before it.
 pub data Feed {
   pages: List<List<Text>> = [],
+  allowance: Quota = Quota { requests: 1000, window: 1s },
   refused_page: Int? = none,  // A request with this cursor gets a 401.
   // A request with one of these cursors gets that in place of a page.
   bodies: Map<Int, Text> = Map(),
@@ -14,36 +21,39 @@ pub data Feed {
   cursors: List<Text> = [],
 }
 
-// A command that starts with this gets `wrong_watch` from the watch's service.
-pub const wrong_account = "WATCH_TOKEN=placeholder-wrong"
-
+// `wrong_watch` is someone else's account at the watch's service.
 pub shared data Feeds { watch: Feed = Feed {}, strap: Feed = Feed {}, wrong_watch: Feed = Feed {} }
 
 pub Feeds is Peers {
   fn respond(edit self, request: PeerRequest) -> FakeResponse {
-    is_wrong = request.header("authorization") == "Bearer placeholder-wrong"
-    edit feed = if is_wrong {
-      @wrong_watch
-    } else if request.peer == "watch" {
-      @watch
-    } else {
-      @strap
+    expect request.route == ["GET", "workouts"]
+    token = request.header("authorization")
+    if request.peer == "watch" and token == "Bearer placeholder-wrong" {
+      return @wrong_watch.respond(request)
     }
 
-    cursor = request.query.get("cursor") else "0"
-    feed.heard.push(Clock.monotonic())
-    feed.cursors.push(cursor)
-
-    first = cursor.to_int() else panic("the cursor isn't one of this service's")
-    if feed.refused_page == first { return FakeResponse { status: 401 } }
-    if feed.bodies.get(first) is some(sent) { return FakeResponse { body: sent } }
-    next = min(first + 1, feed.pages.size)
-    body = json.object()
-      .raw_list("workouts", feed.pages[first..next].flat_map(page => page))
-      .put("next_cursor", "{next}")
-      .put("has_more", next < feed.pages.size)
-    FakeResponse { body: body.finish() }
+    expect token == "Bearer placeholder-{request.peer}"
+    if request.peer == "watch" { @watch.respond(request) } else { @strap.respond(request) }
   }
+}
+
+fn Feed.respond(edit self, request: PeerRequest) -> FakeResponse {
+  now = Clock.monotonic()  // A service's clock doesn't jump when the program's does.
+  @heard.push(now)
+  expect @heard.count(earlier => earlier >= now - @allowance.window) <= @allowance.requests
+
+  cursor = request.query.get("cursor") else "0"
+  @cursors.push(cursor)
+  first = cursor.to_int() else panic("the cursor isn't one of this service's")
+  if @refused_page == first { return FakeResponse { status: 401 } }
+  if @bodies.get(first) is some(sent) { return FakeResponse { body: sent } }
+
+  next = min(first + 1, @pages.size)
+  body = json.object()
+    .raw_list("workouts", @pages[first..next].flat_map(page => page))
+    .put("next_cursor", "{next}")
+    .put("has_more", next < @pages.size)
+  FakeResponse { body: body.finish() }
 }
 
 pub fn with_feeds(story: fn()) {
@@ -54,6 +64,25 @@ pub fn with_feeds(story: fn()) {
     "STRAP_TOKEN=placeholder-strap",
   ]
   scenarios.run(main.main, autostart: false, settings: settings, story)
+}
+
+// ## The command line
+
+// A sync is given the allowances that the services are checking.
+pub fn sync_command(
+  folder: Str = "data",
+  max_bpm: Int? = 200,
+  wrong_account: Bool = false,
+) -> Text {
+  watch = if wrong_account { Peers.wrong_watch.allowance } else { Peers.watch.allowance }
+  var words: List<Text> = [folder]
+  for (name, allowance) in [("watch", watch), ("strap", Peers.strap.allowance)] {
+    words.push("--{name}-allowance {allowance.requests}/{allowance.window}")
+  }
+
+  if max_bpm is some(bpm) { words.push("--max-heart-rate {bpm}") }
+  if wrong_account { words.insert(0, "WATCH_TOKEN=placeholder-wrong") }
+  words.join(" ")
 }
 
 // ## Writing workouts

@@ -5,11 +5,10 @@ import server/scenarios {
   Behavior, CommandResult, Peers, main_host, run_command, set_peer_behavior, start_command, wait,
   write_file,
 }
-import ./feeds { Feeds, readings_every, steady, with_feeds, workout }
+import ./feeds { Feeds, readings_every, steady, sync_command, with_feeds, workout }
 
 with scenarios, Peers = Feeds {}
 
-const sync = "data --watch-allowance 100/1s --strap-allowance 100/1s --max-heart-rate 200"
 const no_services = "WATCH_URL= WATCH_TOKEN= STRAP_URL= STRAP_TOKEN="
 
 fn report(options: Str) -> CommandResult { run_command("{no_services} data --report {options}") }
@@ -33,7 +32,7 @@ fn sync_four_workouts() {
 
   (start, end) = ("2026-12-30T07:30:00", "2026-12-30T08:10:00")
   Peers.strap.pages = [[workout("s", start, end, readings_every(1s, start, end, "170"))]]
-  expect run_command(sync).exit_code == 0
+  expect run_command(sync_command()).exit_code == 0
 }
 
 fn weekly_table() -> CommandResult {
@@ -92,7 +91,7 @@ test "a sync's maximum still defaults to 190, and a report then goes by that" {
     readings = readings_every(5s, "07:00:00", "07:01:00", "113")
       + readings_every(5s, "07:01:00", "07:03:00", "114")
     Peers.watch.pages = [[workout("w", "07:00:00", "07:03:00", readings)]]
-    expect run_command(sync.trim_suffix(" --max-heart-rate 200")).exit_code == 0
+    expect run_command(sync_command(max_bpm: none)).exit_code == 0
     expect report("day --csv") == csv("day", ["2027-01-05,1,180,60,120,0,0,0,0"])
   })
 }
@@ -103,7 +102,7 @@ test "a split at midnight doesn't change which tracker is used" {
     strap = readings_every(1s, start, midnight, "170") + readings_every(30s, midnight, end, "170")
     Peers.watch.pages = [[workout("w", start, end, readings_every(2s, start, end, "130"))]]
     Peers.strap.pages = [[workout("s", start, end, strap)]]
-    expect run_command(sync).exit_code == 0
+    expect run_command(sync_command()).exit_code == 0
     expect report("day --csv")
       == csv("day", ["2027-01-04,1,600,0,0,0,600,0,0", "2027-01-05,0,600,0,0,0,600,0,0"])
   })
@@ -112,7 +111,7 @@ test "a split at midnight doesn't change which tracker is used" {
 test "the day on which the clocks go back has 25 hours" {
   with_feeds(() => {
     Peers.watch.pages = [[workout("w", "2026-10-24T22:30:00", "2026-10-26T00:30:00")]]
-    expect run_command(sync).exit_code == 0
+    expect run_command(sync_command()).exit_code == 0
     expect report("day --time-zone Europe/London --csv") == csv("day", [
       "2026-10-24,1,1800,1800,0,0,0,0,1800",
       "2026-10-25,0,90000,90000,0,0,0,0,90000",
@@ -125,7 +124,7 @@ test "a report doesn't wait for a sync, and says how many workouts are set aside
   with_feeds(() => {
     sync_four_workouts()
     Peers.strap.pages.push([workout("long", "1970-01-01T00:00:00", "07:10:00")])
-    expect run_command(sync).exit_code == 0
+    expect run_command(sync_command()).exit_code == 0
 
     for name in ["watch", "strap"] {
       set_peer_behavior(name, Behavior {
@@ -134,7 +133,7 @@ test "a report doesn't wait for a sync, and says how many workouts are set aside
       })
     }
 
-    process = start_command(sync)
+    process = start_command(sync_command())
     wait(1m)
     began = Clock.monotonic()
     expect report("week") == CommandResult {
@@ -173,7 +172,7 @@ test "a mistake in a report's options exits with 2" {
 test "a sync takes none of a report's options" {
   option = each("--csv", "--time-zone UTC", "--from 2027-01-01", "--to 2027-01-01")
   with_feeds(() => {
-    expect run_command("{sync} {option}") == CommandResult {
+    expect run_command("{sync_command()} {option}") == CommandResult {
       exit_code: 2,
       stderr: "workout-sync: --time-zone, --from, --to and --csv need --report (see --help)\n",
     }
@@ -216,7 +215,7 @@ test "a damaged log or workout exits with 3, and nothing else in the folder is n
 fn sync_short_workouts() {
   Peers.watch.pages = [[steady("a", "07:00:00", "07:01:00", "130")]]
   Peers.strap.pages = [[steady("b", "08:00:00", "08:02:00", "150")]]
-  expect run_command(sync).exit_code == 0
+  expect run_command(sync_command()).exit_code == 0
 }
 
 test "a workout that can't be read is never left out in silence" {
@@ -245,7 +244,7 @@ test "reports beside a sync have each workout in its logged version or a later o
     simulate(only: [], () => {
       _ = tasks.map_index(3, task => {
         if task == 0 {
-          expect run_command(sync).exit_code == 0
+          expect run_command(sync_command()).exit_code == 0
         } else {
           for _ in 0..4 { expect [before, between, after].has(report("day --csv")) }
         }

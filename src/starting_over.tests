@@ -5,11 +5,10 @@ import server/scenarios {
   Behavior, CommandResult, HostProcess, PeerResponse, Peers, main_host, run_command, set_peer,
   set_peer_behavior, start_command, wait,
 }
-import ./feeds { Feeds, log_text, sessions, steady, with_feeds, workout, wrong_account }
+import ./feeds { Feeds, Quota, log_text, sessions, steady, sync_command, with_feeds, workout }
 
 with scenarios, Peers = Feeds {}
 
-const sync = "data --watch-allowance 1000/1s --strap-allowance 1000/1s --max-heart-rate 200"
 const refused = "workout-sync: another run is using the folder\n"
 
 fn logged_names() -> List<Text> { sessions().map(session => copy session.cut(':').0) }
@@ -35,14 +34,15 @@ fn five_pages(letter: Str) -> List<List<Text>> {
 // Starts a run for the wrong account, and returns while that waits after two pages.
 fn start_waiting(options: Str = "") -> HostProcess {
   (Peers.watch.pages, Peers.wrong_watch.pages) = (five_pages("w"), five_pages("x"))
-  process = start_command("{wrong_account} {sync.replace("1000/1s", "2/4s")} {options}")
+  Peers.wrong_watch.allowance = Quota { requests: 2, window: 4s }
+  process = start_command("{sync_command(wrong_account: true)} {options}")
   wait(1s)
   expect Peers.wrong_watch.cursors == ["0", "1"]
   process
 }
 
 fn sync_right_account() {
-  expect run_command(sync)
+  expect run_command(sync_command())
     == CommandResult { stdout: "watch: 5 workouts pulled\nstrap: 0 workouts pulled\n" }
   expect logged_names() == ["watch w1", "watch w2", "watch w3", "watch w4", "watch w5"]
 }
@@ -52,7 +52,8 @@ test "a run that's refused doesn't bring back a service's folder for the one tha
   with_feeds(() => {
     first = start_waiting()
     io.remove_tree("data/watch")
-    expect run_command("{sync} {options}") == CommandResult { exit_code: 3, stderr: refused }
+    expect run_command("{sync_command()} {options}")
+      == CommandResult { exit_code: 3, stderr: refused }
     expect not io.exists("data/watch")
     expect first.wait_for_exit(1m) == 3 and Peers.wrong_watch.cursors == ["0", "1"]
     sync_right_account()
@@ -78,13 +79,13 @@ test "a wait that comes after a service's folder is deleted is still obeyed by t
     })
 
     began = Clock.monotonic()
-    first = start_command(sync)
+    first = start_command(sync_command())
     wait(5s)
     io.remove_tree("data/watch")
     expect first.wait_for_exit(6s) == 3
 
     set_peer_behavior("watch", Behavior {})
-    expect run_command(sync).exit_code == 0 and Peers.watch.heard[0] >= began + 2h
+    expect run_command(sync_command()).exit_code == 0 and Peers.watch.heard[0] >= began + 2h
   })
 }
 
@@ -124,7 +125,7 @@ fn interrupt<R>(n: Int, options: Str, meanwhile: concurrent fn() -> R) -> (Comma
   (run, result) = sim.pause_at_file_operation(
     n,
     1m,
-    () => run_command("{wrong_account} {sync} {options}"),
+    () => run_command("{sync_command(wrong_account: true)} {options}"),
     _ => meanwhile(),
   )
   if n == most_operations { expect result is none }  // So no operation is left out.
@@ -148,7 +149,7 @@ test "whenever a service's folder is deleted, the sync stops and the next one st
       is_pulling = not io.exists("data/watch/position.json")
       delete("data/watch", deletion)
       before = disk_contents()
-      expect run_command(sync) == CommandResult { exit_code: 3, stderr: refused }
+      expect run_command(sync_command()) == CommandResult { exit_code: 3, stderr: refused }
       expect disk_contents() == before
 
       io.make_folders("data/watch")
@@ -157,7 +158,7 @@ test "whenever a service's folder is deleted, the sync stops and the next one st
 
     expect first.exit_code == 3 or (first.exit_code == 0 and not was_pulling)
     expect io.list_names("data/watch").is_empty()
-    expect run_command(sync).exit_code == 0 and logged_names() == ["watch w1", "watch w2"]
+    expect run_command(sync_command()).exit_code == 0 and logged_names() == ["watch w1", "watch w2"]
   })
 }
 
@@ -170,7 +171,8 @@ test "whenever the whole folder is deleted, the run stops and leaves the new one
       has_begun = io.exists("data/watch")
       io.make_folders("data")
       delete("data", deletion)
-      expect run_command(sync).exit_code == 0 and logged_names() == ["watch w1", "watch w2"]
+      expect run_command(sync_command()).exit_code == 0
+        and logged_names() == ["watch w1", "watch w2"]
       (has_begun, disk_contents())
     }) else return
 
@@ -192,7 +194,7 @@ test "a sync that's pulling from a deleted folder stops with 3, whatever the ser
   )
   with_feeds(() => {
     set_peer_behavior("watch", Behavior { ..answer, delay: 10s })
-    first = start_command(sync)
+    first = start_command(sync_command())
     wait(5s)
     io.remove_tree("data/watch")
     expect first.wait_for_exit(6s) == 3 and not io.exists("data/watch")
@@ -204,14 +206,14 @@ test "a sync that's pulling from a deleted folder stops with 3, whatever the ser
 test "the log loses a deleted folder's only workout, even if both services refuse" {
   with_feeds(() => {
     Peers.watch.pages = [[steady("a", "07:00:00", "08:00:00", "150")]]
-    expect run_command(sync).exit_code == 0
+    expect run_command(sync_command()).exit_code == 0
     io.remove_tree("data/watch")
 
     for name in ["watch", "strap"] { set_peer(name, :status(401)) }
-    expect run_command(sync.replace("200", "180")).exit_code == 1
+    expect run_command(sync_command(max_bpm: 180)).exit_code == 1
     expect sessions().is_empty() and log_text().contains(`"max_heart_rate": 180`)
 
-    expect run_command(sync.replace("data", "new").replace("200", "180")).exit_code == 1
+    expect run_command(sync_command("new", max_bpm: 180)).exit_code == 1
     expect not io.exists("new/log.json") and run_command("new --report day").exit_code == 3
   })
 }
@@ -225,7 +227,7 @@ test "whatever is deleted, a sync that gets no page leaves the log true to what'
   with_feeds(() => {
     Peers.watch.pages = [[workout("a", "07:00:00", "08:00:00")]]
     Peers.strap.pages = [[workout("a", "09:00:00", "10:00:00")]]
-    expect run_command(sync).exit_code == 0
+    expect run_command(sync_command()).exit_code == 0
 
     for name in ["watch", "strap"] {
       if not kept.has(name) { io.remove_tree("data/{name}") }
@@ -234,7 +236,7 @@ test "whatever is deleted, a sync that gets no page leaves the log true to what'
 
     if log is :damaged { io.save("data/log.json", "?") }
     if log is :removed { io.remove("data/log.json") }
-    expect run_command(sync.replace("200", "180")).exit_code == 1
+    expect run_command(sync_command(max_bpm: 180)).exit_code == 1
 
     if log is :removed and kept.is_empty() {
       expect not io.exists("data/log.json")

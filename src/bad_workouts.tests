@@ -2,7 +2,7 @@
 import json
 import server/scenarios { CommandResult, Peers, read_file, run_command, set_peer, write_file }
 import ./feeds {
-  Feeds, at, log_text, reading, readings_every, sessions, set_aside, steady, sync_command,
+  Feeds, at, log_text, reading, readings_every, sessions, set_aside, recorded, sync_command,
   with_feeds, workout,
 }
 import ./first_release
@@ -47,7 +47,7 @@ const endless = `{"id": "x", "start": "2027-01-05T07:00:00Z", "end": null}`
 
 test "a workout with no end is set aside and reported once, and the rest of its page is used" {
   with_feeds(() => {
-    Peers.watch.pages = [[endless, steady("b", "09:00:00", "09:30:00", "130")]]
+    Peers.watch.pages = [[endless, recorded("b", "09:00:00", "09:30:00", "130")]]
     run = run_command(sync_command())
     expect run.exit_code == 0
       and run.stdout == "watch: 2 workouts pulled\nstrap: 0 workouts pulled\n"
@@ -65,12 +65,12 @@ test "a workout with no end is set aside and reported once, and the rest of its 
 
 test "a workout's latest version replaces the old one, whichever of them is unreadable" {
   with_feeds(() => {
-    Peers.watch.pages = [[endless, steady("b", "09:00:00", "09:30:00", "130")]]
+    Peers.watch.pages = [[endless, recorded("b", "09:00:00", "09:30:00", "130")]]
     expect run_command(sync_command()).exit_code == 0
 
     Peers.watch.pages.push([
-      steady("x", "07:00:00", "07:10:00", "150"),
-      steady("b", "09:00:00", "09:30:00", `"high"`),
+      recorded("x", "07:00:00", "07:10:00", "150"),
+      recorded("b", "09:00:00", "09:30:00", `"high"`),
     ])
     for _ in 0..2 {
       expect run_command(sync_command()).exit_code == 0
@@ -97,7 +97,7 @@ test "a workout with no id stops its service at that page" {
 
 // `id` is JSON.
 fn named(id: Str, start: Str, end: Str) -> Text {
-  steady("?", start, end, "150").replace(`"?"`, id)
+  recorded("?", start, end, "150").replace(`"?"`, id)
 }
 
 const hour_in_zone_3 = "0:00 0:00 60:00 0:00 0:00, 0:00 unmeasured"
@@ -109,7 +109,7 @@ test "half an emoji in an id or a cursor stops its service before that page" {
   )
   with_feeds(() => {
     second = [named(first_id, "09:00:00", "10:00:00"), named(second_id, "11:00:00", "11:30:00")]
-    Peers.watch.pages = [[steady("a", "07:00:00", "08:00:00", "150")], second]
+    Peers.watch.pages = [[recorded("a", "07:00:00", "08:00:00", "150")], second]
     Peers.watch.bodies[1] =
       "\{\"workouts\": [{second.join(", ")}], \"next_cursor\": {cursor}, \"has_more\": false\}"
 
@@ -166,8 +166,8 @@ test "a workout that starts in 1970 is set aside, and leaves earlier sessions as
   with_feeds(() => {
     Peers.watch.pages = [
       [
-        steady("a", "2027-01-03T07:00:00", "2027-01-03T07:30:00", "130"),
-        steady("b", "2027-01-04T07:00:00", "2027-01-04T07:30:00", "130"),
+        recorded("a", "2027-01-03T07:00:00", "2027-01-03T07:30:00", "130"),
+        recorded("b", "2027-01-04T07:00:00", "2027-01-04T07:30:00", "130"),
       ],
     ]
     Peers.strap.pages = [[workout("s", "1970-01-01T00:00:00", "07:10:00")]]

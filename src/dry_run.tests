@@ -2,28 +2,22 @@
 import io
 import tasks
 import server/scenarios {
-  Behavior, CommandResult, Peers, main_host, read_file, run_command, set_peer, set_peer_behavior,
+  Behavior, CommandResult, Peers, read_file, run_command, set_peer, set_peer_behavior,
   start_command, wait, write_file,
 }
 import ./feeds {
-  Feeds, Quota, log_text, sessions, set_aside, steady, sync_command, with_feeds, workout,
+  Feeds, Quota, log_text, sessions, set_aside, recorded, snapshot, sync_command, with_feeds,
+  workout,
 }
 import ./workout as workouts { Tracker }
 
 with scenarios, Peers = Feeds {}
 
-// Every file but the records of requests.
-fn kept_files() -> Map<Text, List<u8>> {
-  var files = main_host().edit_disk(disk => copy disk.files)
-  files.retain((name, _) => not name.contains("-requests.json"))
-  files
-}
-
-// Checks that the run leaves those as they were.
+// Checks that the run changes no file but the records of requests.
 fn dry_run(options: Str = "") -> CommandResult {
-  before = kept_files()
+  before = snapshot().without_ledgers()
   run = run_command("{sync_command(max_bpm: none)} --dry-run {options}")
-  expect kept_files() == before
+  expect snapshot().without_ledgers() == before
   run
 }
 
@@ -48,13 +42,13 @@ fn reported_total() -> (Text, Text) {
 }
 
 fn sync_morning_workout() {
-  Peers.watch.pages = [[steady("a", "07:00:00", "08:00:00", "150")]]
+  Peers.watch.pages = [[recorded("a", "07:00:00", "08:00:00", "150")]]
   sync_for_real()
 }
 
 fn offer_two_workouts() {
-  Peers.watch.pages.push([steady("b", "18:00:00", "18:30:00", "150")])
-  Peers.strap.pages.push([steady("s", "07:30:00", "08:10:00", "150")])
+  Peers.watch.pages.push([recorded("b", "18:00:00", "18:30:00", "150")])
+  Peers.strap.pages.push([recorded("s", "07:30:00", "08:10:00", "150")])
 }
 
 fn two_workouts_printed() -> CommandResult {
@@ -88,7 +82,7 @@ test "another maximum heart rate changes nothing" {
 test "a shorter version of a workout is counted, and the old one is kept" {
   with_feeds(() => {
     sync_morning_workout()
-    Peers.watch.pages.push([steady("a", "07:00:00", "07:45:30", "150")])
+    Peers.watch.pages.push([recorded("a", "07:00:00", "07:45:30", "150")])
     expect dry_run() == printed("1 workout", "0 workouts", "1 -> 1", "60:00 -> 45:30")
     expect reported_total() == ("1", "60:00")
   })
@@ -97,9 +91,9 @@ test "a shorter version of a workout is counted, and the old one is kept" {
 test "a workout that joins two sessions leaves one" {
   with_feeds(() => {
     sync_morning_workout()
-    Peers.watch.pages.push([steady("c", "08:10:00", "08:40:00", "150")])
+    Peers.watch.pages.push([recorded("c", "08:10:00", "08:40:00", "150")])
     sync_for_real()
-    Peers.strap.pages = [[steady("t", "07:50:00", "08:20:00", "150")]]
+    Peers.strap.pages = [[recorded("t", "07:50:00", "08:20:00", "150")]]
     expect dry_run() == printed("0 workouts", "1 workout", "2 -> 1", "90:00 -> 100:00")
   })
 }
@@ -108,7 +102,7 @@ test "before the first sync, a dry run fetches every page and writes no log" {
   with_feeds(() => {
     for day in 5..=9 {
       Peers.watch.pages.push([
-        steady("w{day}", "2027-01-0{day}T07:00:00", "2027-01-0{day}T07:10:00", "150"),
+        recorded("w{day}", "2027-01-0{day}T07:00:00", "2027-01-0{day}T07:10:00", "150"),
       ])
     }
 
@@ -120,7 +114,7 @@ test "before the first sync, a dry run fetches every page and writes no log" {
 test "a workout that would be set aside is counted and reported, but isn't listed" {
   with_feeds(() => {
     sync_morning_workout()
-    Peers.strap.pages = [[steady("long", "07:00:00", "2027-01-13T07:00:00", "150")]]
+    Peers.strap.pages = [[recorded("long", "07:00:00", "2027-01-13T07:00:00", "150")]]
     expect dry_run() == CommandResult {
       ..printed("0 workouts", "1 workout", "1 -> 1", "60:00 -> 60:00"),
       stderr: "strap: workout long is set aside as too_long: it lasts more than 7 days\n",
@@ -264,9 +258,9 @@ test "whatever fails, a dry run keeps nothing, and a sync still pulls it all" {
     Peers.watch.pages.push([workout("b", "18:00:00", "18:30:00")])
     Peers.strap.pages.push([workout("s", "07:30:00", "08:10:00")])
 
-    before = kept_files()
+    before = snapshot().without_ledgers()
     run = simulate(() => run_command("{sync_command()} --dry-run"))
-    expect kept_files() == before
+    expect snapshot().without_ledgers() == before
     if run.exit_code == 0 { expect run.stdout == two_workouts_printed().stdout }
 
     expect run_command(sync_command()).stdout

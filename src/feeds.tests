@@ -2,7 +2,7 @@
 // check each request's route, token and allowance.
 import json
 import time
-import server/scenarios { FakeResponse, PeerRequest, Peers, peer_address, read_file }
+import server/scenarios { FakeResponse, PeerRequest, Peers, main_host, peer_address, read_file }
 import ./main
 
 with scenarios, Peers = Feeds {}
@@ -112,9 +112,9 @@ pub fn readings_every(step: Duration, start: Str, end: Str, bpm: Str) -> List<Te
   List.filled_by(count, i => reading(at(start) + step * i, bpm))
 }
 
-// It has a reading every 5 seconds.
-pub fn steady(id: Str, start: Str, end: Str, bpm: Str) -> Text {
-  workout(id, start, end, readings_every(5s, start, end, bpm))
+// A workout that reads `bpm` every `step`.
+pub fn recorded(id: Str, start: Str, end: Str, bpm: Str, step: Duration = 5s) -> Text {
+  workout(id, start, end, readings_every(step, start, end, bpm))
 }
 
 // ## Reading the log
@@ -141,3 +141,24 @@ pub fn set_aside() -> List<Text> {
 }
 
 fn name_of(entry: json.Node) -> Text { "{entry.at("service").text()} {entry.at("id").text()}" }
+
+// ## Comparing the disk
+
+// The name of each folder, and each file's name and bytes.
+pub data Snapshot { folders: Set<Text>, files: Map<Text, List<u8>> }
+
+// It has what's on the disk with a name that starts with `under`.
+pub fn snapshot(under: Str = "") -> Snapshot {
+  var found = main_host()
+    .edit_disk(disk => Snapshot { folders: Set.of(disk.folders.keys()), files: disk.files })
+  found.folders.retain(name => name.starts_with(under))
+  found.files.retain((name, _) => name.starts_with(under))
+  found
+}
+
+// Every file but the records of requests.
+pub fn Snapshot.without_ledgers(take self) -> Map<Text, List<u8>> {
+  var files = take @files
+  files.retain((name, _) => not name.contains("-requests.json"))
+  files
+}

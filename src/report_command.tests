@@ -5,7 +5,7 @@ import server/scenarios {
   Behavior, CommandResult, Peers, main_host, run_command, set_peer_behavior, start_command, wait,
   write_file,
 }
-import ./feeds { Feeds, readings_every, steady, sync_command, with_feeds, workout }
+import ./feeds { Feeds, readings_every, recorded, snapshot, sync_command, with_feeds, workout }
 
 with scenarios, Peers = Feeds {}
 
@@ -24,9 +24,9 @@ fn sync_four_workouts() {
   (sunday, monday) = ("2027-01-03T23:40:00", "2027-01-04T00:20:00")
   Peers.watch.pages = [
     [
-      steady("b", "2026-12-30T07:00:00", "2026-12-30T08:00:00", "150"),
+      recorded("b", "2026-12-30T07:00:00", "2026-12-30T08:00:00", "150"),
       workout("c", sunday, monday, readings_every(5s, sunday, "2027-01-04T00:10:00", "130")),
-      steady("a", "2027-01-04T07:00:00", "2027-01-04T07:30:00", "130"),
+      recorded("a", "2027-01-04T07:00:00", "2027-01-04T07:30:00", "130"),
     ],
   ]
 
@@ -43,8 +43,6 @@ fn weekly_table() -> CommandResult {
     "total              3   140:00    9:05   60:55   30:00   40:00    0:00        9:05",
   ])
 }
-
-fn all_files() -> Map<Text, List<u8>> { main_host().edit_disk(disk => copy disk.files) }
 
 test "a table has a row for each week, and a total" {
   with_feeds(() => {
@@ -77,11 +75,11 @@ test "Sunday evening in New York is in that week, by the option or by TZ" {
 test "another maximum is for that report alone, which changes no file and calls no service" {
   with_feeds(() => {
     sync_four_workouts()
-    before = all_files()
+    before = snapshot()
     expect run_command(
       "data --report month --from 2027-01-04 --to 2027-02-01 --max-heart-rate 180 --csv"
     ) == csv("month", ["2027-01,1,3000,545,0,2455,0,0,545", "2027-02,0,0,0,0,0,0,0,0"])
-    expect all_files() == before and report("week") == weekly_table()
+    expect snapshot() == before and report("week") == weekly_table()
     expect Peers.watch.heard.size == 1 and Peers.strap.heard.size == 1
   })
 }
@@ -213,8 +211,8 @@ test "a damaged log or workout exits with 3, and nothing else in the folder is n
 
 // The watch's `a` is a minute long, and the strap's `b` is two.
 fn sync_short_workouts() {
-  Peers.watch.pages = [[steady("a", "07:00:00", "07:01:00", "130")]]
-  Peers.strap.pages = [[steady("b", "08:00:00", "08:02:00", "150")]]
+  Peers.watch.pages = [[recorded("a", "07:00:00", "07:01:00", "130")]]
+  Peers.strap.pages = [[recorded("b", "08:00:00", "08:02:00", "150")]]
   expect run_command(sync_command()).exit_code == 0
 }
 
@@ -222,7 +220,7 @@ test "a workout that can't be read is never left out in silence" {
   with_feeds(() => {
     sync_short_workouts()
     path = each(
-      all_files().keys().filter(name => name.ends_with(".workout"))
+      snapshot().files.keys().filter(name => name.ends_with(".workout"))
         + ["data/strap", "data/log.json"]
     )
     main_host().edit_disk(disk => disk.denied = [path])
@@ -235,8 +233,8 @@ test "reports beside a sync have each workout in its logged version or a later o
   set_time_limit(120s)
   with_feeds(() => {
     sync_short_workouts()
-    Peers.watch.pages.push([steady("a", "07:00:00", "07:04:00", "130")])
-    Peers.watch.pages.push([steady("c", "09:00:00", "09:08:00", "170")])
+    Peers.watch.pages.push([recorded("a", "07:00:00", "07:04:00", "130")])
+    Peers.watch.pages.push([recorded("c", "09:00:00", "09:08:00", "170")])
     before = csv("day", ["2027-01-05,2,180,0,60,120,0,0,0"])
     between = csv("day", ["2027-01-05,2,360,0,240,120,0,0,0"])
     after = csv("day", ["2027-01-05,3,840,0,240,120,480,0,0"])

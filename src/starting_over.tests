@@ -2,10 +2,12 @@
 import io
 import sim
 import server/scenarios {
-  Behavior, CommandResult, HostProcess, PeerResponse, Peers, main_host, run_command, set_peer,
+  Behavior, CommandResult, HostProcess, PeerResponse, Peers, run_command, set_peer,
   set_peer_behavior, start_command, wait,
 }
-import ./feeds { Feeds, Quota, log_text, sessions, steady, sync_command, with_feeds, workout }
+import ./feeds {
+  Feeds, Quota, log_text, sessions, recorded, snapshot, sync_command, with_feeds, workout,
+}
 
 with scenarios, Peers = Feeds {}
 
@@ -13,21 +15,12 @@ const refused = "workout-sync: another run is using the folder\n"
 
 fn logged_names() -> List<Text> { sessions().map(session => copy session.cut(':').0) }
 
-// The name of each folder, and each file's name and bytes, from data down.
-fn disk_contents() -> (Set<Text>, Map<Text, List<u8>>) {
-  var (folders, files) =
-    main_host().edit_disk(disk => (Set.of(disk.folders.keys()), copy disk.files))
-  folders.retain(name => name.starts_with("data"))
-  files.retain((name, _) => name.starts_with("data"))
-  (folders, files)
-}
-
 // ## While a run waits
 
 fn five_pages(letter: Str) -> List<List<Text>> {
   List.filled_by(5, i => {
     day = "2027-01-0{5 + i}"
-    [steady("{letter}{i + 1}", "{day}T07:00:00", "{day}T08:00:00", "150")]
+    [recorded("{letter}{i + 1}", "{day}T07:00:00", "{day}T08:00:00", "150")]
   })
 }
 
@@ -104,9 +97,9 @@ test "a waiting run whose whole folder is deleted and synced again leaves the ne
     first = start_waiting(options)
     io.remove_tree("data")
     sync_right_account()
-    before = disk_contents()
+    before = snapshot("data")
     expect first.wait_for_exit(1m) == 3
-    expect disk_contents() == before and Peers.wrong_watch.cursors == ["0", "1"]
+    expect snapshot("data") == before and Peers.wrong_watch.cursors == ["0", "1"]
   })
 }
 
@@ -148,9 +141,9 @@ test "whenever a service's folder is deleted, the sync stops and the next one st
       if Peers.wrong_watch.heard.is_empty() { return none }
       is_pulling = not io.exists("data/watch/position.json")
       delete("data/watch", deletion)
-      before = disk_contents()
+      before = snapshot("data")
       expect run_command(sync_command()) == CommandResult { exit_code: 3, stderr: refused }
-      expect disk_contents() == before
+      expect snapshot("data") == before
 
       io.make_folders("data/watch")
       some(is_pulling)
@@ -173,14 +166,14 @@ test "whenever the whole folder is deleted, the run stops and leaves the new one
       delete("data", deletion)
       expect run_command(sync_command()).exit_code == 0
         and logged_names() == ["watch w1", "watch w2"]
-      (has_begun, disk_contents())
+      (has_begun, snapshot("data"))
     }) else return
 
     // A run that had no folder yet simply comes second, and starts from the new position.
     if not had_begun and first.exit_code == 0 {
       expect Peers.wrong_watch.cursors == ["1"] and logged_names() == ["watch w1", "watch w2"]
     } else {
-      expect first.exit_code == 3 and disk_contents() == before
+      expect first.exit_code == 3 and snapshot("data") == before
     }
   })
 }
@@ -205,7 +198,7 @@ test "a sync that's pulling from a deleted folder stops with 3, whatever the ser
 
 test "the log loses a deleted folder's only workout, even if both services refuse" {
   with_feeds(() => {
-    Peers.watch.pages = [[steady("a", "07:00:00", "08:00:00", "150")]]
+    Peers.watch.pages = [[recorded("a", "07:00:00", "08:00:00", "150")]]
     expect run_command(sync_command()).exit_code == 0
     io.remove_tree("data/watch")
 

@@ -117,6 +117,38 @@ pub fn recorded(id: Str, start: Str, end: Str, bpm: Str, step: Duration = 5s) ->
   workout(id, start, end, readings_every(step, start, end, bpm))
 }
 
+// ## A busy morning
+
+// Each service has two pages, and the first two workouts overlap. The allowances are so small that
+// a sync waits 3 minutes for the strap's second page, and the next sync waits for both services.
+pub fn with_busy_morning(story: fn()) {
+  Peers.watch = Feed {
+    allowance: Quota { requests: 2, window: 10m },
+    pages: [
+      [recorded("run", "07:00:00", "07:30:00", "130", step: 5m)],
+      [recorded("walk", "09:00:00", "09:20:00", "95", step: 5m)],
+    ],
+  }
+
+  Peers.strap = Feed {
+    allowance: Quota { requests: 1, window: 3m },
+    pages: [
+      [recorded("gym", "07:10:00", "07:45:00", "165", step: 1m)],
+      [recorded("bike", "10:20:00", "10:25:00", "185", step: 1m)],
+    ],
+  }
+
+  with_feeds(story)
+}
+
+// What `logged_zones` gives once that's synced. The watch reads every five minutes, so it measures
+// only one minute in five.
+pub const morning_zones: List<Text> = [
+  "45:00 = 8:00 2:00 0:00 35:00 0:00",
+  "20:00 = 20:00 0:00 0:00 0:00 0:00",
+  "5:00 = 0:00 0:00 0:00 0:00 5:00",
+]
+
 // ## Reading the log
 
 pub fn log_text() -> Text { read_file("data/log.json") else panic("there's no log") }
@@ -130,6 +162,19 @@ pub fn sessions() -> List<Text> {
     zones = session.at("zone_minutes").decode<List<Text>>()
     unmeasured = session.at("unmeasured_minutes").text()
     lines.push("{names.join(", ")}: {zones.join(" ")}, {unmeasured} unmeasured")
+  }
+
+  lines
+}
+
+// Returns each session's length, and its minutes in each zone.
+pub fn logged_zones() -> List<Text> {
+  log = json.parse(read_file("data/log.json") else return [])
+  var lines = List<Text>()
+  for session in log.at("sessions").items() {
+    lines.push(
+      "{session.at("minutes").text()} = {session.at("zone_minutes").decode<List<Text>>().join(" ")}"
+    )
   }
 
   lines

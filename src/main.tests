@@ -3,203 +3,76 @@ import io
 import json
 import tasks
 import server/scenarios {
-  CommandResult, FakeResponse, PeerRequest, Peers, peer_address, read_file, remove_file,
-  run_command, set_peer, write_file, Behavior, move_clock, set_peer_behavior, start_command, wait,
+  Behavior, CommandResult, Peers, move_clock, read_file, remove_file, run_command, set_peer,
+  set_peer_behavior, start_command, wait, write_file,
+}
+import ./feeds {
+  Feeds, logged_zones, morning_zones, readings_every, recorded, sync_command, with_busy_morning,
+  workout,
 }
 
-with scenarios
-
-// ## The fake services
-
-const command = "data --watch-allowance 2/10m --strap-allowance 1/3m --max-heart-rate 200"
-
-table Fake | requests: Int | window: Duration {
-  watch    | 2             | 10m
-  strap    | 1             | 3m
-}
-
-// Its times are in minutes from 07:00, and it has a reading every `step`. From `loses_contact` on,
-// those are 0.
-data Recorded {
-  id: Text,
-  start: Int,
-  end: Int,
-  step: Duration,
-  bpm: Int,
-  loses_contact: Int? = none,
-}
-
-fn timestamp(second: Int) -> Text {
-  clock = [7 + second / 3600, second / 60 % 60, second % 60].map(part => part.zero_pad(2))
-  "2027-02-01T{clock.join(":")}Z"
-}
-
-fn Recorded.json(self) -> Text {
-  var readings = List<Text>()
-  for at in @start * 60..@end * 60 by @step.seconds() {
-    bpm = if at < (@loses_contact else @end) * 60 { @bpm } else { 0 }
-    readings.push(json.object().put("time", timestamp(at)).put("bpm", bpm).finish())
-  }
-
-  json.object()
-    .put("id", @id)
-    .put("start", timestamp(@start * 60))
-    .put("end", timestamp(@end * 60))
-    .raw_list("heart_rate", readings)
-    .finish()
-}
-
-// A page has one workout, and a cursor is the number of workouts before it.
-data Account { workouts: List<Recorded>, heard: List<MonotonicTime> = [], cursors: List<Text> = [] }
-
-shared type Services { accounts: Map<Fake, Account> }
-
-fn Account.respond(edit self, fake: Fake, request: PeerRequest) -> FakeResponse {
-  expect request.route == ["GET", "workouts"]
-  expect request.header("authorization") == "Bearer placeholder-{fake.name}"
-  now = Clock.monotonic()  // A service's clock doesn't jump when the program's does.
-  @heard.push(now)
-  expect @heard.count(at => at >= now - fake.window) <= fake.requests
-
-  cursor = request.query.get("cursor") else "0"
-  @cursors.push(cursor)
-  first = cursor.to_int() else panic("the cursor isn't one of this service's")
-  next = min(first + 1, @workouts.size)
-  body = json.object()
-    .raw_list("workouts", @workouts[first..next].map(workout => workout.json()))
-    .put("next_cursor", "{next}")
-    .put("has_more", next < @workouts.size)
-  FakeResponse { body: body.finish() }
-}
-
-Services is Peers {
-  fn respond(edit self, request: PeerRequest) -> FakeResponse {
-    fake = Fake.from_name(request.peer) else panic("there's no such service")
-    @accounts[fake].respond(fake, request)
-  }
-}
-
-fn Services.new() -> Services {
-  watch = Account {
-    workouts: [
-      Recorded { id: "run", start: 0, end: 30, step: 5m, bpm: 130 },
-      Recorded { id: "walk", start: 120, end: 140, step: 5m, bpm: 95 },
-    ],
-  }
-
-  strap = Account {
-    workouts: [
-      Recorded { id: "gym", start: 10, end: 45, step: 1m, bpm: 165 },
-      Recorded { id: "bike", start: 200, end: 205, step: 1m, bpm: 185 },
-    ],
-  }
-
-  Services { accounts: Map.of_pairs([(Fake.watch, watch), (Fake.strap, strap)]) }
-}
-
-with Peers = Services()
-
-fn with_services(story: fn()) {
-  settings: [Str] = [
-    "WATCH_URL={peer_address("watch")}",
-    "WATCH_TOKEN=placeholder-watch",
-    "STRAP_URL={peer_address("strap")}",
-    "STRAP_TOKEN=placeholder-strap",
-  ]
-  scenarios.run(main, autostart: false, settings: settings, story)
-}
-
-// Returns each session's length, and its minutes in each zone.
-fn logged_zones() -> List<Text> {
-  log = json.parse(read_file("data/log.json") else return [])
-  var lines = List<Text>()
-  for session in log.at("sessions").items() {
-    lines.push(
-      "{session.at("minutes").text()} = {session.at("zone_minutes").decode<List<Text>>().join(" ")}"
-    )
-  }
-
-  lines
-}
-
-// The watch reads every five minutes, so it measures only one minute in five.
-const all_zones: List<Text> = [
-  "45:00 = 8:00 2:00 0:00 35:00 0:00",
-  "20:00 = 20:00 0:00 0:00 0:00 0:00",
-  "5:00 = 0:00 0:00 0:00 0:00 5:00",
-]
-
-// ## Tests
+with scenarios, Peers = Feeds {}
 
 test "a run and a gym session that overlap are logged as one" {
-  with_services(() => {
-    run = run_command(command)
+  with_busy_morning(() => {
+    run = run_command(sync_command())
     expect run.exit_code == 0
       and run.stdout == "watch: 2 workouts pulled\nstrap: 2 workouts pulled\n"
     expect run.stderr == "strap: waiting until 2027-03-01T09:03:01.000Z\n"
-    expect logged_zones() == all_zones
+    expect logged_zones() == morning_zones
   })
 }
 
 test "a rerun pulls only what's new, counts the last run's requests, and merges into old sessions" {
-  with_services(() => {
-    expect run_command(command).exit_code == 0
-    Peers.accounts[:strap].workouts.push(Recorded {
-      id: "late",
-      start: 130,
-      end: 150,
-      step: 1m,
-      bpm: 145,
-    })
+  with_busy_morning(() => {
+    expect run_command(sync_command()).exit_code == 0
+    Peers.strap.pages.push([recorded("late", "09:10:00", "09:30:00", "145", step: 1m)])
 
-    expect run_command(command).stdout == "watch: 0 workouts pulled\nstrap: 1 workout pulled\n"
-    expect Fake.all.all(fake => Peers.accounts[fake].cursors == ["0", "1", "2"])
-    expect logged_zones() == [all_zones[0], "30:00 = 10:00 0:00 20:00 0:00 0:00", all_zones[2]]
+    expect run_command(sync_command()).stdout
+      == "watch: 0 workouts pulled\nstrap: 1 workout pulled\n"
+    expect Peers.watch.cursors == ["0", "1", "2"] and Peers.strap.cursors == ["0", "1", "2"]
+    expect logged_zones()
+      == [morning_zones[0], "30:00 = 10:00 0:00 20:00 0:00 0:00", morning_zones[2]]
   })
 }
 
 test "a workout that comes again is logged in its new version, by that run and by the next" {
-  with_services(() => {
-    expect run_command(command).exit_code == 0
-    Peers.accounts[:strap].workouts.push(Recorded {
-      id: "bike",
-      start: 200,
-      end: 210,
-      step: 1m,
-      bpm: 145,
-    })
+  with_busy_morning(() => {
+    expect run_command(sync_command()).exit_code == 0
+    Peers.strap.pages.push([recorded("bike", "10:20:00", "10:30:00", "145", step: 1m)])
 
     for _ in 0..2 {
-      expect run_command(command).exit_code == 0
-      expect logged_zones() == [all_zones[0], all_zones[1], "10:00 = 0:00 0:00 10:00 0:00 0:00"]
+      expect run_command(sync_command()).exit_code == 0
+      expect logged_zones()
+        == [morning_zones[0], morning_zones[1], "10:00 = 0:00 0:00 10:00 0:00 0:00"]
     }
   })
 }
 
 test "a service that's down doesn't keep the other's workouts out" {
-  with_services(() => {
+  with_busy_morning(() => {
     set_peer("strap", :status(503))
-    run = run_command(command)
+    run = run_command(sync_command())
     expect run.exit_code == 1
       and run.stderr.ends_with(
         "workout-sync: strap isn't up to date: the peer responded with 503\n"
       )
-    expect logged_zones() == ["30:00 = 24:00 6:00 0:00 0:00 0:00", all_zones[1]]
+    expect logged_zones() == ["30:00 = 24:00 6:00 0:00 0:00 0:00", morning_zones[1]]
 
     set_peer("strap", :ok)
-    expect run_command(command).exit_code == 0 and logged_zones() == all_zones
+    expect run_command(sync_command()).exit_code == 0 and logged_zones() == morning_zones
   })
 }
 
 test "a redirect and a page with null for its workouts are reported as what the services did" {
-  with_services(() => {
+  with_busy_morning(() => {
     set_peer_behavior("watch", Behavior { response: :status(302), headers: [("location", "/new")] })
     set_peer_behavior("strap", Behavior {
       response: :status(200),
       body: `{"workouts": null, "has_more": false}`,
     })
 
-    run = run_command(command)
+    run = run_command(sync_command())
     expect run.exit_code == 1
       and run.stderr.lines() == [
         "workout-sync: watch isn't up to date: it answered with a redirect (302), which isn't followed",
@@ -209,50 +82,51 @@ test "a redirect and a page with null for its workouts are reported as what the 
 }
 
 test "the whole log is written again, with the maximum heart rate of the latest run" {
-  with_services(() => {
-    expect run_command(command).exit_code == 0
+  with_busy_morning(() => {
+    expect run_command(sync_command()).exit_code == 0
     remove_file("data/log.json")
-    expect run_command(command.replace("200", "180")).exit_code == 0
-    expect logged_zones() == ["45:00 = 8:00 0:00 2:00 0:00 35:00", all_zones[1], all_zones[2]]
+    expect run_command(sync_command(max_bpm: 180)).exit_code == 0
+    expect logged_zones()
+      == ["45:00 = 8:00 0:00 2:00 0:00 35:00", morning_zones[1], morning_zones[2]]
   })
 }
 
 test "a mistake in an option or a setting is reported before anything is sent" {
-  with_services(() => {
-    expect run_command(command.replace("2/10m", "2")) == CommandResult {
+  with_busy_morning(() => {
+    expect run_command("data --watch-allowance 2 --strap-allowance 1/3m") == CommandResult {
       exit_code: 2,
       stderr: "workout-sync: --watch-allowance must be a number of requests and a time, such as 100/15m (see --help)\n",
     }
 
     expect run_command("data --watch-allowance 2/10m").exit_code == 2
-    expect run_command(command.replace("200", "0")).exit_code == 2
-    expect run_command("STRAP_URL= {command}")
+    expect run_command(sync_command(max_bpm: 0)).exit_code == 2
+    expect run_command("STRAP_URL= {sync_command()}")
       == CommandResult { exit_code: 2, stderr: "workout-sync: STRAP_URL: it isn't set\n" }
-    expect Fake.all.all(fake => Peers.accounts[fake].heard.is_empty())
+    expect Peers.watch.heard.is_empty() and Peers.strap.heard.is_empty()
   })
 }
 
 test "a damaged file stops the run, and the log is left alone" {
-  with_services(() => {
-    expect run_command(command).exit_code == 0
+  with_busy_morning(() => {
+    expect run_command(sync_command()).exit_code == 0
     write_file("data/watch/position.json", "\{")
-    expect run_command(command) == CommandResult {
+    expect run_command(sync_command()) == CommandResult {
       exit_code: 3,
       stderr: "workout-sync: data/watch/position.json is damaged, or is from a later version\n",
     }
 
-    expect logged_zones() == all_zones
+    expect logged_zones() == morning_zones
   })
 }
 
 // ## A strap that slips off
 
 fn sync_slipped_strap() {
-  Peers.accounts[:watch].workouts = []
-  Peers.accounts[:strap].workouts = [
-    Recorded { id: "gym", start: 0, end: 60, step: 1s, bpm: 185, loses_contact: 5 },
-  ]
-  expect run_command(command).exit_code == 0
+  readings = readings_every(1s, "07:00:00", "07:05:00", "185")
+    + readings_every(1s, "07:05:00", "08:00:00", "0")
+  Peers.watch.pages = []
+  Peers.strap.pages = [[workout("gym", "07:00:00", "08:00:00", readings)]]
+  expect run_command(sync_command()).exit_code == 0
 }
 
 fn expect_slipped_strap_log() {
@@ -264,11 +138,11 @@ fn expect_slipped_strap_log() {
   expect session.at("heart_rate_from")
       .items()
       .map(span => "{span.at("service").text()} {span.at("start").text()} {span.at("end").text()}")
-    == ["strap 2027-02-01T07:00:00Z 2027-02-01T07:05:59Z"]
+    == ["strap 2027-01-05T07:00:00Z 2027-01-05T07:05:59Z"]
 }
 
 test "the time after a strap loses contact is logged as unmeasured" {
-  with_services(() => {
+  with_busy_morning(() => {
     sync_slipped_strap()
     expect_slipped_strap_log()
   })
@@ -279,17 +153,17 @@ const outdated_log = `
   {
     "max_heart_rate": 200,
     "sessions": [{
-      "start": "2027-02-01T07:00:00Z",
-      "end": "2027-02-01T08:00:00Z",
+      "start": "2027-01-05T07:00:00Z",
+      "end": "2027-01-05T08:00:00Z",
       "minutes": "60:00",
       "zone_minutes": ["0:00", "0:00", "0:00", "0:00", "60:00"],
       "zone_seconds": [0, 0, 0, 0, 3600],
       "unmeasured_minutes": "0:00",
       "workouts": [
-        {"service": "strap", "id": "gym", "start": "2027-02-01T07:00:00Z", "end": "2027-02-01T08:00:00Z"}
+        {"service": "strap", "id": "gym", "start": "2027-01-05T07:00:00Z", "end": "2027-01-05T08:00:00Z"}
       ],
       "heart_rate_from": [
-        {"service": "strap", "id": "gym", "start": "2027-02-01T07:00:00Z", "end": "2027-02-01T08:00:00Z"}
+        {"service": "strap", "id": "gym", "start": "2027-01-05T07:00:00Z", "end": "2027-01-05T08:00:00Z"}
       ]
     }],
     "workouts_without_length": []
@@ -297,26 +171,26 @@ const outdated_log = `
   `
 
 test "a run with nothing new corrects an earlier session, without pulling it again" {
-  with_services(() => {
+  with_busy_morning(() => {
     sync_slipped_strap()
     write_file("data/log.json", outdated_log)
 
-    run = run_command(command)
+    run = run_command(sync_command())
     expect run.exit_code == 0
       and run.stdout == "watch: 0 workouts pulled\nstrap: 0 workouts pulled\n"
-    expect Peers.accounts[:strap].cursors == ["0", "1"]
-    expect Peers.accounts[:watch].cursors == ["0", "0"]
+    expect Peers.strap.cursors == ["0", "1"]
+    expect Peers.watch.cursors == ["0", "0"]
     expect_slipped_strap_log()
   })
 }
 
 test "a run corrects an earlier session even if neither service answers" {
-  with_services(() => {
+  with_busy_morning(() => {
     sync_slipped_strap()
     write_file("data/log.json", outdated_log)
 
-    for fake in Fake.all { set_peer(fake.name, :status(503)) }
-    expect run_command(command).exit_code == 1
+    for name in ["watch", "strap"] { set_peer(name, :status(503)) }
+    expect run_command(sync_command()).exit_code == 1
     expect_slipped_strap_log()
   })
 }
@@ -331,26 +205,26 @@ test "whatever the services do, a run begins by making the log true to the saved
   )
   is_log_missing = each(true, false)
   is_allowance_used_up = each(true, false)
-  with_services(() => {
-    expect run_command(command.replace("200", "180")).exit_code == 0
+  with_busy_morning(() => {
+    expect run_command(sync_command(max_bpm: 180)).exit_code == 0
     if is_log_missing { remove_file("data/log.json") }
     if not is_allowance_used_up { wait(1h) }
 
-    for fake in Fake.all {
-      set_peer_behavior(fake.name, behavior, optional: is_allowance_used_up)
+    for name in ["watch", "strap"] {
+      set_peer_behavior(name, behavior, optional: is_allowance_used_up)
     }
 
-    process = start_command(command)
+    process = start_command(sync_command())
     wait(10s)
     process.signal(:kill)
-    expect logged_zones() == all_zones
+    expect logged_zones() == morning_zones
   })
 }
 
 test "a first run that gets no page writes no log" {
-  with_services(() => {
-    for fake in Fake.all { set_peer(fake.name, :status(503)) }
-    expect run_command(command).exit_code == 1 and read_file("data/log.json") is none
+  with_busy_morning(() => {
+    for name in ["watch", "strap"] { set_peer(name, :status(503)) }
+    expect run_command(sync_command()).exit_code == 1 and read_file("data/log.json") is none
   })
 }
 
@@ -358,11 +232,11 @@ test "a first run that gets no page writes no log" {
 
 fn expect_positions_within_log() {
   log = read_file("data/log.json") else ""
-  for fake in Fake.all {
-    position = read_file("data/{fake.name}/position.json") else continue
+  for (name, pages) in [("watch", copy Peers.watch.pages), ("strap", copy Peers.strap.pages)] {
+    position = read_file("data/{name}/position.json") else continue
     passed = json.parse(position).at("cursor").text().to_int() else panic("it isn't a cursor")
-    for workout in Peers.accounts[fake].workouts[..passed] {
-      expect log.contains("\"{workout.id}\"")
+    for sent in pages[..passed].flat_map(page => page) {
+      expect log.contains(json.parse(sent).at("id").json())
     }
   }
 }
@@ -371,104 +245,93 @@ fn expect_positions_within_log() {
 // their own, since the second run can't tell a date that was set ahead from time that has passed.
 test "whatever fails, no position passes the log, and a rerun finishes the work" {
   set_time_limit(120s)
-  with_services(() => {
-    run = simulate(except: [:clock_jump], () => run_command(command))
+  with_busy_morning(() => {
+    run = simulate(except: [:clock_jump], () => run_command(sync_command()))
     expect_positions_within_log()
-    if run.exit_code == 0 { expect logged_zones() == all_zones }
+    if run.exit_code == 0 { expect logged_zones() == morning_zones }
 
-    expect run_command(command).exit_code == 0 and logged_zones() == all_zones
+    expect run_command(sync_command()).exit_code == 0 and logged_zones() == morning_zones
   })
 }
 
 test "a run that's killed is picked up where it stopped" {
-  with_services(() => {
-    process = start_command(command)
+  with_busy_morning(() => {
+    process = start_command(sync_command())
     wait(1m)
     process.signal(:kill)
-    expect logged_zones() == all_zones[..2]
+    expect logged_zones() == morning_zones[..2]
 
-    expect run_command(command).stdout == "watch: 0 workouts pulled\nstrap: 1 workout pulled\n"
-    expect Peers.accounts[:strap].cursors == ["0", "1"] and logged_zones() == all_zones
+    expect run_command(sync_command()).stdout
+      == "watch: 0 workouts pulled\nstrap: 1 workout pulled\n"
+    expect Peers.strap.cursors == ["0", "1"] and logged_zones() == morning_zones
   })
 }
 
 test "a wait that was asked of a killed run is obeyed by the next" {
-  with_services(() => {
+  with_busy_morning(() => {
     began = Clock.monotonic()
     set_peer_behavior("watch", Behavior {
       response: :status(429),
       headers: [("retry-after", "7200")],
     })
 
-    process = start_command(command)
+    process = start_command(sync_command())
     wait(1m)
     process.signal(:kill)
 
     set_peer_behavior("watch", Behavior {})
-    expect run_command(command).exit_code == 0 and logged_zones() == all_zones
-    expect Peers.accounts[:watch].heard.all(at => at >= began + 2h)
+    expect run_command(sync_command()).exit_code == 0 and logged_zones() == morning_zones
+    expect Peers.watch.heard.all(at => at >= began + 2h)
   })
 }
 
 test "a wait of decades holds up only its own service, in each run" {
-  with_services(() => {
+  with_busy_morning(() => {
     set_peer_behavior("watch", Behavior {
       response: :status(429),
       headers: [("retry-after", "9".repeat(30))],
     })
 
     for _ in 0..2 {
-      process = start_command(command)
+      process = start_command(sync_command())
       wait(1h)
       expect process.stderr().contains("watch: waiting until 2058")
       process.signal(:kill)
       set_peer_behavior("watch", Behavior {})
     }
 
-    expect Peers.accounts[:watch].heard.is_empty() and logged_zones().size == 2
+    expect Peers.watch.heard.is_empty() and logged_zones().size == 2
   })
 }
 
 test "however the date jumps, a run keeps to the allowances and finishes" {
-  with_services(() => {
-    expect simulate(only: [:clock_jump], () => run_command(command)).exit_code == 0
-    expect logged_zones() == all_zones
+  with_busy_morning(() => {
+    expect simulate(only: [:clock_jump], () => run_command(sync_command())).exit_code == 0
+    expect logged_zones() == morning_zones
   })
 }
 
 test "a date that jumps ahead during a run doesn't free the allowance" {
-  with_services(() => {
-    Peers.accounts[:watch].workouts.push(Recorded {
-      id: "third",
-      start: 300,
-      end: 310,
-      step: 5m,
-      bpm: 95,
-    })
+  with_busy_morning(() => {
+    Peers.watch.pages.push([recorded("third", "12:00:00", "12:10:00", "95", step: 5m)])
 
     set_peer("watch", :slow(10s))
-    process = start_command(command)
+    process = start_command(sync_command())
     wait(15s)
     move_clock(24h)
     wait(9m)
-    expect Peers.accounts[:watch].heard.size == 2
+    expect Peers.watch.heard.size == 2
     expect process.wait_for_exit(2m) == 0
   })
 }
 
 test "a request that was slow to arrive still counts in full after the date jumps ahead" {
-  with_services(() => {
-    Peers.accounts[:watch].workouts.push(Recorded {
-      id: "third",
-      start: 300,
-      end: 310,
-      step: 5m,
-      bpm: 95,
-    })
+  with_busy_morning(() => {
+    Peers.watch.pages.push([recorded("third", "12:00:00", "12:10:00", "95", step: 5m)])
 
     // The first request takes 50 seconds to arrive, and the date jumps during the second.
     set_peer("watch", :slow(50s))
-    process = start_command(command)
+    process = start_command(sync_command())
     wait(1s)
     set_peer("watch", :slow(10s))
     wait(54s)
@@ -476,13 +339,13 @@ test "a request that was slow to arrive still counts in full after the date jump
     set_peer("watch", :ok)
 
     expect process.wait_for_exit(11m) == 0
-    heard = Peers.accounts[:watch].heard
+    heard = Peers.watch.heard
     expect heard.size == 3 and 10m <= heard[2] - heard[0] < 10m + 2s
   })
 }
 
 test "a date that jumps ahead during a run doesn't end a wait" {
-  with_services(() => {
+  with_busy_morning(() => {
     began = Clock.monotonic()
     set_peer_behavior("watch", Behavior {
       response: :status(429),
@@ -490,42 +353,42 @@ test "a date that jumps ahead during a run doesn't end a wait" {
     })
 
     // The date jumps in the moment before the page is tried again, or during the wait.
-    process = start_command(command)
+    process = start_command(sync_command())
     wait(each(300ms, 1m))
     move_clock(24h)
     set_peer_behavior("watch", Behavior {})
 
     expect process.wait_for_exit(3h) == 0
-    expect Peers.accounts[:watch].heard.all(at => at >= began + 2h)
+    expect Peers.watch.heard.all(at => at >= began + 2h)
   })
 }
 
 test "of two runs at once, one does the work and the other is refused" {
-  with_services(() => {
-    runs = simulate(only: [], () => tasks.map_index(2, _ => run_command(command)))
+  with_busy_morning(() => {
+    runs = simulate(only: [], () => tasks.map_index(2, _ => run_command(sync_command())))
     expect runs.count(run => run.exit_code == 0) == 1
     expect runs.has(CommandResult {
       exit_code: 3,
       stderr: "workout-sync: another run is using the folder\n",
     })
 
-    expect logged_zones() == all_zones
+    expect logged_zones() == morning_zones
   })
 }
 
 // ## A folder that changes during a run
 
 test "a service's folder that's deleted while a run waits is pulled again in full" {
-  with_services(() => {
-    process = start_command(command)
+  with_busy_morning(() => {
+    process = start_command(sync_command())
     wait(1m)
     io.remove_tree("data/strap")
-    expect run_command(command).exit_code == 3
+    expect run_command(sync_command()).exit_code == 3
     expect process.wait_for_exit(5m) == 3
     expect process.stderr().ends_with("data/strap was deleted or moved during the run\n")
 
-    expect run_command(command).exit_code == 0
-    expect logged_zones() == all_zones
+    expect run_command(sync_command()).exit_code == 0
+    expect logged_zones() == morning_zones
   })
 }
 
@@ -547,24 +410,18 @@ fn upset_folder(folder: Path, upset: Upset, backup: [(Text, List<u8>)]) {
 test "whenever and however a service's folder is reset, the next run logs every workout" {
   upset = each(Upset.all)
   pages_saved = each(1..=3)
-  with_services(() => {
-    Peers.accounts[:strap].workouts.push(Recorded {
-      id: "row",
-      start: 300,
-      end: 305,
-      step: 1m,
-      bpm: 145,
-    })
+  with_busy_morning(() => {
+    Peers.strap.pages.push([recorded("row", "12:00:00", "12:05:00", "145", step: 1m)])
 
     folder: Path = "data/strap"
-    process = start_command(command)
+    process = start_command(sync_command())
     wait(1m)
     backup = io.list_names(folder).map(name => (name, io.read("{folder}/{name}")))
     wait(3m * (pages_saved - 1))
     upset_folder(folder, upset, backup)
     _ = process.wait_for_exit(10m)
 
-    expect run_command(command).exit_code == 0
-    expect logged_zones() == all_zones + ["5:00 = 0:00 0:00 5:00 0:00 0:00"]
+    expect run_command(sync_command()).exit_code == 0
+    expect logged_zones() == morning_zones + ["5:00 = 0:00 0:00 5:00 0:00 0:00"]
   })
 }

@@ -1,6 +1,6 @@
 // These tests run the real main several times on one folder, with different allowances.
 import server/scenarios { Peers, run_command, start_command, wait }
-import ./feeds { Feeds, Quota, sync_command, with_feeds }
+import ./helpers { Feeds, Quota, sync_command, with_feeds }
 
 with scenarios, Peers = Feeds {}
 

@@ -1,12 +1,12 @@
 // These tests run the real main on workouts that can't be read or can't be true.
 import json
 import server/scenarios { CommandResult, Peers, read_file, run_command, set_peer, write_file }
-import ./feeds {
-  Feeds, at, log_text, reading, readings_every, sessions, set_aside, recorded, sync_command,
+import /src/first_release
+import /src/workout as workouts { Key }
+import ./helpers {
+  Feeds, at, log_text, reading, readings_every, recorded, sessions, set_aside, sync_command,
   with_feeds, workout,
 }
-import ./first_release
-import ./workout as workouts { Key }
 
 with scenarios, Peers = Feeds {}
 

@@ -1,11 +1,16 @@
-// Tracker services that send whatever JSON a test gives them, for the real main to sync. They
-// check each request's route, token and allowance.
+// The tests in this folder run the real main on a simulated machine, with a file for each subject.
+// This one has all that they share. A test starts `with_feeds`, gives the services their pages,
+// runs `sync_command()`, and reads the log or compares the disk.
 import json
 import time
 import server/scenarios { FakeResponse, PeerRequest, Peers, main_host, peer_address, read_file }
-import ./main
+import /src/main
 
 with scenarios, Peers = Feeds {}
+
+// ## The fake services
+
+// They send whatever JSON a test gives them, and check each request's route, token and allowance.
 
 // The services have their own type for this, so that they share no code with what they judge.
 pub data Quota { requests: Int, window: Duration }

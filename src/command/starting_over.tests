@@ -5,8 +5,8 @@ import server/scenarios {
   Behavior, CommandResult, HostProcess, PeerResponse, Peers, run_command, set_peer,
   set_peer_behavior, start_command, wait,
 }
-import ./feeds {
-  Feeds, Quota, log_text, sessions, recorded, snapshot, sync_command, with_feeds, workout,
+import ./helpers {
+  Feeds, Quota, log_text, recorded, sessions, snapshot, sync_command, with_feeds, workout,
 }
 
 with scenarios, Peers = Feeds {}

@@ -5,11 +5,11 @@ import server/scenarios {
   Behavior, CommandResult, Peers, read_file, run_command, set_peer, set_peer_behavior,
   start_command, wait, write_file,
 }
-import ./feeds {
-  Feeds, Quota, log_text, sessions, set_aside, recorded, snapshot, sync_command, with_feeds,
+import /src/workout as workouts { Tracker }
+import ./helpers {
+  Feeds, Quota, log_text, recorded, sessions, set_aside, snapshot, sync_command, with_feeds,
   workout,
 }
-import ./workout as workouts { Tracker }
 
 with scenarios, Peers = Feeds {}
 

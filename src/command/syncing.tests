@@ -6,7 +6,7 @@ import server/scenarios {
   Behavior, CommandResult, Peers, move_clock, read_file, remove_file, run_command, set_peer,
   set_peer_behavior, start_command, wait, write_file,
 }
-import ./feeds {
+import ./helpers {
   Feeds, logged_zones, morning_zones, readings_every, recorded, sync_command, with_busy_morning,
   workout,
 }

@@ -5,7 +5,7 @@ import server/scenarios {
   Behavior, CommandResult, Peers, main_host, run_command, set_peer_behavior, start_command, wait,
   write_file,
 }
-import ./feeds { Feeds, readings_every, recorded, snapshot, sync_command, with_feeds, workout }
+import ./helpers { Feeds, readings_every, recorded, snapshot, sync_command, with_feeds, workout }
 
 with scenarios, Peers = Feeds {}
 

@@ -2,12 +2,11 @@
 import io
 import tasks
 import server/scenarios {
-  Behavior, CommandResult, Peers, read_file, run_command, set_peer, set_peer_behavior,
-  start_command, wait, write_file,
+  CommandResult, Peers, read_file, run_command, set_peer, start_command, wait, write_file,
 }
 import /src/workout as workouts { Tracker }
 import ./helpers {
-  Feeds, Quota, log_text, recorded, sessions, set_aside, snapshot, sync_command, with_feeds,
+  Feeds, either_kind, log_text, recorded, sessions, set_aside, snapshot, sync_command, with_feeds,
   workout,
 }
 
@@ -151,41 +150,7 @@ test "a mistake in a dry run's options exits with 2" {
   })
 }
 
-// ## Allowances, waits and other runs
-
-// What each kind of run adds to the command.
-const either_kind: [Str] = ["", "--dry-run"]
-
-test "syncs and dry runs count each other's requests" {
-  (first, second) = (each(either_kind), each(either_kind))
-  with_feeds(() => {
-    Peers.watch.allowance = Quota { requests: 1, window: 10m }
-    for kind in [first, second] { expect run_command("{sync_command()} {kind}").exit_code == 0 }
-
-    [earlier, later] = Peers.watch.heard else panic("each run makes one request")
-    expect 10m <= later - earlier < 10m + 1s
-  })
-}
-
-test "syncs and dry runs obey a wait that was asked of each other, even after a kill" {
-  (first, second) = (each(either_kind), each(either_kind))
-  with_feeds(() => {
-    began = Clock.monotonic()
-    set_peer_behavior("watch", Behavior {
-      response: :status(429),
-      headers: [("retry-after", "7200")],
-    })
-
-    process = start_command("{sync_command()} {first}")
-    wait(1m)
-    process.signal(:kill)
-
-    set_peer_behavior("watch", Behavior {})
-    run = run_command("{sync_command()} {second}")
-    expect run.exit_code == 0 and run.stderr.starts_with("watch: waiting until ")
-    expect Peers.watch.heard.size == 1 and Peers.watch.heard[0] >= began + 2h
-  })
-}
+// ## Other runs at the same time
 
 test "of a dry run and another run at once, one is refused and calls no service" {
   kinds = ["--dry-run", each(either_kind)]

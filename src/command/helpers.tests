@@ -3,7 +3,9 @@
 // runs `sync_command()`, and reads the log or compares the disk.
 import json
 import time
-import server/scenarios { FakeResponse, PeerRequest, Peers, main_host, peer_address, read_file }
+import server/scenarios {
+  Behavior, FakeResponse, PeerRequest, Peers, main_host, peer_address, read_file,
+}
 import /src/main
 
 with scenarios, Peers = Feeds {}
@@ -71,6 +73,11 @@ pub fn with_feeds(story: fn()) {
   scenarios.run(main.main, autostart: false, settings: settings, story)
 }
 
+// Pass this to `set_peer_behavior`, to have a service answer every request with a 429.
+pub fn asks_to_wait(retry_after: Str) -> Behavior {
+  Behavior { response: :status(429), headers: [("retry-after", retry_after)] }
+}
+
 // ## The command line
 
 // A sync is given the allowances that the services are checking.
@@ -89,6 +96,9 @@ pub fn sync_command(
   if wrong_account { words.insert(0, "WATCH_TOKEN=placeholder-wrong") }
   words.join(" ")
 }
+
+// What each kind of run adds to the command.
+pub const either_kind: [Str] = ["", "--dry-run"]
 
 // ## Writing workouts
 

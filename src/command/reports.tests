@@ -5,7 +5,9 @@ import server/scenarios {
   Behavior, CommandResult, Peers, main_host, run_command, set_peer_behavior, start_command, wait,
   write_file,
 }
-import ./helpers { Feeds, readings_every, recorded, snapshot, sync_command, with_feeds, workout }
+import ./helpers {
+  Feeds, asks_to_wait, readings_every, recorded, snapshot, sync_command, with_feeds, workout,
+}
 
 with scenarios, Peers = Feeds {}
 
@@ -124,12 +126,7 @@ test "a report doesn't wait for a sync, and says how many workouts are set aside
     Peers.strap.pages.push([workout("long", "1970-01-01T00:00:00", "07:10:00")])
     expect run_command(sync_command()).exit_code == 0
 
-    for name in ["watch", "strap"] {
-      set_peer_behavior(name, Behavior {
-        response: :status(429),
-        headers: [("retry-after", "3600")],
-      })
-    }
+    for name in ["watch", "strap"] { set_peer_behavior(name, asks_to_wait("3600")) }
 
     process = start_command(sync_command())
     wait(1m)

@@ -6,7 +6,8 @@ import server/scenarios {
   set_peer_behavior, start_command, wait,
 }
 import ./helpers {
-  Feeds, Quota, log_text, recorded, sessions, snapshot, sync_command, with_feeds, workout,
+  Feeds, Quota, asks_to_wait, log_text, recorded, sessions, snapshot, sync_command, with_feeds,
+  workout,
 }
 
 with scenarios, Peers = Feeds {}
@@ -65,11 +66,7 @@ test "a waiting sync saves nothing in a service's folder that's made again by ha
 
 test "a wait that comes after a service's folder is deleted is still obeyed by the next run" {
   with_feeds(() => {
-    set_peer_behavior("watch", Behavior {
-      response: :status(429),
-      headers: [("retry-after", "7200")],
-      delay: 10s,
-    })
+    set_peer_behavior("watch", Behavior { ..asks_to_wait("7200"), delay: 10s })
 
     began = Clock.monotonic()
     first = start_command(sync_command())
@@ -182,7 +179,7 @@ test "a sync that's pulling from a deleted folder stops with 3, whatever the ser
   answer = each(
     Behavior { response: :status(401) },
     Behavior { response: :status(503) },
-    Behavior { response: :status(429), headers: [("retry-after", "7200")] },
+    asks_to_wait("7200"),
     Behavior { response: :status(200), body: `{"workouts": [], "has_more": false}` },
   )
   with_feeds(() => {

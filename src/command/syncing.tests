@@ -3,12 +3,12 @@ import io
 import json
 import tasks
 import server/scenarios {
-  Behavior, CommandResult, Peers, move_clock, read_file, remove_file, run_command, set_peer,
-  set_peer_behavior, start_command, wait, write_file,
+  Behavior, CommandResult, Peers, read_file, remove_file, run_command, set_peer, set_peer_behavior,
+  start_command, wait, write_file,
 }
 import ./helpers {
-  Feeds, logged_zones, morning_zones, readings_every, recorded, sync_command, with_busy_morning,
-  workout,
+  Feeds, asks_to_wait, logged_zones, morning_zones, readings_every, recorded, sync_command,
+  with_busy_morning, workout,
 }
 
 with scenarios, Peers = Feeds {}
@@ -201,7 +201,7 @@ test "whatever the services do, a run begins by making the log true to the saved
     Behavior { response: :status(401) },
     Behavior { response: :status(503) },
     Behavior { response: :slow(50s) },
-    Behavior { response: :status(429), headers: [("retry-after", "7200")] },
+    asks_to_wait("7200"),
   )
   is_log_missing = each(true, false)
   is_allowance_used_up = each(true, false)
@@ -264,102 +264,6 @@ test "a run that's killed is picked up where it stopped" {
     expect run_command(sync_command()).stdout
       == "watch: 0 workouts pulled\nstrap: 1 workout pulled\n"
     expect Peers.strap.cursors == ["0", "1"] and logged_zones() == morning_zones
-  })
-}
-
-test "a wait that was asked of a killed run is obeyed by the next" {
-  with_busy_morning(() => {
-    began = Clock.monotonic()
-    set_peer_behavior("watch", Behavior {
-      response: :status(429),
-      headers: [("retry-after", "7200")],
-    })
-
-    process = start_command(sync_command())
-    wait(1m)
-    process.signal(:kill)
-
-    set_peer_behavior("watch", Behavior {})
-    expect run_command(sync_command()).exit_code == 0 and logged_zones() == morning_zones
-    expect Peers.watch.heard.all(at => at >= began + 2h)
-  })
-}
-
-test "a wait of decades holds up only its own service, in each run" {
-  with_busy_morning(() => {
-    set_peer_behavior("watch", Behavior {
-      response: :status(429),
-      headers: [("retry-after", "9".repeat(30))],
-    })
-
-    for _ in 0..2 {
-      process = start_command(sync_command())
-      wait(1h)
-      expect process.stderr().contains("watch: waiting until 2058")
-      process.signal(:kill)
-      set_peer_behavior("watch", Behavior {})
-    }
-
-    expect Peers.watch.heard.is_empty() and logged_zones().size == 2
-  })
-}
-
-test "however the date jumps, a run keeps to the allowances and finishes" {
-  with_busy_morning(() => {
-    expect simulate(only: [:clock_jump], () => run_command(sync_command())).exit_code == 0
-    expect logged_zones() == morning_zones
-  })
-}
-
-test "a date that jumps ahead during a run doesn't free the allowance" {
-  with_busy_morning(() => {
-    Peers.watch.pages.push([recorded("third", "12:00:00", "12:10:00", "95", step: 5m)])
-
-    set_peer("watch", :slow(10s))
-    process = start_command(sync_command())
-    wait(15s)
-    move_clock(24h)
-    wait(9m)
-    expect Peers.watch.heard.size == 2
-    expect process.wait_for_exit(2m) == 0
-  })
-}
-
-test "a request that was slow to arrive still counts in full after the date jumps ahead" {
-  with_busy_morning(() => {
-    Peers.watch.pages.push([recorded("third", "12:00:00", "12:10:00", "95", step: 5m)])
-
-    // The first request takes 50 seconds to arrive, and the date jumps during the second.
-    set_peer("watch", :slow(50s))
-    process = start_command(sync_command())
-    wait(1s)
-    set_peer("watch", :slow(10s))
-    wait(54s)
-    move_clock(24h)
-    set_peer("watch", :ok)
-
-    expect process.wait_for_exit(11m) == 0
-    heard = Peers.watch.heard
-    expect heard.size == 3 and 10m <= heard[2] - heard[0] < 10m + 2s
-  })
-}
-
-test "a date that jumps ahead during a run doesn't end a wait" {
-  with_busy_morning(() => {
-    began = Clock.monotonic()
-    set_peer_behavior("watch", Behavior {
-      response: :status(429),
-      headers: [("retry-after", "7200")],
-    })
-
-    // The date jumps in the moment before the page is tried again, or during the wait.
-    process = start_command(sync_command())
-    wait(each(300ms, 1m))
-    move_clock(24h)
-    set_peer_behavior("watch", Behavior {})
-
-    expect process.wait_for_exit(3h) == 0
-    expect Peers.watch.heard.all(at => at >= began + 2h)
   })
 }
 

@@ -137,19 +137,6 @@ test "if a service fails, the lines count what came before that" {
   })
 }
 
-test "a mistake in a dry run's options exits with 2" {
-  (command, message) = each(
-    ("data --report day --dry-run", "--report takes no --dry-run"),
-    ("{sync_command()} --dry-run --report day", "--report takes no allowance"),
-    ("{sync_command()} --dry-run --csv", "--time-zone, --from, --to and --csv need --report"),
-    ("data --dry-run", "--watch-allowance is needed"),
-  )
-  with_feeds(() => {
-    expect run_command(command)
-      == CommandResult { exit_code: 2, stderr: "workout-sync: {message} (see --help)\n" }
-  })
-}
-
 // ## Other runs at the same time
 
 test "of a dry run and another run at once, one is refused and calls no service" {

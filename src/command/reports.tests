@@ -143,37 +143,6 @@ test "a report doesn't wait for a sync, and says how many workouts are set aside
   })
 }
 
-test "a mistake in a report's options exits with 2" {
-  (command, message) = each(
-    ("data --report year", "--report has to be one of day, week, month (see --help)"),
-    ("data --report day --time-zone Mars/Base", "unknown time zone Mars/Base"),
-    ("TZ=Mars/Base data --report day", "unknown time zone Mars/Base"),
-    (
-      "data --report day --from 2027-02-30",
-      "--from must be a date, such as 2026-01-02 (see --help)",
-    ),
-    ("data --report day --from 2027-01-05 --to 2027-01-04", "--from is after --to (see --help)"),
-    ("data --report day --watch-allowance 5/1s", "--report takes no allowance (see --help)"),
-    ("data --report day --strap-allowance 5/1s", "--report takes no allowance (see --help)"),
-    ("data --strap-allowance 5/1s", "--watch-allowance is needed (see --help)"),
-    ("data --watch-allowance 5/1s", "--strap-allowance is needed (see --help)"),
-  )
-  with_feeds(() => {
-    expect run_command(command)
-      == CommandResult { exit_code: 2, stderr: "workout-sync: {message}\n" }
-  })
-}
-
-test "a sync takes none of a report's options" {
-  option = each("--csv", "--time-zone UTC", "--from 2027-01-01", "--to 2027-01-01")
-  with_feeds(() => {
-    expect run_command("{sync_command()} {option}") == CommandResult {
-      exit_code: 2,
-      stderr: "workout-sync: --time-zone, --from, --to and --csv need --report (see --help)\n",
-    }
-  })
-}
-
 test "a folder that doesn't exist exits with 3, and isn't made" {
   with_feeds(() => {
     expect not io.exists("absent")

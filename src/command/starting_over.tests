@@ -1,4 +1,4 @@
-// These tests delete a folder while the real main is using it.
+// Deleting a folder to start over, during a run or between two.
 import io
 import sim
 import server/scenarios {
@@ -6,8 +6,8 @@ import server/scenarios {
   set_peer_behavior, start_command, wait,
 }
 import ./helpers {
-  Feeds, Quota, asks_to_wait, log_text, recorded, sessions, snapshot, sync_command, with_feeds,
-  workout,
+  Feeds, Quota, asks_to_wait, log_text, logged_zones, morning_zones, recorded, sessions, snapshot,
+  sync_command, with_busy_morning, with_feeds, workout,
 }
 
 with scenarios, Peers = Feeds {}
@@ -39,6 +39,20 @@ fn sync_right_account() {
   expect run_command(sync_command())
     == CommandResult { stdout: "watch: 5 workouts pulled\nstrap: 0 workouts pulled\n" }
   expect logged_names() == ["watch w1", "watch w2", "watch w3", "watch w4", "watch w5"]
+}
+
+test "a service's folder that's deleted while a run waits is pulled again in full" {
+  with_busy_morning(() => {
+    process = start_command(sync_command())
+    wait(1m)
+    io.remove_tree("data/strap")
+    expect run_command(sync_command()).exit_code == 3
+    expect process.wait_for_exit(5m) == 3
+    expect process.stderr().ends_with("data/strap was deleted or moved during the run\n")
+
+    expect run_command(sync_command()).exit_code == 0
+    expect logged_zones() == morning_zones
+  })
 }
 
 test "a run that's refused doesn't bring back a service's folder for the one that's waiting" {
@@ -97,6 +111,40 @@ test "a waiting run whose whole folder is deleted and synced again leaves the ne
     before = snapshot("data")
     expect first.wait_for_exit(1m) == 3
     expect snapshot("data") == before and Peers.wrong_watch.cursors == ["0", "1"]
+  })
+}
+
+// `restored` is put back as it was after the first page, as from a backup.
+type Upset = emptied | made_again | restored
+
+fn upset_folder(folder: Path, upset: Upset, backup: [(Text, List<u8>)]) {
+  for name in io.list_names(folder) { io.remove("{folder}/{name}") }
+  match upset {
+    :emptied => {}
+    :made_again => {
+      io.remove(folder)
+      io.make_folders(folder)
+    }
+    :restored => for (name, contents) in backup { io.save("{folder}/{name}", contents) }
+  }
+}
+
+test "whenever and however a service's folder is reset, the next run logs every workout" {
+  upset = each(Upset.all)
+  pages_saved = each(1..=3)
+  with_busy_morning(() => {
+    Peers.strap.pages.push([recorded("row", "12:00:00", "12:05:00", "145", step: 1m)])
+
+    folder: Path = "data/strap"
+    process = start_command(sync_command())
+    wait(1m)
+    backup = io.list_names(folder).map(name => (name, io.read("{folder}/{name}")))
+    wait(3m * (pages_saved - 1))
+    upset_folder(folder, upset, backup)
+    _ = process.wait_for_exit(10m)
+
+    expect run_command(sync_command()).exit_code == 0
+    expect logged_zones() == morning_zones + ["5:00 = 0:00 0:00 5:00 0:00 0:00"]
   })
 }
 

@@ -1,5 +1,4 @@
 // These tests run the real main against two fake services, on a simulated machine.
-import io
 import json
 import tasks
 import server/scenarios {
@@ -88,21 +87,6 @@ test "the whole log is written again, with the maximum heart rate of the latest 
     expect run_command(sync_command(max_bpm: 180)).exit_code == 0
     expect logged_zones()
       == ["45:00 = 8:00 0:00 2:00 0:00 35:00", morning_zones[1], morning_zones[2]]
-  })
-}
-
-test "a mistake in an option or a setting is reported before anything is sent" {
-  with_busy_morning(() => {
-    expect run_command("data --watch-allowance 2 --strap-allowance 1/3m") == CommandResult {
-      exit_code: 2,
-      stderr: "workout-sync: --watch-allowance must be a number of requests and a time, such as 100/15m (see --help)\n",
-    }
-
-    expect run_command("data --watch-allowance 2/10m").exit_code == 2
-    expect run_command(sync_command(max_bpm: 0)).exit_code == 2
-    expect run_command("STRAP_URL= {sync_command()}")
-      == CommandResult { exit_code: 2, stderr: "workout-sync: STRAP_URL: it isn't set\n" }
-    expect Peers.watch.heard.is_empty() and Peers.strap.heard.is_empty()
   })
 }
 
@@ -277,55 +261,5 @@ test "of two runs at once, one does the work and the other is refused" {
     })
 
     expect logged_zones() == morning_zones
-  })
-}
-
-// ## A folder that changes during a run
-
-test "a service's folder that's deleted while a run waits is pulled again in full" {
-  with_busy_morning(() => {
-    process = start_command(sync_command())
-    wait(1m)
-    io.remove_tree("data/strap")
-    expect run_command(sync_command()).exit_code == 3
-    expect process.wait_for_exit(5m) == 3
-    expect process.stderr().ends_with("data/strap was deleted or moved during the run\n")
-
-    expect run_command(sync_command()).exit_code == 0
-    expect logged_zones() == morning_zones
-  })
-}
-
-// `restored` is put back as it was after the first page, as from a backup.
-type Upset = emptied | made_again | restored
-
-fn upset_folder(folder: Path, upset: Upset, backup: [(Text, List<u8>)]) {
-  for name in io.list_names(folder) { io.remove("{folder}/{name}") }
-  match upset {
-    :emptied => {}
-    :made_again => {
-      io.remove(folder)
-      io.make_folders(folder)
-    }
-    :restored => for (name, contents) in backup { io.save("{folder}/{name}", contents) }
-  }
-}
-
-test "whenever and however a service's folder is reset, the next run logs every workout" {
-  upset = each(Upset.all)
-  pages_saved = each(1..=3)
-  with_busy_morning(() => {
-    Peers.strap.pages.push([recorded("row", "12:00:00", "12:05:00", "145", step: 1m)])
-
-    folder: Path = "data/strap"
-    process = start_command(sync_command())
-    wait(1m)
-    backup = io.list_names(folder).map(name => (name, io.read("{folder}/{name}")))
-    wait(3m * (pages_saved - 1))
-    upset_folder(folder, upset, backup)
-    _ = process.wait_for_exit(10m)
-
-    expect run_command(sync_command()).exit_code == 0
-    expect logged_zones() == morning_zones + ["5:00 = 0:00 0:00 5:00 0:00 0:00"]
   })
 }

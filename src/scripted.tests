@@ -15,6 +15,8 @@ pub NoDisk is Store {
   fn check(self, _tracker: Tracker) -> Store.check { :in_place }
 }
 
+pub const plenty = Allowance { requests: 1000, window: 1s }
+
 pub fn service_for(tracker: Tracker, allowance: Allowance) -> Service {
   url: Url = if tracker is :watch { "http://watch:81" } else { "http://strap:82" }
   Service { tracker, api: web.Client { site: web.site(url) }, allowance }

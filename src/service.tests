@@ -4,13 +4,12 @@ import gzip
 import test_peers { Step }
 import time
 import ./scripted {
-  NoDisk, Run, hang_up, last_page, page, page_body, raw_reply, reply, service_for, with_script,
+  NoDisk, Run, hang_up, last_page, page, page_body, plenty, raw_reply, reply, service_for,
+  with_script,
 }
 import ./store { Store }
 
 with fake_net, Http = client.new_pool(quiet: true), Store = NoDisk {}
-
-const plenty = Allowance { requests: 1000, window: 1s }
 
 // The result has the id of each workout that was delivered, and then any failure.
 fn pull_from(

@@ -4,12 +4,12 @@ import sim
 import test_peers { Step }
 import ./allowance { Allowance }
 import ./logbook { Log }
-import ./scripted { NoDisk, Run, last_page, page, page_body, reply, service_for, with_script }
+import ./scripted {
+  NoDisk, Run, last_page, page, page_body, plenty, reply, service_for, with_script,
+}
 import ./store { Item, Store }
 
 with fake_net, Http = client.new_pool(quiet: true)
-
-const plenty = Allowance { requests: 1000, window: 1s }
 
 // The result is none if a save failed.
 fn sync_with(

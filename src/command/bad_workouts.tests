@@ -1,4 +1,4 @@
-// These tests run the real main on workouts that can't be read or can't be true.
+// Workouts that can't be read or can't be true.
 import json
 import server/scenarios { CommandResult, Peers, read_file, run_command, set_peer, write_file }
 import /src/first_release

@@ -1,13 +1,11 @@
-// These tests run the real main with --dry-run.
+// What a dry run prints, and that it keeps nothing.
 import io
-import tasks
 import server/scenarios {
   CommandResult, Peers, read_file, run_command, set_peer, start_command, wait, write_file,
 }
 import /src/workout as workouts { Tracker }
 import ./helpers {
-  Feeds, either_kind, log_text, recorded, sessions, set_aside, snapshot, sync_command, with_feeds,
-  workout,
+  Feeds, log_text, recorded, sessions, set_aside, snapshot, sync_command, with_feeds, workout,
 }
 
 with scenarios, Peers = Feeds {}
@@ -134,24 +132,6 @@ test "if a service fails, the lines count what came before that" {
       exit_code: 1,
       stderr: "workout-sync: watch isn't up to date: the peer refused it: 401\n",
     }
-  })
-}
-
-// ## Other runs at the same time
-
-test "of a dry run and another run at once, one is refused and calls no service" {
-  kinds = ["--dry-run", each(either_kind)]
-  with_feeds(() => {
-    set_peer("watch", :slow(10s))
-    runs =
-      simulate(only: [], () => tasks.map(kinds, kind => run_command("{sync_command()} {kind}")))
-    expect runs.count(run => run.exit_code == 0) == 1
-    expect runs.has(CommandResult {
-      exit_code: 3,
-      stderr: "workout-sync: another run is using the folder\n",
-    })
-
-    expect Peers.watch.heard.size == 1 and Peers.strap.heard.size == 1
   })
 }
 

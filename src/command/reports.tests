@@ -1,4 +1,4 @@
-// These tests run the real main to sync a folder, and then to report on it.
+// Reports on a folder that has been synced.
 import io
 import tasks
 import server/scenarios {

@@ -4,11 +4,13 @@ import server/scenarios { CommandResult, Peers, read_file, run_command, set_peer
 import /src/first_release
 import /src/workout as workouts { Key }
 import ./helpers {
-  Feeds, at, log_text, reading, readings_every, recorded, sessions, set_aside, sync_command,
-  with_feeds, workout,
+  Feeds, at, log_text, logged_zones, reading, readings_every, recorded, sessions, set_aside,
+  sync_command, with_feeds, workout,
 }
 
 with scenarios, Peers = Feeds {}
+
+const hour_in_zone_3 = "0:00 0:00 60:00 0:00 0:00, 0:00 unmeasured"
 
 // ## Workouts that can't be read
 
@@ -45,6 +47,10 @@ test "a null in place of a reading is ignored, but a number there sets its worko
 
 const endless = `{"id": "x", "start": "2027-01-05T07:00:00Z", "end": null}`
 
+fn without_end(id: Str) -> Text {
+  json.object().put("id", id).put("start", at("07:00:00")).finish()
+}
+
 test "a workout with no end is set aside and reported once, and the rest of its page is used" {
   with_feeds(() => {
     Peers.watch.pages = [[endless, recorded("b", "09:00:00", "09:30:00", "130")]]
@@ -80,6 +86,31 @@ test "a workout's latest version replaces the old one, whichever of them is unre
   })
 }
 
+test "workouts that are set aside are listed with the watch's first, and then by their ids' bytes" {
+  with_feeds(() => {
+    Peers.watch.pages = [[without_end("w9"), without_end("w10")]]
+    Peers.strap.pages = [[without_end("a")]]
+    run = run_command(sync_command())
+    expect run.exit_code == 0
+      and run.stdout == "watch: 2 workouts pulled\nstrap: 1 workout pulled\n"
+    expect sessions().is_empty()
+    expect set_aside() == ["watch w10: unreadable", "watch w9: unreadable", "strap a: unreadable"]
+  })
+}
+
+test "an unreadable version leaves the other service's workout of the same id in its session" {
+  with_feeds(() => {
+    Peers.watch.pages = [[recorded("a", "07:00:00", "08:00:00", "150")]]
+    Peers.strap.pages = [[recorded("a", "07:30:00", "08:30:00", "170", step: 1s)]]
+    expect run_command(sync_command()).exit_code == 0
+    expect logged_zones() == ["90:00 = 0:00 0:00 30:00 60:00 0:00"]
+
+    Peers.strap.pages.push([without_end("a")])
+    expect run_command(sync_command()).exit_code == 0
+    expect sessions() == ["watch a: {hour_in_zone_3}"] and set_aside() == ["strap a: unreadable"]
+  })
+}
+
 test "a workout with no id stops its service at that page" {
   with_feeds(() => {
     nameless = `{"start": "2027-01-05T07:00:00Z", "end": "2027-01-05T07:30:00Z"}`
@@ -100,8 +131,6 @@ fn named(id: Str, start: Str, end: Str) -> Text {
   recorded("?", start, end, "150").replace(`"?"`, id)
 }
 
-const hour_in_zone_3 = "0:00 0:00 60:00 0:00 0:00, 0:00 unmeasured"
-
 test "half an emoji in an id or a cursor stops its service before that page" {
   (first_id, second_id, cursor, place) = each(
     (`"run\ud83c"`, `"run\ud83d"`, `"2"`, "workouts[0].id"),
@@ -110,7 +139,7 @@ test "half an emoji in an id or a cursor stops its service before that page" {
   with_feeds(() => {
     second = [named(first_id, "09:00:00", "10:00:00"), named(second_id, "11:00:00", "11:30:00")]
     Peers.watch.pages = [[recorded("a", "07:00:00", "08:00:00", "150")], second]
-    Peers.watch.bodies[1] =
+    Peers.watch.bodies["1"] =
       "\{\"workouts\": [{second.join(", ")}], \"next_cursor\": {cursor}, \"has_more\": false\}"
 
     run = run_command(sync_command())
@@ -187,6 +216,15 @@ test "a workout may last 7 days, but not a second longer" {
     expect run_command(sync_command()).exit_code == 0
     expect sessions() == ["watch w: 10080:00 0:00 0:00 0:00 0:00, 10080:00 unmeasured"]
     expect set_aside() == ["strap s: too_long"]
+  })
+}
+
+test "a workout that's both too long and unreadable is unreadable" {
+  (bpm, reason) = each((`"139"`, "unreadable"), ("139", "too_long"))
+  with_feeds(() => {
+    readings = [reading(at("07:00:00"), bpm)]
+    Peers.watch.pages = [[workout("a", "07:00:00", "2027-01-13T07:00:00", readings)]]
+    expect run_command(sync_command()).exit_code == 0 and set_aside() == ["watch a: {reason}"]
   })
 }
 

@@ -1,11 +1,13 @@
 // A sync that's interrupted, finds a damaged file, or meets another run.
+import io
 import json
 import tasks
 import server/scenarios {
   CommandResult, Peers, read_file, run_command, set_peer, start_command, wait, write_file,
 }
 import ./helpers {
-  Feeds, either_kind, logged_zones, morning_zones, sync_command, with_busy_morning, with_feeds,
+  Feeds, either_kind, log_text, logged_zones, morning_zones, recorded, sync_command,
+  with_busy_morning, with_feeds,
 }
 
 with scenarios, Peers = Feeds {}
@@ -49,6 +51,20 @@ test "a run that's killed is picked up where it stopped" {
   })
 }
 
+test "output that nobody is reading exits with 141, and the sync is saved" {
+  with_feeds(() => {
+    Peers.watch.pages = [[recorded("a", "07:00:00", "08:00:00", "150")]]
+    for command in [sync_command(), "data --report day"] {
+      process = start_command(command)
+      process.close_output()
+      expect process.wait_for_exit(1m) == 141
+    }
+
+    expect logged_zones() == ["60:00 = 0:00 0:00 60:00 0:00 0:00"]
+    expect run_command(sync_command()).stdout.starts_with("watch: 0 workouts pulled\n")
+  })
+}
+
 // ## Damaged files
 
 test "a damaged file stops the run, and the log is left alone" {
@@ -61,6 +77,30 @@ test "a damaged file stops the run, and the log is left alone" {
     }
 
     expect logged_zones() == morning_zones
+  })
+}
+
+test "other files among the workouts are ignored, unless one is named like a workout" {
+  with_feeds(() => {
+    Peers.watch.pages = [[recorded("a", "07:00:00", "08:00:00", "150")]]
+    expect run_command(sync_command()).exit_code == 0
+    log = log_text()
+    commands = [sync_command(), "data --report day"]
+
+    for name in ["._a.workout", "notes.txt"] { write_file("data/watch/{name}", "junk") }
+    for command in commands {
+      expect run_command(command).exit_code == 0 and log_text() == log
+    }
+
+    io.rename("data/watch/._a.workout", "data/watch/a.workout")
+    for command in commands {
+      expect run_command(command) == CommandResult {
+        exit_code: 3,
+        stderr: "workout-sync: data/watch/a.workout is damaged, or is from a later version\n",
+      }
+
+      expect log_text() == log
+    }
   })
 }
 

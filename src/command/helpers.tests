@@ -22,8 +22,8 @@ pub data Feed {
   pages: List<List<Text>> = [],
   allowance: Quota = Quota { requests: 1000, window: 1s },
   refused_page: Int? = none,  // A request with this cursor gets a 401.
-  // A request with one of these cursors gets that in place of a page.
-  bodies: Map<Int, Text> = Map(),
+  // A request with one of these cursors gets that in place of a page. The first has "0".
+  bodies: Map<Text, Text> = Map(),
   heard: List<MonotonicTime> = [],
   cursors: List<Text> = [],
 }
@@ -51,16 +51,21 @@ fn Feed.respond(edit self, request: PeerRequest) -> FakeResponse {
 
   cursor = request.query.get("cursor") else "0"
   @cursors.push(cursor)
+  if @bodies.get(cursor) is some(sent) { return FakeResponse { body: sent } }
+
   first = cursor.to_int() else panic("the cursor isn't one of this service's")
   if @refused_page == first { return FakeResponse { status: 401 } }
-  if @bodies.get(first) is some(sent) { return FakeResponse { body: sent } }
-
   next = min(first + 1, @pages.size)
-  body = json.object()
-    .raw_list("workouts", @pages[first..next].flat_map(page => page))
-    .put("next_cursor", "{next}")
-    .put("has_more", next < @pages.size)
-  FakeResponse { body: body.finish() }
+  workouts = @pages[first..next].flat_map(page => page)
+  FakeResponse { body: page_json(workouts, "{next}", has_more: next < @pages.size) }
+}
+
+pub fn page_json(workouts: [Text], next_cursor: Str, has_more: Bool) -> Text {
+  json.object()
+    .raw_list("workouts", workouts)
+    .put("next_cursor", next_cursor)
+    .put("has_more", has_more)
+    .finish()
 }
 
 pub fn with_feeds(story: fn()) {
@@ -190,6 +195,18 @@ pub fn logged_zones() -> List<Text> {
     lines.push(
       "{session.at("minutes").text()} = {session.at("zone_minutes").decode<List<Text>>().join(" ")}"
     )
+  }
+
+  lines
+}
+
+// Returns which workout's heart rates were used when, in every session.
+pub fn heart_rate_sources() -> List<Text> {
+  var lines = List<Text>()
+  for session in json.parse(log_text()).at("sessions").items() {
+    for span in session.at("heart_rate_from").items() {
+      lines.push("{name_of(span)} {span.at("start").text()} {span.at("end").text()}")
+    }
   }
 
   lines

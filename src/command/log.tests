@@ -5,8 +5,8 @@ import server/scenarios {
   wait, write_file,
 }
 import ./helpers {
-  Feeds, asks_to_wait, logged_zones, morning_zones, readings_every, sync_command, with_busy_morning,
-  workout,
+  Feeds, asks_to_wait, heart_rate_sources, logged_zones, morning_zones, readings_every,
+  sync_command, with_busy_morning, workout,
 }
 
 with scenarios, Peers = Feeds {}
@@ -27,10 +27,7 @@ fn expect_slipped_strap_log() {
   log = json.parse(read_file("data/log.json") else panic("there's no log"))
   session = log.at("sessions").items().list()[0]
   expect session.at("unmeasured_minutes").text() == "54:01"
-  expect session.at("heart_rate_from")
-      .items()
-      .map(span => "{span.at("service").text()} {span.at("start").text()} {span.at("end").text()}")
-    == ["strap 2027-01-05T07:00:00Z 2027-01-05T07:05:59Z"]
+  expect heart_rate_sources() == ["strap gym 2027-01-05T07:00:00Z 2027-01-05T07:05:59Z"]
 }
 
 test "the time after a strap loses contact is logged as unmeasured" {

@@ -120,6 +120,19 @@ test "the day on which the clocks go back has 25 hours" {
   })
 }
 
+test "the end of a leap day splits a session by the time zone, whose name is case-sensitive" {
+  with_feeds(() => {
+    Peers.watch.pages = [[recorded("a", "2028-02-29T23:30:00", "2028-03-01T00:30:00", "150")]]
+    expect run_command(sync_command()).exit_code == 0
+    expect report("month --csv --time-zone UTC")
+      == csv("month", ["2028-02,1,1800,0,0,1800,0,0,0", "2028-03,0,1800,0,0,1800,0,0,0"])
+    expect report("month --csv --time-zone Asia/Kathmandu")
+      == csv("month", ["2028-03,1,3600,0,0,3600,0,0,0"])
+    expect report("month --csv --time-zone asia/kathmandu")
+      == CommandResult { exit_code: 2, stderr: "workout-sync: unknown time zone asia/kathmandu\n" }
+  })
+}
+
 test "a report doesn't wait for a sync, and says how many workouts are set aside" {
   with_feeds(() => {
     sync_four_workouts()

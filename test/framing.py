@@ -2,13 +2,13 @@
 # Runs the built program on pages that end in every way, over http and https. The simulated network
 # can't show them all, since its TLS always closes cleanly. Python's sends no close_notify.
 import gzip
-import http.server
 import itertools
 import json
 import os
 import ssl
 import subprocess
-import threading
+
+from helpers import run_sync, start_services
 
 subprocess.run(
     "openssl req -x509 -newkey rsa:2048 -nodes -keyout ca.key -out ca.pem -subj /CN=test-ca"
@@ -42,27 +42,17 @@ def reply(number):
     return head.encode() + b"\r\n" + body
 
 
-class Service(http.server.BaseHTTPRequestHandler):
-    def do_GET(self):
-        number = int(self.path.partition("cursor=")[2] or 0)
-        is_retry = number in self.server.asked_for
-        self.server.asked_for.append(number)
-        self.wfile.write(reply(number) if is_retry else reply(number)[:-20])
+asked_for = {"watch": [], "strap": []}
 
 
-servers = []
-for name, scheme in ("WATCH", "https"), ("STRAP", "http"):
-    server = http.server.HTTPServer(("127.0.0.1", 0), Service)
-    server.asked_for = []
-    servers.append(server)
-    if scheme == "https":
-        server.socket = tls.wrap_socket(server.socket, server_side=True)
-    threading.Thread(target=server.serve_forever, daemon=True).start()
-    os.environ[f"{name}_URL"] = f"{scheme}://127.0.0.1:{server.server_port}"
-    os.environ[f"{name}_TOKEN"] = "placeholder"
+def respond(name, number, request):
+    is_retry = number in asked_for[name]
+    asked_for[name].append(number)
+    request.wfile.write(reply(number) if is_retry else reply(number)[:-20])
 
-command = [os.environ["PROGRAM"], "data", "--watch-allowance", "99/1s", "--strap-allowance", "99/1s"]
-run = subprocess.run(command, timeout=120, capture_output=True, text=True)
+
+start_services(respond, watch_tls=tls)
+run = run_sync()
 assert (run.returncode, run.stdout) == (0, "watch: 6 workouts pulled\nstrap: 6 workouts pulled\n"), run
-for server in servers:
-    assert server.asked_for == sorted(2 * list(range(len(PAGES)))), server.asked_for
+for numbers in asked_for.values():
+    assert numbers == sorted(2 * list(range(len(PAGES)))), numbers

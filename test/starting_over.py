@@ -1,22 +1,17 @@
 #!/usr/bin/env python3
 # Suspends the built program halfway through saving a page, and deletes its folder from a real disk.
-import http.server
 import json
 import os
 import pathlib
 import shutil
 import signal
 import subprocess
-import threading
-import time
+
+from helpers import logged_sessions, run_sync, snapshot, start_services, sync_command, timestamp
 
 TRIES = int(os.environ.get("TRIES", 10))
 WORKOUTS = 200
 FIRST_START = 1_799_132_400
-
-
-def timestamp(second):
-    return time.strftime("%Y-%m-%dT%H:%M:%SZ", time.gmtime(second))
 
 
 def workout(day):
@@ -32,35 +27,14 @@ def page(count):
 FULL_PAGE, EMPTY_PAGE = page(WORKOUTS), page(0)
 
 
-class Services(http.server.BaseHTTPRequestHandler):
-    def do_GET(self):
-        body = FULL_PAGE if self.path == "/watch/workouts" else EMPTY_PAGE
-        self.send_response(200)
-        self.send_header("Content-Length", str(len(body)))
-        self.end_headers()
-        self.wfile.write(body)
-
-    def log_message(self, *_):
-        pass
-
-
-server = http.server.ThreadingHTTPServer(("127.0.0.1", int(os.environ["PORT"])), Services)
-threading.Thread(target=server.serve_forever, daemon=True).start()
-for name in "watch", "strap":
-    os.environ[f"{name.upper()}_URL"] = f"http://127.0.0.1:{server.server_port}/{name}"
-    os.environ[f"{name.upper()}_TOKEN"] = "placeholder"
-
-command = [os.environ["PROGRAM"], "data", "--watch-allowance", "1000/1s", "--strap-allowance", "1000/1s"]
-
-
-def sync():
-    return subprocess.run(command, timeout=120, capture_output=True, text=True)
+def respond(name, cursor, request):
+    request.reply(200, FULL_PAGE if (name, cursor) == ("watch", 0) else EMPTY_PAGE)
 
 
 def sync_everything():
-    run = sync()
+    run = run_sync()
     assert (run.returncode, run.stdout) == (0, "watch: 200 workouts pulled\nstrap: 0 workouts pulled\n"), run
-    assert len(json.loads(pathlib.Path("data/log.json").read_text())["sessions"]) == WORKOUTS
+    assert len(logged_sessions()) == WORKOUTS
 
 
 def saved_count():
@@ -72,7 +46,7 @@ def saved_count():
 def suspended_halfway():
     for _ in range(20):
         shutil.rmtree("data", ignore_errors=True)
-        first = subprocess.Popen(command, stdout=subprocess.DEVNULL, stderr=subprocess.PIPE, text=True)
+        first = subprocess.Popen(sync_command(), stdout=subprocess.DEVNULL, stderr=subprocess.PIPE, text=True)
         while first.poll() is None and saved_count() < WORKOUTS // 2:
             pass
         first.send_signal(signal.SIGSTOP)
@@ -94,23 +68,20 @@ def resume(first, *deleted):
 
 def delete_service_folder(first):
     shutil.rmtree("data/watch")
-    assert sync().returncode == 3
+    assert run_sync().returncode == 3
     resume(first, "data/watch")
     sync_everything()
-
-
-def contents():
-    return {path: path.is_file() and path.read_bytes() for path in pathlib.Path("data").rglob("*")}
 
 
 def delete_whole_folder(first):
     shutil.rmtree("data")
     sync_everything()
-    before = contents()
+    before = snapshot()
     resume(first, "data", "data/watch", "data/strap")
-    assert contents() == before
+    assert snapshot() == before
 
 
+start_services(respond)
 for start_over in TRIES * [delete_service_folder, delete_whole_folder]:
     first = suspended_halfway()
     try:

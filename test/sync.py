@@ -5,15 +5,14 @@
 import csv
 import functools
 import gzip
-import hashlib
-import http.server
 import json
 import os
 import pathlib
 import subprocess
 import threading
 import time
-import urllib.parse
+
+from helpers import PROGRAM, logged_sessions, snapshot, start_services, sync_command, timestamp
 
 DAYS = int(os.environ.get("DAYS", 365))
 PAGE_SIZE = 20
@@ -24,10 +23,6 @@ FIRST_DAY = 1_483_228_800
 SERVICES = {"watch": (28_800, 32_400, 2, 130), "strap": (28_895, 32_495, 1, 165)}
 requests = {name: [] for name in SERVICES}
 halfway = threading.Event()
-
-
-def timestamp(second):
-    return time.strftime("%Y-%m-%dT%H:%M:%SZ", time.gmtime(second))
 
 
 @functools.cache
@@ -45,46 +40,21 @@ def page(name, first):
     return f'{{"workouts": [{workouts}], "next_cursor": "{days.stop}", "has_more": {has_more}}}'.encode()
 
 
-class Services(http.server.BaseHTTPRequestHandler):
-    def do_GET(self):
-        url = urllib.parse.urlparse(self.path)
-        name = url.path.split("/")[1]
-        first = int(urllib.parse.parse_qs(url.query).get("cursor", ["0"])[0])
-        requests[name].append((time.monotonic(), first))
-        if self.headers["Authorization"] != f"Bearer placeholder-{name}":
-            return self.reply(401, b"")
-        if name == "strap" and len(requests[name]) == 2:
-            return self.reply(429, b"", ("Retry-After", "2"))
-        if name == "strap" and first >= DAYS // 2:
-            halfway.set()
-        self.reply(200, gzip.compress(page(name, first), 1), ("Content-Encoding", "gzip"))
-
-    def reply(self, status, body, *headers):
-        try:
-            self.send_response(status)
-            for header in (("Content-Length", str(len(body))), *headers):
-                self.send_header(*header)
-            self.end_headers()
-            self.wfile.write(body)
-        except ConnectionError:
-            pass  # The program was killed.
-
-    def log_message(self, *_):
-        pass
+def respond(name, first, request):
+    requests[name].append((time.monotonic(), first))
+    if name == "strap" and len(requests[name]) == 2:
+        return request.reply(429, b"", ("Retry-After", "2"))
+    if name == "strap" and first >= DAYS // 2:
+        halfway.set()
+    request.reply(200, gzip.compress(page(name, first), 1), ("Content-Encoding", "gzip"))
 
 
-server = http.server.ThreadingHTTPServer(("127.0.0.1", int(os.environ["PORT"])), Services)
-threading.Thread(target=server.serve_forever, daemon=True).start()
-for name in SERVICES:
-    os.environ[f"{name.upper()}_URL"] = f"http://127.0.0.1:{server.server_port}/{name}"
-    os.environ[f"{name.upper()}_TOKEN"] = f"placeholder-{name}"
-
-command = [os.environ["PROGRAM"], "data", "--max-heart-rate", "200"]
-command += ["--watch-allowance", f"{ALLOWANCE}/1s", "--strap-allowance", f"{ALLOWANCE}/1s"]
+start_services(respond)
+command = sync_command(per_second=ALLOWANCE)
 
 
 def report_command(options):
-    return [os.environ["PROGRAM"], "data", "--report", *options.split()]
+    return [PROGRAM, "data", "--report", *options.split()]
 
 
 def report_totals(options):
@@ -94,19 +64,13 @@ def report_totals(options):
     return [sum(int(row[column]) for row in rows) for column in range(1, 9)]
 
 
-def logged_sessions():
-    with open("data/log.json") as file:
-        return json.load(file)["sessions"]
-
-
-def kept_files(folder):
-    paths = (path for path in pathlib.Path(folder).rglob("*") if path.is_file() and "-requests.json" not in path.name)
-    return {path: hashlib.sha256(path.read_bytes()).digest() for path in paths}
+def files_but_ledgers(folder):
+    return {path: digest for path, digest in snapshot(folder).items() if digest and "-requests.json" not in path.name}
 
 
 def check_dry_run(folder, to_pull, sessions, seconds):
-    before = kept_files(folder)
-    dry_command = [os.environ["PROGRAM"], folder, *command[2:], "--dry-run"]
+    before = files_but_ledgers(folder)
+    dry_command = [*sync_command(folder, ALLOWANCE), "--dry-run"]
     run = subprocess.run(dry_command, check=True, timeout=300, stdout=subprocess.PIPE, text=True)
     minutes = [f"{length // 60}:{length % 60:02}" for length in (seconds, DAYS * 3695)]
     assert run.stdout.splitlines() == [
@@ -114,7 +78,7 @@ def check_dry_run(folder, to_pull, sessions, seconds):
         f"sessions: {sessions} -> {DAYS}",
         f"minutes: {minutes[0]} -> {minutes[1]}",
     ], run.stdout
-    assert kept_files(folder) == before
+    assert files_but_ledgers(folder) == before
 
 
 with subprocess.Popen(command) as first_run:
@@ -169,3 +133,9 @@ if os.path.exists("/dev/full"):
     with open("/dev/full", "w") as full:
         for words in command, [*command, "--dry-run"], report_command("month"):
             assert subprocess.run(words, timeout=300, stdout=full, stderr=subprocess.DEVNULL).returncode == 101, words
+
+# So does a pipe whose reader has gone, as a shell gives it.
+reader, writer = os.pipe()
+os.close(reader)
+for words in command, report_command("day"):
+    assert subprocess.run(["sh", "-c", '"$@"; exit $?', "sh", *words], timeout=300, stdout=writer).returncode == 141, words

@@ -17,7 +17,7 @@ import ./reply
 import ./report { Report, Request }
 import ./report_format
 import ./service { Service }
-import ./store { Damaged, DryFolder, Folder, NoLog, NotSaved, Store }
+import ./store { CannotKeep, Damaged, DryFolder, Folder, NoLog, NotSaved, Store }
 import ./sync { Outcome, Source }
 import ./time_zones
 import ./workout { Tracker }
@@ -173,6 +173,7 @@ fn run_sync(options: Options) -> u8 {
       FolderInUse(_) => "another run is using the folder"
       Damaged(damaged) => damaged.message()
       NotSaved(not_saved) => "can't save: {not_saved.reason}"
+      CannotKeep(cannot_keep) => "can't save: {cannot_keep.reason}"
       io.Error(error) => error.text()
       tasks.CancelReason(_) => "the run was interrupted"
     })

@@ -12,7 +12,7 @@ pub shared data NoDisk {}
 pub NoDisk is Store {
   fn save(self, _item: Item) -> Store.save { :saved }
 
-  fn check(self, _tracker: Tracker) -> Store.check { :in_place }
+  fn can_keep(self, _tracker: Tracker) -> Store.can_keep { :yes }
 }
 
 pub const plenty = Allowance { requests: 1000, window: 1s }

@@ -147,7 +147,10 @@ fn Service.send_in_turn(self, path: Url, edit ledger: Ledger) -> Reply {
   }
 
   @wait_for_turn(edit ledger)
-  store.check(@tracker)
+
+  // The folder may have been deleted during the wait. This comes before the request is recorded, so
+  // that a run which stops here uses none of the allowance.
+  store.fail_unless_can_keep(@tracker)
   ledger.open_request()
   store.save(:ledger(@tracker, ledger))
 
@@ -155,7 +158,10 @@ fn Service.send_in_turn(self, path: Url, edit ledger: Ledger) -> Reply {
 
   note_outcome(edit ledger, sent)
   store.save(:ledger(@tracker, ledger))
-  store.check(@tracker)  // Not before the save, since the next run has to obey any wait.
+
+  // Or it was deleted during the request. This comes after the save, since the next run has to obey
+  // any wait.
+  store.fail_unless_can_keep(@tracker)
   sent
 }
 

@@ -23,10 +23,13 @@ pub port Store {
   save(item: Item) keeps within forever -> saved | failed(Text)
 
   // Whether the service's workouts can still be kept with those that the run began with.
-  check(tracker: Tracker) readonly within forever -> in_place | failed(Text)
+  can_keep(tracker: Tracker) readonly within forever -> yes | no(Text)
 }
 
 pub data NotSaved { reason: Text }
+
+// There's nowhere left to keep a service's workouts, so there's no use in pulling them.
+pub data CannotKeep { reason: Text }
 
 pub fn save(item: Item) {
   claim succeeds == (Store.save(item) returned :saved)
@@ -38,11 +41,11 @@ pub fn save(item: Item) {
   }
 }
 
-pub fn check(tracker: Tracker) {
-  match Store.check(tracker) {
-    :in_place => {}
-    :failed(reason) => fail NotSaved { reason }
-    :timed_out | :canceled | :malformed => fail NotSaved { reason: "a check was interrupted" }
+pub fn fail_unless_can_keep(tracker: Tracker) {
+  match Store.can_keep(tracker) {
+    :yes => {}
+    :no(reason) => fail CannotKeep { reason }
+    :timed_out | :canceled | :malformed => fail CannotKeep { reason: "a check was interrupted" }
   }
 }
 
@@ -55,7 +58,7 @@ Deleted is Shown {
   fn text(self) -> Text { "{@path} was deleted or moved during the run" }
 }
 
-fn Opened.check(self) {
+fn Opened.fail_if_deleted(self) {
   if @handle.stat() is some(own) and io.stat(@path) is some(named) and named.is_same_file(own) {
     return
   }
@@ -66,11 +69,11 @@ fn Opened.check(self) {
 // Through the handle, a save can't reach a new folder, however long the run is suspended.
 fn Opened.save(self, name: Str, contents: [u8]) {
   @handle.save(name, contents) catch e {
-    @check()  // A deletion is the better reason to give.
+    @fail_if_deleted()  // A deletion is the better reason to give.
     fail e
   }
 
-  @check()
+  @fail_if_deleted()
 }
 
 // The folder that a run saves in. No other run can have it until this is dropped.
@@ -128,9 +131,9 @@ pub Folder is Store {
     :saved
   }
 
-  fn check(self, tracker: Tracker) -> Store.check {
-    @services[tracker].check() catch e { return :failed("{e}") }
-    :in_place
+  fn can_keep(self, tracker: Tracker) -> Store.can_keep {
+    @services[tracker].fail_if_deleted() catch e { return :no("{e}") }
+    :yes
   }
 }
 
@@ -145,14 +148,16 @@ pub DryFolder is Store {
     match item {
       :ledger(_, _) => @folder.write(item) catch e { return :failed("{e}") }
       :workout(_) | :log(_) | :position(_, _, _) => {
-        @folder.top.check() catch e { return :failed("{e}") }
+        @folder.top.fail_if_deleted() catch e { return :failed("{e}") }
       }
     }
 
     :saved
   }
 
-  fn check(self, _tracker: Tracker) -> Store.check { :in_place }
+  // A dry run goes by the workouts that it read at the start, and keeps none, so it has no more
+  // need of a service's folder. If the whole folder is deleted, its next save notices.
+  fn can_keep(self, _tracker: Tracker) -> Store.can_keep { :yes }
 }
 
 fn Folder.write(self, item: Item) {
@@ -166,7 +171,7 @@ fn Folder.write(self, item: Item) {
   claim if item is not :log(_) { io.save never called }
   claim never uses files except [files.read, io.save, io.Folder.save]
 
-  @top.check()
+  @top.fail_if_deleted()
   match item {
     :workout(latest) => {
       key = latest.key()
@@ -182,7 +187,7 @@ fn Folder.write(self, item: Item) {
 fn Folder.write_log(self, contents: [u8]) {
   if @top.handle.stat("log.json")?.kind is some(:link) {
     io.save(log_path(@top.path), contents)
-    @top.check()
+    @top.fail_if_deleted()
   } else {
     @top.save("log.json", contents)
   }
@@ -196,7 +201,7 @@ fn Folder.move_position(self, tracker: Tracker, from: Text?, to: Str) {
   }
 
   service = @services[tracker]
-  service.check()
+  service.fail_if_deleted()
   changed = service.handle.error(position_name, :changed)
   found = @cursor(tracker) catch Damaged(_) { fail changed }
   if found != from { fail changed }

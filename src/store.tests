@@ -82,6 +82,20 @@ test "a full disk is reported" {
   }
 }
 
+test "a folder can't keep the workouts of a service whose own is deleted, and a dry run needn't" {
+  folder = Folder.open("data")
+  io.remove_tree("data/watch")
+  with Store = folder {
+    expect fail_unless_can_keep(:watch) fails CannotKeep {
+      reason: "data/watch was deleted or moved during the run",
+    }
+
+    expect fail_unless_can_keep(:strap) succeeds
+  }
+
+  with Store = DryFolder { folder } { expect fail_unless_can_keep(:watch) succeeds }
+}
+
 test "a service's folder or the log may be a link to elsewhere in the folder" {
   io.make_folders("data/old/watch")
   file_details.make_symlink("old/watch", "data/watch")

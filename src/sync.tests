@@ -71,7 +71,7 @@ BadDisk is Store {
     if is_bad { :failed("the disk is full") } else { :saved }
   }
 
-  fn check(self, _tracker: Tracker) -> Store.check { :in_place }
+  fn can_keep(self, _tracker: Tracker) -> Store.can_keep { :yes }
 }
 
 test "no position is saved if the log or a workout can't be"

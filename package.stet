@@ -5,5 +5,5 @@ limits src/main.stet
   may read /etc/localtime, /usr/share/zoneinfo
   may edit $1
   may connect to $WATCH_URL with WATCH_TOKEN, $STRAP_URL with STRAP_TOKEN
-  only src/store may use files except files.read
-  only src/store, src/time_zones may use files.read
+  only src/disk/folder, src/disk/held_folder may use files except files.read
+  only src/disk/, src/time_zones may use files.read

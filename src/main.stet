@@ -11,13 +11,17 @@ import time { Date }
 import web
 import ./allowance { Allowance }
 import ./calendar { Unit }
+import ./disk/dry_folder { DryFolder }
+import ./disk/folder { Folder }
+import ./disk/for_report { NoLog, read_logbook }
+import ./disk/reading { Damaged }
 import ./log_format { minutes }
 import ./logbook { Logbook, Totals }
 import ./reply
 import ./report { Report, Request }
 import ./report_format
 import ./service { Service }
-import ./store { CannotKeep, Damaged, DryFolder, Folder, NoLog, NotSaved, Store }
+import ./store { CannotKeep, NotSaved, Store }
 import ./sync { Outcome, Source }
 import ./time_zones
 import ./workout { Tracker }
@@ -206,7 +210,7 @@ fn run_report(options: Options, unit: Unit) -> u8 {
     return io.report(bad_setting, "workout-sync: unknown time zone {e.setting}")
   }
 
-  logbook = store.read_logbook(options.folder.path(), options.max_heart_rate) catch e {
+  logbook = read_logbook(options.folder.path(), options.max_heart_rate) catch e {
     return report_error(folder_failed, match e {
       NoLog(no_log) => "there's no log in {no_log.folder}, so sync it first"
       Damaged(damaged) => damaged.message()

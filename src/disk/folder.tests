@@ -1,8 +1,10 @@
 import file_details
 import system { FakeDisk }
-import ./first_release
-import ./samples { steady }
-import ./workout { Reading, Workout }
+import /src/first_release
+import /src/logbook { Logbook }
+import /src/samples { steady }
+import /src/store { CannotKeep, NotSaved, fail_unless_can_keep, save }
+import /src/workout { Key, Reading, Workout }
 
 with Fs, Disk, FileInfo, FileControl = FakeDisk.new()
 
@@ -82,7 +84,7 @@ test "a full disk is reported" {
   }
 }
 
-test "a folder can't keep the workouts of a service whose own is deleted, and a dry run needn't" {
+test "a folder can't keep the workouts of a service whose own is deleted" {
   folder = Folder.open("data")
   io.remove_tree("data/watch")
   with Store = folder {
@@ -92,8 +94,6 @@ test "a folder can't keep the workouts of a service whose own is deleted, and a 
 
     expect fail_unless_can_keep(:strap) succeeds
   }
-
-  with Store = DryFolder { folder } { expect fail_unless_can_keep(:watch) succeeds }
 }
 
 test "a service's folder or the log may be a link to elsewhere in the folder" {
@@ -108,83 +108,4 @@ test "a service's folder or the log may be a link to elsewhere in the folder" {
   }
 
   expect Fs.files.keys().sorted() == ["data/old/log.json", "data/old/watch/position.json"]
-}
-
-// ## A dry run
-
-test "a dry run's store saves a ledger, and nothing else" {
-  folder = Folder.open("data")
-  var logbook = Logbook(200), ledger = Ledger()
-  ledger.open_request()
-  with Store = DryFolder { folder } {
-    save(:workout(:readable(steady(:watch, "1", 0, 60))))
-    save(:log(logbook.log()))
-    save(:position(:watch, none, "p2"))
-    save(:ledger(:watch, ledger))
-  }
-
-  expect Fs.files.keys() == ["data/watch-requests.json"] and folder.ledger(:watch) == ledger
-}
-
-test "a dry run's store reports a ledger that can't be saved" {
-  folder = Folder.open("data")
-  Fs.free_bytes = 0
-  with Store = DryFolder { folder } { expect save(:ledger(:watch, Ledger())) fails NotSaved { .. } }
-}
-
-// ## Reading for a report
-
-// Saves a workout of each kind, and their log.
-fn synced_log() -> Log {
-  folder = Folder.open("data")
-  versions: List<Version> = [
-    :readable(steady(:watch, "run", 0, 60)),
-    :readable(steady(:watch, "tap", 90, 90)),
-    :readable(steady(:strap, "gym", 100, 160)),
-    :unreadable(Key { tracker: :strap, id: "bad" }, "end is null"),
-  ]
-
-  var logbook = Logbook(180)
-  for version in versions {
-    folder.write(:workout(version))
-    logbook.put(version)
-  }
-
-  folder.write(:log(logbook.log()))
-  logbook.log()
-}
-
-fn log_read_with(max_bpm: MaxBpm?) -> Log {
-  var logbook = read_logbook("data", max_bpm)
-  logbook.log()
-}
-
-test "the saved workouts are read with the log's maximum, unless another is given" {
-  log = synced_log()
-  _lock = Folder.open("data")
-  expect log_read_with(none) == log and log_read_with(200).max_bpm == 200
-}
-
-test "a workout of the log is read even if the listing misses it" {
-  log = synced_log()
-  for _ in Tracker.all { Fs.list.answer_next(:ok([])) }
-  expect log_read_with(none) == log
-  expect Fs.list.calls.size == 2
-}
-
-test "a service's folder that was deleted has no workouts, and isn't made again" {
-  log = synced_log()
-  io.remove_tree("data/strap")
-  expect log_read_with(none) == Log { ..log, sessions: log.sessions[..1], set_aside: [] }
-  expect not io.exists("data/strap")
-}
-
-test "there has to be a log, but a damaged one matters only if its maximum is needed" {
-  log = synced_log()
-  Fs.files["data/log.json"] = copy each("", "\{", "\{\}", `{"max_heart_rate": 0}`).bytes
-  expect log_read_with(none) fails Damaged { .. }
-  expect log_read_with(180) == log
-
-  io.remove("data/log.json")
-  expect log_read_with(180) fails NoLog { .. }
 }

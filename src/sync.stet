@@ -16,12 +16,14 @@ pub data Source { service: Service, cursor: Text?, ledger: Ledger }
 // `failure` is why the service wasn't synced to its end. The workouts before that are recorded.
 pub data Outcome { tracker: Tracker, workouts: Int = 0, failure: Text? = none }
 
-// One service's failure doesn't stop the other, but a failure to save stops both.
+// One service's failure doesn't stop the other, but a failure to save stops both. `has_log` is
+// whether an earlier run left a log.
 pub fn sync(sources: [Source], edit logbook: Logbook, has_log: Bool) -> List<Outcome> {
-  claim before rewrite_log(given, _) { given == old logbook }
+  claim before rewrite_log(given) { given == old logbook }
   claim before record_all(_, _, given) { given.is_after(old logbook, []) }
 
-  rewrite_log(edit logbook, has_log)
+  // A folder that has never been synced gets no log until a page comes, so that a report can tell.
+  if has_log or not logbook.is_empty() { rewrite_log(edit logbook) }
 
   (_, outcomes) = queue.Queue<Page>.new(1).with_handle(
     pages => tasks.all(
@@ -40,7 +42,7 @@ pub fn sync(sources: [Source], edit logbook: Logbook, has_log: Bool) -> List<Out
 
 // The last run's log may go by other rules or name deleted workouts, and a page may be a long time
 // coming, or never come.
-fn rewrite_log(edit logbook: Logbook, has_log: Bool) {
+fn rewrite_log(edit logbook: Logbook) {
   claim before store.save(item) {
     item is :log(log)
       and any Logbook.log(current) returned made {
@@ -50,7 +52,7 @@ fn rewrite_log(edit logbook: Logbook, has_log: Bool) {
 
   claim logbook.is_after(old logbook, [])
 
-  if has_log or not logbook.is_empty() { store.save(:log(logbook.log())) }
+  store.save(:log(logbook.log()))
 }
 
 fn pull(

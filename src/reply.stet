@@ -9,7 +9,7 @@ import ./allowance { request_timeout }
 // `headers` is empty if none arrived.
 pub data Reply { outcome: web.SendResult, headers: web.Headers = web.Headers {} }
 
-const max_body = 1 << 30
+pub const max_body = 1 << 30
 
 const request = web.Request {
   // On a connection that's reused, the client may send a GET twice without saying so.
@@ -59,19 +59,6 @@ fn read_body(edit call: web.Call) -> web.SendResult {
 }
 
 pub fn Reply.verdict(self) -> error.Verdict<web.Response> { web.verdict(request, @outcome) }
-
-// Says what the service did. The client's words for these cases name its own options.
-pub fn Reply.describe(self, failure: error.Error) -> Text {
-  if @outcome.status() is some(status) and status is 301..=303 | 307 | 308 {
-    return "it answered with a redirect ({status}), which isn't followed"
-  }
-
-  match @outcome {
-    :too_large(_, :headers) => "the response's headers were too large"
-    :too_large(_, :body | :decompressed) => "the response was over {max_body >> 30} GiB"
-    else => failure.operator_message()
-  }
-}
 
 // A wait until a date is by the service's clock, which the Date header gives.
 pub fn Reply.longest_wait(self, now: Moment) -> Duration? {

@@ -1,9 +1,12 @@
 // Pulls pages from a tracker service, within its allowance and after any wait that it asks for.
 import backoff { Backoff }
+import error
+import json
 import rate_limit
 import system
 import web
 import ./allowance { Allowance, Ledger, Pacer, request_timeout }
+import ./no_page { NoPage }
 import ./page { Page, PageJson }
 import ./reply { Reply }
 import ./store
@@ -12,12 +15,8 @@ import ./workout { Tracker }
 // `api` mustn't retry by itself, since those requests wouldn't be counted.
 pub data Service { tracker: Tracker, api: web.Client, allowance: Allowance }
 
-// The service didn't give a page that can be used.
-pub data NoPage { reason: Text }
-
 const max_attempts = 5
 const shortest_announced_wait = 5s
-const unexpected_json = "the response isn't the expected JSON"
 
 // The ledger goes by the date, so that it can outlast a run. The limiter does the waiting, and
 // with the pacer it still holds to the allowance if the date jumps during a run.
@@ -56,7 +55,7 @@ pub fn Service.pull<E>(
   with Limit = rate_limit.Limiter.new(limit), Pace = Pacer(@allowance, Clock.monotonic()) {
     var cursor = start, asked_for = Set<Text?>()
     loop {
-      if not asked_for.add(cursor) { fail NoPage { reason: "its pages go round in a circle" } }
+      if not asked_for.add(cursor) { fail NoPage.circle() }
       page = @fetch(cursor, edit ledger)
       has_more = page.has_more
       cursor = page.next_cursor
@@ -75,32 +74,19 @@ fn Service.fetch(self, cursor: Text?, edit ledger: Ledger) -> Page {
     sent = @send_in_turn(path, edit ledger)
     match sent.verdict() {
       :done(response) => {
-        body = response.parse_json<PageJson>() catch e {
+        return response.parse_json<PageJson>().to_page(@tracker, cursor) catch e {
           if response.maybe_truncated and retries.wait() { continue }
-
-          fail NoPage { reason: without_advice(e.operator_message()) }
-        }
-
-        return body.to_page(@tracker, cursor) catch e {
-          if response.maybe_truncated and retries.wait() { continue }
-          place = if e.path.is_empty() { "" } else { "{e.path}: " }
-          fail NoPage { reason: "{place}{unexpected_json}: {e.reason.unquoted()}" }
+          fail match e {
+            error.Error(failure) => NoPage.unreadable_body(failure)
+            json.Error(failure) => NoPage.unusable_page(failure)
+          }
         }
       }
-      :give_up(e, _) => fail NoPage { reason: sent.describe(e) }
+      :give_up(e, _) => fail NoPage.failed_request(sent, e)
       :retry(e) | :busy(e) | :outcome_unknown(e) => {
-        if not retries.wait() { fail NoPage { reason: sent.describe(e) } }
+        if not retries.wait() { fail NoPage.failed_request(sent, e) }
       }
     }
-  }
-}
-
-// The JSON reader has advice for a programmer on a list that's null, and on NaN.
-fn without_advice(message: Str) -> Text {
-  if message.starts_with("workouts: {unexpected_json}: is null") {
-    "{unexpected_json}: workouts is null"
-  } else {
-    message.replace(" (send null or a string)", "")
   }
 }
 

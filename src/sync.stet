@@ -4,8 +4,9 @@ import system
 import tasks
 import ./allowance { Ledger }
 import ./logbook { Logbook }
+import ./no_page { NoPage }
 import ./page { Page }
-import ./service { NoPage, Service }
+import ./service { Service }
 import ./store
 import ./version { Version }
 import ./workout { Key, Tracker }

@@ -3,6 +3,7 @@ import json { Json }
 import time { Timestamp }
 import ./logbook { Log }
 import ./summary { Span, Summary }
+import ./time_format { minutes }
 import ./version { Reason }
 import ./workout { Key, Second, Tracker }
 import ./zones { MaxBpm, ZoneSeconds }
@@ -66,9 +67,6 @@ fn span_json(span: Span) -> SpanJson {
 }
 
 fn timestamp(second: Second) -> Timestamp { Timestamp.of(Moment.from_seconds(second)) }
-
-// Decimal minutes would have to be rounded, and the zones then wouldn't add up exactly.
-pub fn minutes(seconds: Int) -> Text { "{seconds / 60}:{(seconds % 60).zero_pad(2)}" }
 
 // What a report reads of a log, which an earlier release may have written with fewer lists.
 pub data Outline is Json {

@@ -2,10 +2,6 @@ import ./logbook { Logbook }
 import ./samples { steady }
 import ./workout { Key }
 
-test "minutes keep their seconds" {
-  expect [0, 59, 60, 3725].map(seconds => minutes(seconds)) == ["0:00", "0:59", "1:00", "62:05"]
-}
-
 test "the log has each session's zones, workouts and sources" {
   var logbook = Logbook(200)
   logbook.put(:readable(steady(:watch, "w", 0, 100, step: 5, bpm: 130)))

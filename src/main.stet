@@ -15,7 +15,6 @@ import ./disk/dry_folder { DryFolder }
 import ./disk/folder { Folder }
 import ./disk/for_report { NoLog, read_logbook }
 import ./disk/reading { Damaged }
-import ./log_format { minutes }
 import ./logbook { Logbook, Totals }
 import ./reply
 import ./report { Report, Request }
@@ -23,6 +22,7 @@ import ./report_format
 import ./service { Service }
 import ./store { CannotKeep, NotSaved, Store }
 import ./sync { Outcome, Source }
+import ./time_format { minutes }
 import ./time_zones
 import ./workout { Tracker }
 import ./zones { MaxBpm }

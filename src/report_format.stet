@@ -1,7 +1,7 @@
 // A report as a table, or as CSV. Each line is passed on by itself, since there can be millions.
 import ./figures { Figures }
-import ./log_format { minutes }
 import ./report { Report }
+import ./time_format { minutes }
 
 pub fn write_table(report: Report, write_line: fn(Str)) {
   var widths = List<Size>()

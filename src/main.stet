@@ -57,7 +57,9 @@ data Options {
     report is none or not dry_run, "--report takes no --dry-run",
     report is not none or (time_zone is none and from is none and to is none and not csv),
     "--time-zone, --from, --to and --csv need --report",
-    not (from is some(first) and to is some(last) and first > last), "--from is after --to"
+    not (from is some(first) and to is some(last) and first > last), "--from is after --to",
+    report is not none or watch_allowance is not none, "--watch-allowance is needed",
+    report is not none or strap_allowance is not none, "--strap-allowance is needed"
 
 Options is cli.Cli {
   folder as "FOLDER",
@@ -81,7 +83,12 @@ data FolderInUse {}
 
 data Synced { outcomes: List<Outcome>, at_start: Totals, at_end: Totals }
 
-fn services_from(watch_allowance: Allowance, strap_allowance: Allowance) -> List<Service> {
+fn services_from(options: Options) -> List<Service> {
+  (some(watch_allowance), some(strap_allowance)) = (
+    options.watch_allowance,
+    options.strap_allowance,
+  ) else panic("Options requires both allowances of a sync")
+
   watch = web.from_env(url: "WATCH_URL", bearer: "WATCH_TOKEN")
   strap = web.from_env(url: "STRAP_URL", bearer: "STRAP_TOKEN")
   [
@@ -163,13 +170,7 @@ fn run_sync(options: Options) -> u8 {
 
   claim never uses files except [files.read, Folder.open, Folder.write]
 
-  watch_allowance = options.watch_allowance
-    else return cli.report(cli.invalid("workout-sync", "--watch-allowance is needed"))
-  strap_allowance = options.strap_allowance
-    else return cli.report(cli.invalid("workout-sync", "--strap-allowance is needed"))
-  services = services_from(watch_allowance, strap_allowance) catch e {
-    return io.report(bad_setting, "workout-sync: {e}")
-  }
+  services = services_from(options) catch e { return io.report(bad_setting, "workout-sync: {e}") }
 
   max_bpm = options.max_heart_rate else default_max_bpm
   synced = sync_folder(options.folder.path(), services, max_bpm, options.dry_run) catch e {

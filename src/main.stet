@@ -13,14 +13,13 @@ import ./allowance { Allowance }
 import ./calendar { Unit }
 import ./disk/dry_folder { DryFolder }
 import ./disk/folder { Folder }
-import ./disk/for_report { NoLog, read_logbook }
-import ./disk/reading { Damaged }
+import ./disk/for_report { read_logbook }
 import ./logbook { Logbook, Totals }
 import ./reply
 import ./report { Report, Request }
 import ./report_format
 import ./service { Service }
-import ./store { CannotKeep, NotSaved, Store }
+import ./store { Store }
 import ./sync { Outcome, Source }
 import ./time_format { minutes }
 import ./time_zones
@@ -73,6 +72,7 @@ Options is cli.Cli {
   to as "--to DATE"
 }
 
+const program_name: Literal = "workout-sync"
 const default_max_bpm: MaxBpm = 190
 
 const service_failed: u8 = 1
@@ -81,14 +81,21 @@ const folder_failed: u8 = 3
 
 data FolderInUse {}
 
+FolderInUse is Shown {
+  fn text(self) -> Text { "another run is using the folder" }
+}
+
+data Interrupted {}
+
+Interrupted is Shown {
+  fn text(self) -> Text { "the run was interrupted" }
+}
+
 data Synced { outcomes: List<Outcome>, at_start: Totals, at_end: Totals }
 
 fn services_from(options: Options) -> List<Service> {
-  (some(watch_allowance), some(strap_allowance)) = (
-    options.watch_allowance,
-    options.strap_allowance,
-  ) else panic("Options requires both allowances of a sync")
-
+  watch_allowance = options.watch_allowance else panic("Options requires it of a sync")
+  strap_allowance = options.strap_allowance else panic("Options requires it of a sync")
   watch = web.from_env(url: "WATCH_URL", bearer: "WATCH_TOKEN")
   strap = web.from_env(url: "STRAP_URL", bearer: "STRAP_TOKEN")
   [
@@ -148,17 +155,15 @@ fn sync_folder(path: Path, services: [Service], max_bpm: MaxBpm, is_dry_run: Boo
     } else {
       with Store = folder { sync.sync(sources, edit logbook, has_log) }
     }
+  } catch tasks.CancelReason(_) {
+    fail Interrupted {}
   }
 
   Synced { outcomes, at_start, at_end: logbook.totals() }
 }
 
-fn report_error(exit_code: u8, message: Str) -> u8 {
-  io.report(exit_code, "workout-sync: {system.unquoted_line(message)}")
-}
-
 fn main() -> u8 {
-  options = cli.read<Options>("workout-sync") catch e { return cli.report(e) }
+  options = cli.read<Options>(program_name) catch e { return cli.report(e) }
   if options.report is some(unit) { run_report(options, unit) } else { run_sync(options) }
 }
 
@@ -170,36 +175,30 @@ fn run_sync(options: Options) -> u8 {
 
   claim never uses files except [files.read, Folder.open, Folder.write]
 
-  services = services_from(options) catch e { return io.report(bad_setting, "workout-sync: {e}") }
-
+  services = services_from(options) catch e { return exit_with(bad_setting, "{e}") }
   max_bpm = options.max_heart_rate else default_max_bpm
   synced = sync_folder(options.folder.path(), services, max_bpm, options.dry_run) catch e {
-    return report_error(folder_failed, match e {
-      FolderInUse(_) => "another run is using the folder"
-      Damaged(damaged) => damaged.message()
-      NotSaved(not_saved) => "can't save: {not_saved.reason}"
-      CannotKeep(cannot_keep) => "can't save: {cannot_keep.reason}"
-      io.Error(error) => error.text()
-      tasks.CancelReason(_) => "the run was interrupted"
-    })
+    return exit_with(folder_failed, system.unquoted_line("{e}"))
   }
 
-  pulled = if options.dry_run { "to pull" } else { "pulled" }
-  var exit_code: u8 = 0
+  print_synced(synced, options.dry_run)
+  if synced.outcomes.any(outcome => outcome.failure is not none) { service_failed } else { 0 }
+}
+
+fn print_synced(synced: Synced, is_dry_run: Bool) {
+  pulled = if is_dry_run { "to pull" } else { "pulled" }
   for outcome in synced.outcomes {
     count = outcome.workouts.with_noun("workout", "workouts")
     Console.print("{outcome.tracker.name}: {count} {pulled}")
     if outcome.failure is some(reason) {
-      exit_code = report_error(service_failed, "{outcome.tracker.name} isn't up to date: {reason}")
+      warn(system.unquoted_line("{outcome.tracker.name} isn't up to date: {reason}"))
     }
   }
 
-  if options.dry_run {
+  if is_dry_run {
     Console.print("sessions: {synced.at_start.sessions} -> {synced.at_end.sessions}")
     Console.print("minutes: {minutes(synced.at_start.seconds)} -> {minutes(synced.at_end.seconds)}")
   }
-
-  exit_code
 }
 
 fn run_report(options: Options, unit: Unit) -> u8 {
@@ -208,20 +207,16 @@ fn run_report(options: Options, unit: Unit) -> u8 {
   claim never uses files except [files.read]
 
   time_zone = time_zones.find(options.time_zone) catch e {
-    return io.report(bad_setting, "workout-sync: unknown time zone {e.setting}")
+    return exit_with(bad_setting, "unknown time zone {e.setting}")
   }
 
   logbook = read_logbook(options.folder.path(), options.max_heart_rate) catch e {
-    return report_error(folder_failed, match e {
-      NoLog(no_log) => "there's no log in {no_log.folder}, so sync it first"
-      Damaged(damaged) => damaged.message()
-      io.Error(error) => error.text()
-    })
+    return exit_with(folder_failed, system.unquoted_line("{e}"))
   }
 
   if logbook.set_aside_count() > 0 {
     set_aside = logbook.set_aside_count().with_noun("workout is", "workouts are")
-    Log.line("workout-sync: {system.unquoted_line(set_aside)} set aside, and not in these figures")
+    warn("{system.unquoted_line(set_aside)} set aside, and not in these figures")
   }
 
   request = Request {
@@ -239,4 +234,13 @@ fn run_report(options: Options, unit: Unit) -> u8 {
   }
 
   0
+}
+
+// ## Standard error
+
+fn warn(message: LogLine) { Log.line("{system.unquoted_line(program_name)}: {message}") }
+
+fn exit_with(exit_code: u8, message: LogLine) -> u8 {
+  warn(message)
+  exit_code
 }

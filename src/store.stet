@@ -20,8 +20,16 @@ pub port Store {
 
 pub data NotSaved { reason: Text }
 
+NotSaved is Shown {
+  fn text(self) -> Text { "can't save: {@reason}" }
+}
+
 // There's nowhere left to keep a service's workouts, so there's no use in pulling them.
 pub data CannotKeep { reason: Text }
+
+CannotKeep is Shown {
+  fn text(self) -> Text { "can't save: {@reason}" }
+}
 
 pub fn save(item: Item) {
   claim succeeds == (Store.save(item) returned :saved)

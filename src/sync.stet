@@ -63,7 +63,7 @@ fn pull(
   var outcome = Outcome { tracker: source.service.tracker }, ledger = source.ledger
   source.service.pull(source.cursor, edit ledger, page => {
     outcome.workouts += page.workouts.size
-    for workout in page.workouts { report_if_set_aside(workout) }
+    for workout in page.workouts { warn_if_set_aside(workout) }
     if not queue.put(pages, page) { fail tasks.CancelReason.by_sibling }
   }) catch NoPage(e) {
     outcome.failure = e.reason
@@ -73,7 +73,7 @@ fn pull(
 }
 
 // This comes before the page is recorded, so that a kill can't move the position past it untold.
-fn report_if_set_aside(workout: Version) {
+fn warn_if_set_aside(workout: Version) {
   complaint = workout.complaint() else return
   Key { tracker, id } = workout.key()
   service = system.unquoted_line(tracker.name)

@@ -10,6 +10,10 @@ import ./reading { Damaged, read_workout, workouts_in }
 
 pub data NoLog { folder: Path }
 
+NoLog is Shown {
+  fn text(self) -> Text { "there's no log in {@folder}, so sync it first" }
+}
+
 // Reads the saved workouts without the lock, so a sync may be running. That replaces each file
 // whole, and saves a workout before any log that has it. The maximum defaults to the log's.
 pub fn read_logbook(path: Path, max_bpm: MaxBpm?) -> Logbook {

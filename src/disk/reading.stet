@@ -8,7 +8,9 @@ import ./layout { is_workout_name }
 
 pub data Damaged { path: Path }
 
-pub fn Damaged.message(self) -> Text { "{@path} is damaged, or is from a later version" }
+Damaged is Shown {
+  fn text(self) -> Text { "{@path} is damaged, or is from a later version" }
+}
 
 internal fn workouts_in(folder: Path) -> List<Version> {
   io.list_names(folder).filter(is_workout_name).map(name => read_workout("{folder}/{name}"))

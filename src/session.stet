@@ -1,6 +1,8 @@
 // A session: one or more workouts that overlap in time.
 import ./workout { Second, Workout }
 
+part proofs/session
+
 pub spec fn is_covered(workouts: [Workout], second: Int) -> Bool {
   any workout in workouts { workout.start <= second < workout.end }
 }
@@ -55,16 +57,4 @@ pub fn merge(take first: Session, take second: Session) -> Session {
   var workouts = first.workouts + second.workouts
   workouts.sort_by(workout => workout.sort_key())
   Session { start, end, workouts }
-}
-
-pub proof fn merging_ignores_order(first: Session, second: Session) {
-  require first.overlaps(second)
-
-  claim merge(first, second) == merge(second, first)
-
-  permutation_sorted(
-    merge(first, second).workouts,
-    merge(second, first).workouts,
-    (a, b) => a.sort_key() < b.sort_key(),
-  )
 }

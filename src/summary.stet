@@ -4,6 +4,8 @@ import ./stretch { Stretch, has_right_source, source_at, stretches_of }
 import ./workout { Key, Second, Workout }
 import ./zones { MaxBpm, ZoneSeconds, time_in_zone, zone_at, zone_of }
 
+part proofs/summary
+
 // A span of time, and the workout that it belongs to.
 pub data Span { key: Key, start: Second, end: Second }
 
@@ -63,17 +65,6 @@ pub spec fn seconds_in_zone(
   zone: Int,
 ) -> Int {
   range_list(start, end).count(second => zone_of_second(session, second, max_bpm) == zone)
-}
-
-// Nobody is credited with effort that no tracker saw: a second is above zone 1 only if a reading
-// within a minute of it is in that zone.
-pub proof fn effort_is_never_invented(session: Session, second: Int, max_bpm: MaxBpm) {
-  claim zone_of_second(session, second, max_bpm) == 0 or any workout in session.workouts {
-    any reading in workout.readings {
-      second - 60 <= reading.at <= second + 60
-        and zone_of(reading.bpm, max_bpm) == zone_of_second(session, second, max_bpm)
-    }
-  }
 }
 
 // No second is counted as measured unless the workout that's named for it has a reading within 60
@@ -192,34 +183,6 @@ pub fn summarize(session: Session, max_bpm: MaxBpm) -> Summary {
     unmeasured_seconds,
     workouts: session.workouts.map(workout => Span.of(workout)),
     heart_rate_from,
-  }
-}
-
-// A stretch adds its source's time in each zone to the time before it.
-proof fn zones_of_stretch(session: Session, stretch: Stretch, max_bpm: MaxBpm) {
-  require session.start <= stretch.start < stretch.end and has_right_source(session, stretch)
-  require if stretch.source is some(source) { source < session.workouts.size }
-  claim every zone in 0..5 {
-    seconds_in_zone(session, session.start, stretch.end, max_bpm, zone)
-      == seconds_in_zone(session, session.start, stretch.start, max_bpm, zone)
-        + if stretch.source is some(source) {
-          time_in_zone(session.workouts[source], stretch.start, stretch.end, max_bpm, zone)
-        } else if zone == 0 {
-          stretch.end - stretch.start
-        } else {
-          0
-        }
-  }
-
-  range_list_join(session.start, stretch.start, stretch.end)
-  if stretch.source is some(source) {
-    prove every second in stretch.start..stretch.end {
-      zone_of_second(session, second, max_bpm) == zone_at(session.workouts[source], second, max_bpm)
-    }
-  } else {
-    prove every second in stretch.start..stretch.end {
-      zone_of_second(session, second, max_bpm) == 0
-    }
   }
 }
 

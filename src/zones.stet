@@ -1,6 +1,8 @@
 // The five heart-rate zones, and the time that a workout spends in each.
 import ./workout { Bpm, Second, Workout }
 
+part proofs/zones
+
 pub type MaxBpm = Int where 1 <= it <= 300
 
 // Zone 1 is at position 0.
@@ -69,38 +71,6 @@ pub fn add_time(
 
   proof reading_holds(workout, earlier + readings.size, start, since, end, max_bpm)
   seconds[zone_of(bpm, max_bpm)] += end - since
-}
-
-// From `since` to `until`, the same `passed` readings have come, so all of that time is in one
-// zone.
-proof fn reading_holds(
-  workout: Workout,
-  passed: Int,
-  start: Int,
-  since: Int,
-  until: Int,
-  max_bpm: MaxBpm,
-) {
-  require start <= since <= until
-    and 0 <= passed <= workout.readings.size
-    and workout.readings.size > 0
-  require passed == 0 or workout.readings[passed - 1].at <= since
-  require passed == workout.readings.size or until <= workout.readings[passed].at
-  claim every zone in 0..5 {
-    time_in_zone(workout, start, until, max_bpm, zone)
-      == time_in_zone(workout, start, since, max_bpm, zone)
-        + if zone == zone_of(workout.readings[max(passed - 1, 0)].bpm, max_bpm) {
-          until - since
-        } else {
-          0
-        }
-  }
-
-  prove every second in since..until {
-    zone_at(workout, second, max_bpm) == zone_of(workout.readings[max(passed - 1, 0)].bpm, max_bpm)
-  }
-
-  range_list_join(start, since, until)
 }
 
 test "each zone starts exactly at its share of the maximum" {

@@ -1,6 +1,6 @@
 // What a report says of a span of time, which may begin or end partway through a session.
 import ./session { Session, are_in_sequence }
-import ./stretch { Stretch, has_right_source, is_uniform, stretches_of, uses_densest }
+import ./stretch { Stretch, has_best_source, has_right_source, is_uniform, stretches_of }
 import ./summary { seconds_in_zone, unmeasured_between }
 import ./zones { MaxBpm, ZoneSeconds, time_in_zone }
 
@@ -88,7 +88,7 @@ type CutSession { session: Session, stretches: List<Stretch> }
 spec fn is_sound(session: Session, stretch: Stretch) -> Bool {
   stretch.start < stretch.end
     and is_uniform(session.workouts, stretch.start, stretch.end)
-    and uses_densest(session.workouts, stretch)
+    and has_best_source(session.workouts, stretch)
     and has_right_source(session, stretch)
 }
 

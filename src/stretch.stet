@@ -90,7 +90,7 @@ pub fn stretches_of(session: Session) -> List<Stretch> {
   claim every stretch in result {
     stretch.start < stretch.end
       and is_uniform(session.workouts, stretch.start, stretch.end)
-      and uses_densest(session.workouts, stretch)
+      and has_best_source(session.workouts, stretch)
   }
 
   claim every stretch in result { has_right_source(session, stretch) }
@@ -174,27 +174,14 @@ fn cuts_for(workout: Workout) -> List<Second> {
   cuts
 }
 
-spec fn readings_in(workout: Workout, stretch: Stretch) -> Int {
-  workout.readings.count(reading => stretch.start <= reading.at < stretch.end)
-}
-
-pub spec fn uses_densest(workouts: [Workout], stretch: Stretch) -> Bool {
+// The source is the first workout of the highest rank, of those that have a heart rate. There's
+// none only if no workout has one.
+pub spec fn has_best_source(workouts: [Workout], stretch: Stretch) -> Bool {
   source = stretch.source
     else return every workout in workouts { not workout.has_heart_rate_at(stretch.start) }
-  source < workouts.size
-    and workouts[source].has_heart_rate_at(stretch.start)
-    and every other in workouts {
-      if other.has_heart_rate_at(stretch.start) {
-        readings_in(other, stretch) <= readings_in(workouts[source], stretch)
-      }
-    }
-}
-
-spec fn breaks_ties(workouts: [Workout], stretch: Stretch) -> Bool {
-  source = stretch.source else return true
   chosen = workouts.get(source) else return false
   best = rank_in(chosen, stretch.start, stretch.end)
-  every position, other in workouts {
+  chosen.has_heart_rate_at(stretch.start) and every position, other in workouts {
     rank = rank_in(other, stretch.start, stretch.end)
     if other.has_heart_rate_at(stretch.start) {
       rank < best or (rank == best and source <= position)
@@ -205,13 +192,11 @@ spec fn breaks_ties(workouts: [Workout], stretch: Stretch) -> Bool {
 // A chest strap is the more accurate, so it wins a tie. After that the earlier workout does.
 fn stretch_between(workouts: [Workout], start: Second, end: Second) -> Stretch {
   require start < end
-  claim result.start == start and result.end == end and uses_densest(workouts, result)
-  claim breaks_ties(workouts, result)
+  claim result.start == start and result.end == end and has_best_source(workouts, result)
 
   var stretch = Stretch { start, end, source: none }, best = (-1, false)
   for position, workout in workouts {
-    invariant uses_densest(workouts[..position], stretch)
-    invariant breaks_ties(workouts[..position], stretch)
+    invariant has_best_source(workouts[..position], stretch)
     invariant best
       == if stretch.source is some(source) {
         rank_in(workouts[source], start, end)

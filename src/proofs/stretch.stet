@@ -37,7 +37,7 @@ proof fn end_is_found(session: Session, start: Int, end: Int, second: Int) {
 proof fn source_is_right(session: Session, stretch: Stretch) {
   require is_stretch(session, stretch.start, stretch.end)
   require is_uniform(session.workouts, stretch.start, stretch.end)
-  require uses_densest(session.workouts, stretch) and breaks_ties(session.workouts, stretch)
+  require has_best_source(session.workouts, stretch)
   claim has_right_source(session, stretch)
 
   prove every second in stretch.start..stretch.end {

@@ -1,8 +1,8 @@
 // What a report says of a span of time, which may begin or end partway through a session.
 import ./session { Session, are_in_sequence }
-import ./stretch { Stretch, has_best_source, has_right_source, is_uniform, stretches_of }
+import ./stretch { Stretch, is_sound, stretches_of }
 import ./summary { seconds_in_zone, unmeasured_between }
-import ./zones { MaxBpm, ZoneSeconds, time_in_zone }
+import ./zones { MaxBpm, ZoneSeconds }
 
 part proofs/figures
 
@@ -85,13 +85,6 @@ type CutSession { session: Session, stretches: List<Stretch> }
   claim every i in 1..@stretches.size { @stretches[i - 1].end == @stretches[i].start }
   claim every stretch in @stretches { is_sound(@session, stretch) }
 
-spec fn is_sound(session: Session, stretch: Stretch) -> Bool {
-  stretch.start < stretch.end
-    and is_uniform(session.workouts, stretch.start, stretch.end)
-    and has_best_source(session.workouts, stretch)
-    and has_right_source(session, stretch)
-}
-
 fn CutSession.of(take session: Session) -> CutSession {
   claim result.session == old session
 
@@ -116,7 +109,7 @@ fn CutSession.between(self, start: Int, end: Int, max_bpm: MaxBpm) -> Figures {
     (since, until) = (max(stretch.start, start), min(stretch.end, end))
     if until <= since { break }
     prove since == reached
-    proof part_of_stretch(@session, stretch, from, since, until, max_bpm)
+    proof summary.part_of_stretch(@session, stretch, from, since, until, max_bpm)
 
     figures.seconds += until - since
     if stretch.source is some(source) {

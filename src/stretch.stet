@@ -75,11 +75,19 @@ spec fn is_unbeaten(
 }
 
 // The stretch's source is the right one for each of its seconds.
-pub spec fn has_right_source(session: Session, stretch: Stretch) -> Bool {
+spec fn has_right_source(session: Session, stretch: Stretch) -> Bool {
   every second in stretch.start..stretch.end {
     source_at(session, second)
       == if stretch.source is some(source) { session.workouts.get(source) } else { none }
   }
+}
+
+// One source is right for all of the stretch, so it can be counted whole or in any parts.
+pub spec fn is_sound(session: Session, stretch: Stretch) -> Bool {
+  stretch.start < stretch.end
+    and is_uniform(session.workouts, stretch.start, stretch.end)
+    and has_best_source(session.workouts, stretch)
+    and has_right_source(session, stretch)
 }
 
 pub fn stretches_of(session: Session) -> List<Stretch> {
@@ -87,13 +95,7 @@ pub fn stretches_of(session: Session) -> List<Stretch> {
   claim result.size > 0 and result[0].start == session.start
   claim result[result.size - 1].end == session.end
   claim every i in 1..result.size { result[i - 1].end == result[i].start }
-  claim every stretch in result {
-    stretch.start < stretch.end
-      and is_uniform(session.workouts, stretch.start, stretch.end)
-      and has_best_source(session.workouts, stretch)
-  }
-
-  claim every stretch in result { has_right_source(session, stretch) }
+  claim every stretch in result { is_sound(session, stretch) }
 
   var stretches = List<Stretch>(), start = session.start
   cuts = cuts_in(session)
@@ -122,7 +124,7 @@ pub fn stretches_of(session: Session) -> List<Stretch> {
 }
 
 // Each workout has a heart rate for all of this time, or for none of it.
-pub spec fn is_uniform(workouts: [Workout], start: Int, end: Int) -> Bool {
+spec fn is_uniform(workouts: [Workout], start: Int, end: Int) -> Bool {
   every workout in workouts {
     every second in start..end {
       workout.has_heart_rate_at(second) == workout.has_heart_rate_at(start)
@@ -176,7 +178,7 @@ fn cuts_for(workout: Workout) -> List<Second> {
 
 // The source is the first workout of the highest rank, of those that have a heart rate. There's
 // none only if no workout has one.
-pub spec fn has_best_source(workouts: [Workout], stretch: Stretch) -> Bool {
+spec fn has_best_source(workouts: [Workout], stretch: Stretch) -> Bool {
   source = stretch.source
     else return every workout in workouts { not workout.has_heart_rate_at(stretch.start) }
   chosen = workouts.get(source) else return false

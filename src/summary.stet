@@ -1,6 +1,6 @@
 // What the log says of one session.
 import ./session { Session, is_covered }
-import ./stretch { Stretch, has_right_source, source_at, stretches_of }
+import ./stretch { Stretch, is_sound, source_at, stretches_of }
 import ./workout { Key, Second, Workout }
 import ./zones { MaxBpm, ZoneSeconds, time_in_zone, zone_at, zone_of }
 
@@ -142,21 +142,8 @@ pub fn summarize(session: Session, max_bpm: MaxBpm) -> Summary {
       zone_seconds[zone] == seconds_in_zone(session, session.start, reached, max_bpm, zone)
     }
 
-    proof zones_of_stretch(session, stretch, max_bpm)
-
-    // A stretch is measured for all of its length or for none, so it can be counted whole.
-    prove every second in stretch.start..stretch.end {
-      is_measured(session, second) == (stretch.source is not none)
-    }
-
-    // The count up to its end is the count so far, and then all of its seconds or none.
-    prove unmeasured_between(session, session.start, stretch.end)
-        == unmeasured_seconds
-          + if stretch.source is none { stretch.end - stretch.start } else { 0 } by {
-      prove stretch.start == reached
-      prove unmeasured_between(session, stretch.start, stretch.end)
-        == if stretch.source is none { stretch.end - stretch.start } else { 0 }
-    }
+    prove stretch.start == reached
+    proof part_of_stretch(session, stretch, session.start, stretch.start, stretch.end, max_bpm)
 
     if stretch.source is some(source) {
       workout = session.workouts[source]

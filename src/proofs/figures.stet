@@ -1,4 +1,4 @@
-// Lemmas about splitting a session's time, and adding the parts up again.
+// Lemmas about splitting the figures of a span of time, and adding the parts up again.
 part of figures
 
 spec fn Figures.have_time_of(
@@ -13,59 +13,6 @@ spec fn Figures.have_time_of(
     and every zone in 0..5 {
       @zone_seconds[zone] == seconds_in_zone(session, start, end, max_bpm, zone)
     }
-}
-
-proof fn time_joins(session: Session, start: Int, middle: Int, end: Int, max_bpm: MaxBpm) {
-  require start <= middle <= end
-  claim unmeasured_between(session, start, end)
-    == unmeasured_between(session, start, middle) + unmeasured_between(session, middle, end)
-  claim every zone in 0..5 {
-    seconds_in_zone(session, start, end, max_bpm, zone)
-      == seconds_in_zone(session, start, middle, max_bpm, zone)
-        + seconds_in_zone(session, middle, end, max_bpm, zone)
-  }
-}
-
-// Any part of a stretch goes by the whole stretch's source.
-proof fn part_of_stretch(
-  session: Session,
-  stretch: Stretch,
-  from: Int,
-  since: Int,
-  until: Int,
-  max_bpm: MaxBpm,
-) {
-  require is_sound(session, stretch)
-    and from <= since
-    and stretch.start <= since < until <= stretch.end
-  claim unmeasured_between(session, from, until)
-    == unmeasured_between(session, from, since)
-      + if stretch.source is none { until - since } else { 0 }
-  claim every zone in 0..5 {
-    seconds_in_zone(session, from, until, max_bpm, zone)
-      == seconds_in_zone(session, from, since, max_bpm, zone)
-        + if stretch.source is some(source) {
-          time_in_zone(session.workouts[source], since, until, max_bpm, zone)
-        } else if zone == 0 {
-          until - since
-        } else {
-          0
-        }
-  }
-
-  time_joins(session, from, since, until, max_bpm)
-  prove every second in since..until {
-    summary.is_measured(session, second) == (stretch.source is not none)
-  }
-
-  if stretch.source is some(source) {
-    prove every second in since..until {
-      summary.zone_of_second(session, second, max_bpm)
-        == zones.zone_at(session.workouts[source], second, max_bpm)
-    }
-  } else {
-    prove every second in since..until { summary.zone_of_second(session, second, max_bpm) == 0 }
-  }
 }
 
 proof fn outside_adds_nothing(
@@ -143,7 +90,7 @@ proof fn sums_join(sessions: [Session], start: Int, middle: Int, end: Int, max_b
   if sessions.last() is some(last) {
     sums_join(sessions[..sessions.size - 1], start, middle, end, max_bpm)
     if last.start <= middle <= last.end {
-      time_joins(last, max(last.start, start), middle, min(last.end, end), max_bpm)
+      summary.time_joins(last, max(last.start, start), middle, min(last.end, end), max_bpm)
     }
   }
 }

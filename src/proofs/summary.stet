@@ -12,30 +12,54 @@ pub proof fn effort_is_never_invented(session: Session, second: Int, max_bpm: Ma
   }
 }
 
-// A stretch adds its source's time in each zone to the time before it.
-proof fn zones_of_stretch(session: Session, stretch: Stretch, max_bpm: MaxBpm) {
-  require session.start <= stretch.start < stretch.end and has_right_source(session, stretch)
-  require if stretch.source is some(source) { source < session.workouts.size }
+pub proof fn time_joins(session: Session, start: Int, middle: Int, end: Int, max_bpm: MaxBpm) {
+  require start <= middle <= end
+  claim unmeasured_between(session, start, end)
+    == unmeasured_between(session, start, middle) + unmeasured_between(session, middle, end)
   claim every zone in 0..5 {
-    seconds_in_zone(session, session.start, stretch.end, max_bpm, zone)
-      == seconds_in_zone(session, session.start, stretch.start, max_bpm, zone)
+    seconds_in_zone(session, start, end, max_bpm, zone)
+      == seconds_in_zone(session, start, middle, max_bpm, zone)
+        + seconds_in_zone(session, middle, end, max_bpm, zone)
+  }
+}
+
+// Any part of a stretch goes by the whole stretch's source.
+pub proof fn part_of_stretch(
+  session: Session,
+  stretch: Stretch,
+  from: Int,
+  since: Int,
+  until: Int,
+  max_bpm: MaxBpm,
+) {
+  require is_sound(session, stretch)
+    and from <= since
+    and stretch.start <= since < until <= stretch.end
+  claim unmeasured_between(session, from, until)
+    == unmeasured_between(session, from, since)
+      + if stretch.source is none { until - since } else { 0 }
+  claim every zone in 0..5 {
+    seconds_in_zone(session, from, until, max_bpm, zone)
+      == seconds_in_zone(session, from, since, max_bpm, zone)
         + if stretch.source is some(source) {
-          time_in_zone(session.workouts[source], stretch.start, stretch.end, max_bpm, zone)
+          time_in_zone(session.workouts[source], since, until, max_bpm, zone)
         } else if zone == 0 {
-          stretch.end - stretch.start
+          until - since
         } else {
           0
         }
   }
 
-  range_list_join(session.start, stretch.start, stretch.end)
+  time_joins(session, from, since, until, max_bpm)
+  prove every second in since..until {
+    is_measured(session, second) == (stretch.source is not none)
+  }
+
   if stretch.source is some(source) {
-    prove every second in stretch.start..stretch.end {
+    prove every second in since..until {
       zone_of_second(session, second, max_bpm) == zone_at(session.workouts[source], second, max_bpm)
     }
   } else {
-    prove every second in stretch.start..stretch.end {
-      zone_of_second(session, second, max_bpm) == 0
-    }
+    prove every second in since..until { zone_of_second(session, second, max_bpm) == 0 }
   }
 }

@@ -1,5 +1,6 @@
 // What a report says of a span of time, which may begin or end partway through a session.
-import ./session { Session, are_in_sequence }
+import ./interval { are_in_sequence }
+import ./session { Session }
 import ./stretch { Stretch, is_sound, stretches_of }
 import ./summary { seconds_in_zone, unmeasured_between }
 import ./zones { MaxBpm, ZoneSeconds }

@@ -1,5 +1,6 @@
 // Every workout that has been synced, grouped into sessions.
-import ./session { Session, are_in_sequence, merge }
+import ./interval { Interval, are_in_sequence }
+import ./session { Session, merge }
 import ./summary { Span, Summary, summarize }
 import ./version { SetAside, Version, is_too_long }
 import ./workout { Key, Workout }
@@ -10,13 +11,18 @@ part proofs/logbook
 // `summary` is kept until the session changes, since the log is written again after every page.
 data Entry { session: Session, summary: Summary? = none }
 
+Entry is Interval {
+  spec fn bounds(self) -> (Int, Int) { (@session.start, @session.end) }
+}
+
 pub type Logbook {
   pub readonly max_bpm: MaxBpm,
   entries: List<Entry> = [],
   without_length: List<Workout> = [],
   set_aside: List<Version> = [],
 }
-  claim are_apart(@entries) and are_up_to_date(@entries, @max_bpm)
+  // No second is in two sessions.
+  claim are_in_sequence(@entries) and are_up_to_date(@entries, @max_bpm)
   // No workout is in it twice.
   claim every key: Key {
     copies_in(@entries, key)
@@ -33,13 +39,6 @@ pub type Logbook {
 
 spec fn is_possible(workout: Workout) -> Bool {
   Version.readable(workout).is_usable() and every reading in workout.readings { reading.bpm <= 300 }
-}
-
-// No second is in two sessions.
-spec fn are_apart(entries: [Entry]) -> Bool {
-  every later in 0..entries.size {
-    every earlier in 0..later { entries[earlier].session.end <= entries[later].session.start }
-  }
 }
 
 spec fn are_up_to_date(entries: [Entry], max_bpm: MaxBpm) -> Bool {
@@ -201,8 +200,8 @@ fn Logbook.add(edit self, take workout: Workout) {
 }
 
 fn insert_session(edit entries: List<Entry>, take session: Session) {
-  proved require are_apart(entries)
-  claim are_apart(entries)
+  proved require are_in_sequence(entries)
+  claim are_in_sequence(entries)
   claim every entry in entries { entry.summary is none or (old entries).has(entry) }
   claim every key: Key {
     copies_in(entries, key)
@@ -216,9 +215,14 @@ fn insert_session(edit entries: List<Entry>, take session: Session) {
   position = entries.partition_point(entry => entry.session.end <= session.start)
   var merged = session
   while position < entries.size and entries[position].session.overlaps(merged) {
-    invariant position <= entries.size and are_apart(entries)
+    invariant position <= entries.size and are_in_sequence(entries)
     invariant every entry in entries { (old entries).has(entry) }
     invariant every i in 0..position { entries[i].session.end <= merged.start }
+
+    invariant every key: Key {
+      copies_in(entries, key) + merged.workouts.count(workout => workout.key == key)
+        == copies_in(old entries, key) + (old session).workouts.count(workout => workout.key == key)
+    }
 
     invariant every workout: Workout {
       (is_in(entries, workout) or merged.workouts.has(workout))
@@ -228,6 +232,7 @@ fn insert_session(edit entries: List<Entry>, take session: Session) {
     merged = merge(merged, entries.remove(position).session)
   }
 
+  prove every i in position..entries.size { merged.end <= entries[i].session.start }
   entries.insert(position, Entry { session: merged })
 }
 

@@ -1,4 +1,5 @@
 // A session: one or more workouts that overlap in time.
+import ./interval { Interval }
 import ./workout { Second, Workout }
 
 part proofs/session
@@ -29,11 +30,8 @@ pub type Session {
   claim every second in @start + 1..@end { is_spanned(@workouts, second) }
   claim is_in_order(@workouts)
 
-// They're in order, and no second is in two of them.
-pub spec fn are_in_sequence(sessions: [Session]) -> Bool {
-  every later in 0..sessions.size {
-    every earlier in 0..later { sessions[earlier].end <= sessions[later].start }
-  }
+pub Session is Interval {
+  spec fn bounds(self) -> (Int, Int) { (@start, @end) }
 }
 
 pub fn Session.of(take workout: Workout) -> Session {

@@ -1,4 +1,5 @@
 // What the log says of one session.
+import ./interval { Interval, are_in_sequence }
 import ./session { Session, is_covered }
 import ./stretch { Stretch, is_sound, source_at, stretches_of }
 import ./workout { Key, Second, Workout }
@@ -8,6 +9,10 @@ part proofs/summary
 
 // A span of time, and the workout that it belongs to.
 pub data Span { key: Key, start: Second, end: Second }
+
+pub Span is Interval {
+  spec fn bounds(self) -> (Int, Int) { (@start, @end) }
+}
 
 pub fn Span.of(workout: Workout) -> Span {
   Span { key: workout.key, start: workout.start, end: workout.end }
@@ -37,13 +42,6 @@ pub spec fn Summary.describes(self, session: Session, max_bpm: MaxBpm) -> Bool {
     and every zone in 0..5 {
       @zone_seconds[zone] == seconds_in_zone(session, @start, @end, max_bpm, zone)
     }
-}
-
-// No second is in two of the spans.
-spec fn are_in_sequence(spans: [Span]) -> Bool {
-  every later in 0..spans.size {
-    every earlier in 0..later { spans[earlier].end <= spans[later].start }
-  }
 }
 
 spec fn names_its_source(span: Span, session: Session) -> Bool {

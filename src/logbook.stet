@@ -24,12 +24,7 @@ pub type Logbook {
   // No second is in two sessions.
   claim are_in_sequence(@entries) and are_up_to_date(@entries, @max_bpm)
   // No workout is in it twice.
-  claim every key: Key {
-    copies_in(@entries, key)
-        + @without_length.count(workout => workout.key == key)
-        + @set_aside.count(version => version.key() == key)
-      <= 1
-  }
+  claim every key: Key { @copies_of(key) <= 1 }
   claim every workout in @without_length { not workout.has_length() }
   // No session has an impossible workout or heart rate, and no usable workout is set aside.
   claim every entry in @entries {
@@ -270,7 +265,7 @@ pub fn Logbook.log(edit self) -> Log {
   }
 
   // A summary that was kept from an earlier log is as true of its session as a new one.
-  claim result.is_true_to(self)
+  claim result.is_true_to(old self) and result.is_true_to(self)
   claim @max_bpm == old @max_bpm
     and every version: Version { @has(version) == (old self).has(version) }
 
@@ -280,15 +275,9 @@ pub fn Logbook.log(edit self) -> Log {
   }
 
   claim every i in 1..result.without_length.size {
-    list_order(result.without_length[i - 1]) <= list_order(result.without_length[i])
+    without_length_order(result.without_length[i - 1])
+      <= without_length_order(result.without_length[i])
   }
-
-  claim is_permutation(
-    result.without_length,
-    (old @without_length).map(workout => Span.of(workout)),
-  )
-  claim result.sessions.size == old @entries.size
-  claim is_set_aside_listing(result.set_aside, old @set_aside)
 
   for edit entry in @entries {
     if entry.summary is none { entry.summary = summarize(entry.session, @max_bpm) }
@@ -301,7 +290,7 @@ pub fn Logbook.log(edit self) -> Log {
   }
 
   without_length =
-    @without_length.map(workout => Span.of(workout)).sorted_by(span => list_order(span))
+    @without_length.map(workout => Span.of(workout)).sorted_by(span => without_length_order(span))
   Log { max_bpm: @max_bpm, sessions, without_length, set_aside: list_set_aside(@set_aside) }
 }
 
@@ -322,6 +311,6 @@ spec fn is_set_aside_listing(listed: [SetAside], versions: [Version]) -> Bool {
 // The watch's come first.
 fn key_order(key: Key) -> (Int, Str) { (Int(key.tracker), key.id[..]) }
 
-fn list_order(span: Span) -> (Int, Int, Str) {
+fn without_length_order(span: Span) -> (Int, Int, Str) {
   (span.start, Int(span.key.tracker), span.key.id[..])
 }

@@ -165,23 +165,25 @@ proof fn order_is_strict(logbook: Logbook, i: Int) {
 
 proof fn same_without_length(first: Logbook, second: Logbook, ours: [Span], theirs: [Span]) {
   require use_same_workouts(first, second)
-  require is_listing(ours, first) and is_listing(theirs, second)
+  require is_without_length_listing(ours, first) and is_without_length_listing(theirs, second)
   claim ours == theirs
 
-  listing_is_within(first, second, ours, theirs)
-  listing_is_within(second, first, theirs, ours)
-  listing_is_strict(first, ours)
-  same_members_sorted(ours, theirs, (a, b) => list_order(a) < list_order(b))
+  without_length_is_within(first, second, ours, theirs)
+  without_length_is_within(second, first, theirs, ours)
+  without_length_is_strict(first, ours)
+  same_members_sorted(ours, theirs, (a, b) => without_length_order(a) < without_length_order(b))
 }
 
-spec fn is_listing(spans: [Span], logbook: Logbook) -> Bool {
+spec fn is_without_length_listing(spans: [Span], logbook: Logbook) -> Bool {
   is_permutation(spans, logbook.without_length.map(workout => Span.of(workout)))
-    and every i in 1..spans.size { list_order(spans[i - 1]) <= list_order(spans[i]) }
+    and every i in 1..spans.size {
+      without_length_order(spans[i - 1]) <= without_length_order(spans[i])
+    }
 }
 
-proof fn listing_is_within(first: Logbook, second: Logbook, ours: [Span], theirs: [Span]) {
+proof fn without_length_is_within(first: Logbook, second: Logbook, ours: [Span], theirs: [Span]) {
   require use_same_workouts(first, second)
-  require is_listing(ours, first) and is_listing(theirs, second)
+  require is_without_length_listing(ours, first) and is_without_length_listing(theirs, second)
   claim every span in ours { theirs.has(span) }
 
   prove every workout in first.without_length { theirs.has(Span.of(workout)) } by {
@@ -189,9 +191,9 @@ proof fn listing_is_within(first: Logbook, second: Logbook, ours: [Span], theirs
   }
 }
 
-proof fn listing_is_strict(logbook: Logbook, spans: [Span]) {
-  require is_listing(spans, logbook)
-  claim spans.strictly_sorted((a, b) => list_order(a) < list_order(b))
+proof fn without_length_is_strict(logbook: Logbook, spans: [Span]) {
+  require is_without_length_listing(spans, logbook)
+  claim spans.strictly_sorted((a, b) => without_length_order(a) < without_length_order(b))
 
   prove every k in 1..spans.size { spans[k - 1].key != spans[k].key } by {
     key = spans[k].key

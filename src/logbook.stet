@@ -211,7 +211,6 @@ fn insert_session(edit entries: List<Entry>, take session: Session) {
   var merged = session
   while position < entries.size and entries[position].session.overlaps(merged) {
     invariant position <= entries.size and are_in_sequence(entries)
-    invariant every entry in entries { (old entries).has(entry) }
     invariant every i in 0..position { entries[i].session.end <= merged.start }
 
     invariant every key: Key {

@@ -58,11 +58,15 @@ pub fn Report.of(take logbook: Logbook, request: Request) -> Report {
   timeline = Timeline.of(sessions)
   periods = calendar.periods(days, request.unit, request.time_zone)
   var rows = List<Row>(), total = Figures {}
+
+  // The total starts as the figures of no time, and grows by one period at a time.
   proof figures.no_time_has_no_figures(total, all, start, max_bpm)
   for done, period in periods {
     spec reached = if done == 0 { start } else { periods[done - 1].end }
 
     invariant start <= reached and total.describe(all, start, reached, max_bpm)
+
+    // What's claimed of the report holds of the rows so far.
     invariant is_total_of(total, rows)
     invariant every row in rows {
       row.figures.describe(all, row.period.start, row.period.end, max_bpm)

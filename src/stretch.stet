@@ -198,6 +198,7 @@ fn stretch_between(workouts: [Workout], start: Second, end: Second) -> Stretch {
 
   var stretch = Stretch { start, end, source: none }, best = (-1, false)
   for position, workout in workouts {
+    // It has the best of the workouts so far, and `best` is that one's rank.
     invariant has_best_source(workouts[..position], stretch)
     invariant best
       == if stretch.source is some(source) {

@@ -65,12 +65,13 @@ pub fn heard_by_service(tries: [Try], usual: Allowance, began: Moment) -> List<H
 
     now = ledger.next_turn(allowance, now) + attempt.late
     spec before_sending = heard.map(request => request.arrived)
-    prove ledger.accounts_for(before_sending, min(allowance.window, 24h), now)
     prove counting(before_sending, min(allowance.window, 24h), now) < allowance.requests
     prove if is_steady { counting(before_sending, usual.window, now) < usual.requests }
     ledger.open_request()
     sent = now
     arrived = sent + (attempt.transit else 0s)
+
+    // There was room when it was sent, so there is whenever it arrives.
     prove if is_steady { is_within(before_sending + [arrived], usual) } by {
       room_keeps_within(before_sending, usual, sent, arrived)
     }

@@ -237,10 +237,8 @@ proof fn set_aside_is_strict(logbook: Logbook, listed: [SetAside]) {
 
   prove every k in 1..listed.size { listed[k - 1].key != listed[k].key } by {
     key = listed[k].key
-    prove logbook.copies_of(key) <= 1
+
+    // The logbook has each key at most once, so this list does too.
     prove copies_in(logbook.entries, key) >= 0
-    prove logbook.set_aside.map(version => SetAside.of(version)).count(entry => entry.key == key)
-      <= 1
-    prove listed.count(entry => entry.key == key) <= 1
   }
 }

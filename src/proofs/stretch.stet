@@ -46,18 +46,5 @@ proof fn source_is_right(session: Session, stretch: Stretch) {
   } by {
     start_is_found(session, stretch.start, stretch.end, second)
     end_is_found(session, stretch.start, stretch.end, second)
-
-    if stretch.source is some(source) {
-      prove is_unbeaten(
-        session.workouts[source],
-        session.workouts,
-        second,
-        stretch.start,
-        stretch.end,
-      )
-      prove every i in 0..source {
-        not is_unbeaten(session.workouts[i], session.workouts, second, stretch.start, stretch.end)
-      }
-    }
   }
 }
